@@ -1,0 +1,87 @@
+// Stick and slip at one joint. Forces are in newtons, and times in seconds.
+
+// A joint that has been still for this long has seized fully, and gives its largest jerk.
+const seizing_time = 0.3
+
+// However soon it slips again, it gives this share of its largest jerk.
+const least_seizure = 0.16
+
+// One jerk of one joint. Only `Joint.bear` can make one, and it counts each one that it makes.
+pub type Slip {
+  pub readonly joint: Size,
+  pub readonly time: F64,
+  pub readonly load: F64,
+  pub readonly grip: F64,
+  // How much of the load the jerk let go of.
+  pub readonly release: F64,
+  // How long it had been since the same joint last slipped.
+  pub readonly gap: F64,
+}
+  claim @load > @grip
+
+// The share of its grip that a joint lets go of in its largest jerk.
+pub type Coarseness = F64 where 0.01 <= it <= 0.5
+
+pub type Joint {
+  pub readonly slips: Int = 0,
+  coarseness: Coarseness,
+  // The force along the joint's seam, and how much of that it has shed by slipping.
+  force: F64,
+  shed: F64,
+  last_slip: F64 = -60.0,
+}
+
+// A joint that has long since settled under this force.
+pub fn Joint.new(coarseness: Coarseness, force: F64) -> Joint {
+  Joint { coarseness, force, shed: force }
+}
+
+// What friction would have to hold under this force, whichever way that pushes.
+pub fn Joint.load_under(self, force: F64) -> F64 { (force - @shed).abs() }
+pub fn Joint.load(self) -> F64 { @load_under(@force) }
+
+// The force on a joint moves evenly to `force`, over a short step that begins at `start`.
+pub data Strain { force: F64, grip: F64, start: F64, duration: F64 }
+
+// Takes up a new force, and gives the slip if there is one. `id` says which joint this is.
+pub fn Joint.bear(edit self, id: Size, strain: Strain) -> Slip? {
+  spec asked = old @load_under(strain.force)
+  claim (result is not none) == (asked > strain.grip)
+  claim @slips == old @slips + (if result is none { 0 } else { 1 })
+  claim if result is none { identical(@shed, old @shed) }
+  claim if result is some(slip) {
+    slip.joint == id and slip.load == asked and slip.grip == strain.grip
+  }
+
+  // A slip never adds to the load, or a joint could shriek for ever with nobody touching it.
+  spec is_ordinary = 1.0 <= strain.grip and strain.force.abs() <= 1e9 and (old @shed).abs() <= 1e9
+  claim if result is not none and is_ordinary { @load() < asked }
+
+  load_before = @load()
+  @force = strain.force
+  load = @load()
+  if not (load > strain.grip) { return none }
+
+  time = strain.start + strain.duration * crossing(load_before, load, strain.grip)
+  gap = time - @last_slip
+  release = strain.grip * @coarseness * seizure(gap)
+  @shed += if @force > @shed { release } else { -release }
+  @last_slip = time
+  @slips += 1
+  Slip { joint: id, time, load, grip: strain.grip, release, gap }
+}
+
+// How far through the step the load passed the grip. Without this, slips would fall on whole steps,
+// and a groan's pitch would jump from note to note where it should glide.
+fn crossing(before: F64, after: F64, grip: F64) -> F64 {
+  if before < grip { (grip - before) / (after - before) } else { 0.0 }
+}
+
+// Surfaces seize as they rest. So a hurried joint takes smaller jerks as well as more of them,
+// which is what runs ticks together into a groan.
+fn seizure(rest: F64) -> F64 {
+  claim least_seizure <= result <= 1.0
+
+  share = (rest / seizing_time).sqrt()
+  if share >= 1.0 { 1.0 } else if share > least_seizure { share } else { least_seizure }
+}
