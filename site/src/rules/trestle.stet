@@ -1,0 +1,131 @@
+// The carpentry: where a seed puts each joint and beam. Places are in meters.
+import math { pi }
+import random { Rng }
+import ./joint { Coarseness }
+import ./timber { Length, Thickness }
+import ./track { Track }
+import ./vector { Vector }
+
+pub type Seed = Int where 1 <= it <= 999_999, "Use a whole number from 1 to 999,999."
+
+const bays = 30
+const shortest_post = 0.9
+
+// `stiffness` is in newtons for each meter of stretch. Old braces are slack, so the frame can sway.
+pub table Role | label: Str | thickness: Thickness | stiffness: F64 {
+  post         | "Post"     | 20                   | 1_500_000.0
+  ledger       | "Ledger"   | 16                   | 260_000.0
+  brace        | "Brace"    | 14                   | 40_000.0
+  rail         | "Rail"     | 28                   | 260_000.0
+}
+
+pub data Beam { role: Role, from: Size, to: Size, length: Length }
+
+// A place where beams are bolted together, and the character that its builder left it with.
+pub data Node {
+  at: Vector,
+  // A bent is one upright of a trestle. Its tiers count up from the footing, which is tier 0.
+  bent: Size,
+  tier: Size,
+  // The direction in which its timbers can slide over each other.
+  seam: Vector,
+  // Its grip in newtons, when it's dry and its bolt is half tight.
+  usual_grip: u16,
+  coarseness: Coarseness,
+  beams: List<Size> = [],
+}
+
+pub type Trestle {
+  pub readonly track: Track,
+  pub readonly nodes: List<Node> = [],
+  pub readonly beams: List<Beam> = [],
+  // The nodes that carry the rails, from left to right.
+  pub readonly tops: List<Size> = [],
+}
+
+pub fn Trestle.new(seed: Seed) -> Trestle {
+  var rng = random.new(seed)
+  var trestle = Trestle { track: Track(edit rng) }
+  levels = tier_heights(edit rng)
+  var previous = List<Size>()
+  for bent in 0..=bays {
+    stagger = if bent == 0 or bent == bays { 0.0 } else { 0.6 * rng.float() - 0.3 }
+    x = track.span * F64(bent) / F64(bays) + stagger
+    upright = trestle.raise_bent(bent, x, levels, edit rng)
+    if bent > 0 { trestle.tie(previous, upright, bent) }
+    previous = upright
+  }
+
+  trestle
+}
+
+fn tier_heights(edit rng: Rng) -> List<F64> {
+  var heights: List<F64> = [0.0]
+  for tier in 0..11 { heights.push(heights[tier] + 1.55 + 0.7 * rng.float()) }
+  heights
+}
+
+// Gives the new bent's nodes, from the ground up.
+fn Trestle.raise_bent(edit self, bent: Size, x: F64, levels: [F64], edit rng: Rng) -> List<Size> {
+  top = @track.height(x)
+  var upright = List<Size>()
+  for tier, y in levels.filter(level => level <= top - shortest_post) + [top] {
+    upright.push(@nodes.size)
+    @nodes.push(weathered_node(Vector { x, y }, bent, tier, edit rng))
+    if tier > 0 { @join(:post, upright[tier - 1], upright[tier]) }
+  }
+
+  @tops.push(@nodes.size - 1)
+  upright
+}
+
+// Most joints are sound, and a few have worked loose. If they were all alike, dozens would slip at
+// once, and the ear would hear rain where it should hear a few separate voices.
+fn weathered_node(at: Vector, bent: Size, tier: Size, edit rng: Rng) -> Node {
+  angle = pi * (0.15 + 0.7 * rng.float())
+  grip = if rng.chance(0.2) { rng.between(1200, 3000) } else { rng.between(6000, 20_000) }
+  Node {
+    at,
+    bent,
+    tier,
+    seam: Vector { x: angle.cos(), y: angle.sin() },
+    usual_grip: u16(grip),
+    coarseness: 0.2 + 0.3 * rng.float(),
+  }
+}
+
+// Ties two neighboring bents together, so that every opening between them is a triangle.
+fn Trestle.tie(edit self, left: [Size], right: [Size], bay: Size) {
+  shared = min(left.size, right.size) - 1
+  for tier in 1..=shared {
+    if tier < shared { @join(:ledger, left[tier], right[tier]) }
+    if (tier + bay) % 2 == 0 {
+      @join(:brace, left[tier - 1], right[tier])
+    } else {
+      @join(:brace, right[tier - 1], left[tier])
+    }
+  }
+
+  (short, tall) = if left.size < right.size { (left, right) } else { (right, left) }
+  for tier in shared..tall.size - 1 { @join(:brace, tall[tier], short[shared]) }
+  @join(:rail, left[left.size - 1], right[right.size - 1])
+}
+
+fn Trestle.join(edit self, role: Role, from: Size, to: Size) {
+  meters = (@nodes[to].at - @nodes[from].at).length()
+  length = (meters * 100.0).round().to_int() else panic("a node's place is finite")
+  @nodes[from].beams.push(@beams.size)
+  @nodes[to].beams.push(@beams.size)
+  @beams.push(Beam { role, from, to, length })
+}
+
+// The nearest node that can be leaned on, which leaves out the footings.
+pub fn Trestle.nearest(self, point: Vector) -> Size {
+  var nearest = @tops[0]
+  for id, node in @nodes {
+    is_nearer = (node.at - point).length() < (@nodes[nearest].at - point).length()
+    if node.tier > 0 and is_nearer { nearest = id }
+  }
+
+  nearest
+}

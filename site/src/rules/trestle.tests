@@ -1,0 +1,33 @@
+test "a seed always builds the same trestle, and the next seed builds another" {
+  expect Trestle(1927) == Trestle(1927)
+  expect Trestle(1927).beams != Trestle(1928).beams
+}
+
+test "every beam is as long as the gap that it spans, and is known at both ends" (seed: Seed) {
+  trestle = Trestle(seed)
+  for id, beam in trestle.beams {
+    (from, to) = (trestle.nodes[beam.from], trestle.nodes[beam.to])
+    expect (to.at - from.at).length().is_near(F64(beam.length) / 100.0, 0.0051)
+    expect from.beams.has(id) and to.beams.has(id)
+  }
+
+  expect trestle.nodes.sum(node => node.beams.size) == 2 * trestle.beams.size
+}
+
+test "the bents reach the rails, and no joint dangles" (seed: Seed) {
+  trestle = Trestle(seed)
+  expect trestle.tops.size == bays + 1
+  for top in trestle.tops {
+    at = trestle.nodes[top].at
+    expect at == trestle.track.point(at.x) and 3.0 < at.y <= trestle.track.summit().y
+  }
+
+  expect trestle.nodes.all(node => node.tier == 0 or node.beams.size >= 2)
+}
+
+test "the nearest node to a footing is one above the ground" {
+  trestle = Trestle(1927)
+  expect trestle.nearest(trestle.nodes[0].at) == 1
+  top = trestle.tops[12]
+  expect trestle.nearest(trestle.nodes[top].at + Vector { x: 0.3, y: 0.2 }) == top
+}
