@@ -15,7 +15,7 @@ const shortest_post = 0.9
 pub table Role | label: Str | thickness: Thickness | stiffness: F64 {
   post         | "Post"     | 20                   | 1_500_000.0
   ledger       | "Ledger"   | 16                   | 260_000.0
-  brace        | "Brace"    | 14                   | 40_000.0
+  brace        | "Brace"    | 14                   | 20_000.0
   rail         | "Rail"     | 28                   | 260_000.0
 }
 
