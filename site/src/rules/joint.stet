@@ -85,3 +85,12 @@ fn seizure(rest: F64) -> F64 {
   share = (rest / seizing_time).sqrt()
   if share >= 1.0 { 1.0 } else if share > least_seizure { share } else { least_seizure }
 }
+
+// Each slip is at one of these joints, and each joint's count has risen by just its own slips.
+pub spec fn are_counted(slips: [Slip], before: [Joint], after: [Joint]) -> Bool {
+  after.size == before.size
+    and (every slip in slips { slip.joint < after.size })
+    and (every id in 0..after.size {
+      after[id].slips == before[id].slips + slips.count(slip => slip.joint == id)
+    })
+}

@@ -1,6 +1,7 @@
 // The carpentry: where a seed puts each joint and beam. Places are in meters.
 import math { pi }
 import random { Rng }
+import ./bolt { UsualGrip }
 import ./joint { Coarseness }
 import ./timber { Length, Thickness }
 import ./track { Track }
@@ -29,8 +30,7 @@ pub data Node {
   tier: Size,
   // The direction in which its timbers can slide over each other.
   seam: Vector,
-  // Its grip in newtons, when it's dry and its bolt is half tight.
-  usual_grip: u16,
+  usual_grip: UsualGrip,
   coarseness: Coarseness,
   beams: List<Size> = [],
 }
@@ -89,7 +89,7 @@ fn weathered_node(at: Vector, bent: Size, tier: Size, edit rng: Rng) -> Node {
     bent,
     tier,
     seam: Vector { x: angle.cos(), y: angle.sin() },
-    usual_grip: u16(grip),
+    usual_grip: grip,
     coarseness: 0.2 + 0.3 * rng.float(),
   }
 }

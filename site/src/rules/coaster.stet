@@ -1,0 +1,122 @@
+// The whole coaster. Loads go in at the top, creep through the frame, and come out as slips.
+import ./bolt { Bolt }
+import ./frame { Frame }
+import ./joint { Joint, Slip, Strain }
+import ./timber { Lumber, Percent }
+import ./train { Train }
+import ./trestle { Seed, Trestle }
+import ./vector { Vector }
+
+// Time passes in steps of a millisecond.
+const step_seconds = 0.001
+
+// Wood creeps, so this share of a force reaches a joint only over the next few seconds.
+const creeping_share = 0.3
+const creeping_time = 1.4
+
+// A post that's tilted pries at its joint, with this many newtons for each meter out of plumb.
+const prying_stiffness = 75_000.0
+
+const hardest_lean = 28_000.0
+
+// Someone has hold of a node, and has drawn their hand this many meters away from it.
+pub data Lean { node: Size, reach: Vector }
+
+// The force grows with the reach, and levels off at what the frame can take.
+pub fn Lean.force(self) -> Vector { @reach * (hardest_lean / @reach.length().hypot(12.0)) }
+
+pub type Coaster {
+  pub readonly trestle: Trestle,
+  pub readonly frame: Frame,
+  // Each node of the trestle has a joint, a bolt, and a force that has crept in so far.
+  pub readonly joints: List<Joint> = [],
+  pub readonly bolts: List<Bolt>,
+  crept: List<F64> = [],
+  pub train: Train = Train(),
+  pub lumber: Lumber = Lumber {},
+  pub lean: Lean? = none,
+  steps: Int = 0,
+}
+
+// A coaster that has settled under its train, so it's silent until it's touched.
+pub fn Coaster.new(seed: Seed) -> Coaster {
+  trestle = Trestle(seed)
+  bolts = trestle.nodes.map(node => Bolt(node.usual_grip))
+  var coaster = Coaster { frame: Frame(trestle), bolts, trestle }
+  for _ in 0..500 { coaster.move_frame() }
+  for id, node in trestle.nodes {
+    force = coaster.seam_force(id)
+    coaster.crept.push(force)
+    coaster.joints.push(Joint(node.coarseness, force))
+  }
+
+  coaster
+}
+
+pub fn Coaster.seconds(self) -> F64 { F64(@steps) * step_seconds }
+pub fn Coaster.slip_count(self) -> Int { @joints.sum(joint => joint.slips) }
+
+pub fn Coaster.tighten(edit self, node: Size, tightness: Percent) {
+  @bolts[node].tightness = tightness
+}
+
+pub fn Coaster.tighten_all(edit self, tightness: Percent) {
+  for edit bolt in @bolts { bolt.tightness = tightness }
+}
+
+// Lets time pass, and gives the slips that happened.
+pub fn Coaster.advance(edit self, milliseconds: Size) -> List<Slip> {
+  claim joint.are_counted(result, old @joints, @joints)
+
+  spec joints_before = @joints
+  var slips = List<Slip>()
+  for _ in 0..milliseconds {
+    invariant joint.are_counted(slips, joints_before, @joints)
+
+    @train.step(@trestle.track, step_seconds)
+    @move_frame()
+    for id in 0..@joints.size {
+      invariant joint.are_counted(slips, joints_before, @joints)
+
+      strain = @next_strain(id)
+      if @joints[id].bear(id, strain) is some(slip) { slips.push(slip) }
+    }
+
+    @steps += 1
+  }
+
+  slips
+}
+
+fn Coaster.move_frame(edit self) {
+  // Each length of rail passes what it carries to the bents at its two ends.
+  for bent in 1..@trestle.tops.size {
+    (left, right) = (@trestle.tops[bent - 1], @trestle.tops[bent])
+    (from, to) = (@trestle.nodes[left].at.x, @trestle.nodes[right].at.x)
+    half = Vector { y: -@train.weight_a_meter((from + to) / 2.0) * (to - from) / 2.0 }
+    @frame.push(left, half)
+    @frame.push(right, half)
+  }
+
+  if @lean is some(lean) { @frame.push(lean.node, lean.force()) }
+  @frame.step(step_seconds)
+}
+
+fn Coaster.seam_force(self, node: Size) -> F64 {
+  // The nodes of a bent are numbered upward, and a footing is pried by the post above it.
+  head = if @trestle.nodes[node].tier == 0 { node + 1 } else { node }
+  out_of_plumb = @frame.offset(head).x - @frame.offset(head - 1).x
+  @frame.force_through(node).dot(@trestle.nodes[node].seam) + prying_stiffness * out_of_plumb
+}
+
+fn Coaster.next_strain(edit self, node: Size) -> Strain {
+  force = @seam_force(node)
+  @crept[node] += (force - @crept[node]) * step_seconds / creeping_time
+  @bolts[node].bed_in(@lumber.wetness, step_seconds)
+  Strain {
+    force: force + (@crept[node] - force) * creeping_share,
+    grip: @bolts[node].grip,
+    start: @seconds(),
+    duration: step_seconds,
+  }
+}

@@ -1,0 +1,89 @@
+fn summit(coaster: Coaster) -> Size { coaster.trestle.nearest(coaster.trestle.track.summit()) }
+
+// Tows the train 20 meters at a steady pace.
+fn tow(edit coaster: Coaster, meters_a_second: Int) -> List<Slip> {
+  var slips = List<Slip>()
+  for tick in 0..1000 / meters_a_second {
+    coaster.train.tow(train.left_stop + F64(tick * meters_a_second) / 50.0)
+    slips.append(coaster.advance(20))
+  }
+
+  slips
+}
+
+fn shove(edit coaster: Coaster) -> List<Slip> {
+  coaster.lean = Lean { node: summit(coaster), reach: Vector { x: 9.0 } }
+  coaster.advance(1500)
+}
+
+test "a coaster that's left alone never slips" (seed: Seed) {
+  var coaster = Coaster(seed)
+  expect coaster.advance(1000).is_empty()
+}
+
+test "a slow train gives separate ticks, and a fast one runs them together" {
+  seed = each(1, 2, 1927)
+  var slow = Coaster(seed), fast = Coaster(seed)
+  (ticks, groans) = (tow(edit slow, 1), tow(edit fast, 8))
+  expect ticks.size > 40 and ticks.count(slip => slip.gap > 0.05) > ticks.size * 9 / 10
+  expect groans.size > 200 and groans.count(slip => slip.gap < 0.05) > groans.size * 8 / 10
+}
+
+test "joints tick on as the load creeps in, and then fall silent" {
+  var coaster = Coaster(1927)
+
+  // The push is gradual, since a shove would swing the joints past where creep takes them.
+  for tick in 0..=100 {
+    coaster.lean = Lean { node: summit(coaster), reach: Vector { x: 0.09 * F64(tick) } }
+    _ = coaster.advance(20)
+  }
+
+  _ = coaster.advance(1000)
+  expect not coaster.advance(2000).is_empty()
+  _ = coaster.advance(15_000)
+  expect coaster.advance(5000).is_empty()
+}
+
+test "tight bolts and swollen wood slip less, and loose bolts more" {
+  var loose = Coaster(1927), usual = Coaster(1927), wet = Coaster(1927), tight = Coaster(1927)
+  loose.tighten_all(10)
+  wet.lumber.wetness = 100
+  tight.tighten_all(100)
+  var counts = List<Int>()
+  for coaster in [loose, usual, wet, tight] {
+    var bedded = copy coaster
+    _ = bedded.advance(2000)
+    counts.push(shove(edit bedded).size)
+  }
+
+  expect counts[0] > counts[1] > counts[2] > counts[3] > 0
+}
+
+type Move = tow(u8) | ride | lean(u8, i8, i8) | let_go | tighten(Percent) | soak(Percent)
+
+test "whatever is done to it, the frame stands and the counts add up" (
+  seed: Seed,
+  moves: [Move; 6],
+) {
+  var coaster = Coaster(seed), heard = 0
+  for move in moves {
+    match move {
+      :tow(x) => coaster.train.tow(F64(x))
+      :ride => coaster.train.dispatch()
+      :lean(node, x, y) => {
+        reach = Vector { x: F64(x), y: F64(y) }
+        coaster.lean = Lean { node: Int(node) % coaster.joints.size, reach }
+      }
+      :let_go => coaster.lean = none
+      :tighten(tightness) => coaster.tighten_all(tightness)
+      :soak(wetness) => coaster.lumber.wetness = wetness
+    }
+
+    start = coaster.seconds()
+    slips = coaster.advance(200)
+    heard += slips.size
+    expect slips.all(slip => start <= slip.time <= coaster.seconds())
+    expect coaster.slip_count() == heard
+    for node in 0..coaster.joints.size { expect coaster.frame.offset(node).length() < 3.0 }
+  }
+}
