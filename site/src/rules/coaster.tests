@@ -29,6 +29,16 @@ test "a slow train gives separate ticks, and a fast one runs them together" {
   expect groans.size > 200 and groans.count(slip => slip.gap < 0.05) > groans.size * 8 / 10
 }
 
+test "no stretch of the track is silent" {
+  var coaster = Coaster(each(1..=12))
+  coaster.train.dispatch()
+  for stretch in 1..=6 {
+    var heard = 0
+    while coaster.train.x < 10.0 * F64(stretch) { heard += coaster.advance(50).size }
+    expect heard >= 10
+  }
+}
+
 test "joints tick on as the load creeps in, and then fall silent" {
   var coaster = Coaster(1927)
 

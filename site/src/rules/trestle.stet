@@ -32,6 +32,8 @@ pub data Node {
   seam: Vector,
   usual_grip: UsualGrip,
   coarseness: Coarseness,
+  // How much of a jerk gets into its beams, from 0 to 1.
+  loudness: F64,
   beams: List<Size> = [],
 }
 
@@ -68,10 +70,15 @@ fn tier_heights(edit rng: Rng) -> List<F64> {
 // Gives the new bent's nodes, from the ground up.
 fn Trestle.raise_bent(edit self, bent: Size, x: F64, levels: [F64], edit rng: Rng) -> List<Size> {
   top = @track.height(x)
+  heights = levels.filter(level => level <= top - shortest_post) + [top]
+
+  // One joint in each bent has worked loose, so no stretch of the track is silent. If they all had,
+  // dozens would slip at once, and the ear would hear rain where it should hear a few voices.
+  loose_tier = rng.between(1, heights.size - 1)
   var upright = List<Size>()
-  for tier, y in levels.filter(level => level <= top - shortest_post) + [top] {
+  for tier, y in heights {
     upright.push(@nodes.size)
-    @nodes.push(weathered_node(Vector { x, y }, bent, tier, edit rng))
+    @nodes.push(weathered_node(Vector { x, y }, bent, tier, tier == loose_tier, edit rng))
     if tier > 0 { @join(:post, upright[tier - 1], upright[tier]) }
   }
 
@@ -79,11 +86,9 @@ fn Trestle.raise_bent(edit self, bent: Size, x: F64, levels: [F64], edit rng: Rn
   upright
 }
 
-// Most joints are sound, and a few have worked loose. If they were all alike, dozens would slip at
-// once, and the ear would hear rain where it should hear a few separate voices.
-fn weathered_node(at: Vector, bent: Size, tier: Size, edit rng: Rng) -> Node {
+fn weathered_node(at: Vector, bent: Size, tier: Size, is_loose: Bool, edit rng: Rng) -> Node {
   angle = pi * (0.15 + 0.7 * rng.float())
-  grip = if rng.chance(0.2) { rng.between(1200, 3000) } else { rng.between(6000, 20_000) }
+  grip = if is_loose { rng.between(1200, 3000) } else { rng.between(6000, 20_000) }
   Node {
     at,
     bent,
@@ -91,6 +96,7 @@ fn weathered_node(at: Vector, bent: Size, tier: Size, edit rng: Rng) -> Node {
     seam: Vector { x: angle.cos(), y: angle.sin() },
     usual_grip: grip,
     coarseness: 0.2 + 0.3 * rng.float(),
+    loudness: 0.2 + 0.8 * rng.float().powi(3),
   }
 }
 
