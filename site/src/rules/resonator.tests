@@ -1,0 +1,67 @@
+import ./timber { Length, Lumber }
+
+fn struck(hertz: F64, at: Int = 0, pan: F64 = 0.0) -> Resonator {
+  var beam = Resonator(pan)
+  beam.tune(hertz, 44.0)
+  beam.strike(Blow { time: at, strength: 1.0 })
+  beam
+}
+
+fn record(edit beam: Resonator, blocks: Int, block_size: Size = 128) -> List<F32> {
+  var samples = List<F32>()
+  for i in 0..blocks {
+    var block = List.filled(2 * block_size, F32(0.0))
+    beam.add_to(edit block, i * block_size)
+    samples.extend(block)
+  }
+
+  samples
+}
+
+// How much of this pitch is in the left channel, by a plain Fourier sum.
+fn level(samples: [F32], hertz: F64) -> F64 {
+  var real = 0.0, imaginary = 0.0
+  for i in 0..samples.size / 2 {
+    angle = tau * hertz * F64(i) / sample_rate
+    real += F64(samples[2 * i]) * angle.cos()
+    imaginary += F64(samples[2 * i]) * angle.sin()
+  }
+
+  real.hypot(imaginary)
+}
+
+fn lowest_peak(length: Length) -> Int {
+  var beam = struck(Lumber {}.hertz(20, length))
+  samples = record(edit beam, 60)
+  var hertz = 20
+
+  // The faint ripples below the first note come from cutting the sound off.
+  while level(samples, F64(hertz)) < 30.0 { hertz += 1 }
+  while level(samples, F64(hertz + 1)) > level(samples, F64(hertz)) { hertz += 1 }
+  hertz
+}
+
+test "the lowest note in the samples is the beam's pitch, so a longer beam is heard lower" {
+  expect [lowest_peak(150), lowest_peak(200), lowest_peak(201), lowest_peak(300)]
+    == [420, 236, 234, 105]
+}
+
+test "a beam is silent until the very sample of a blow, and dies away after it" {
+  var beam = struck(200.0, at: 300)
+  samples = record(edit beam, 100)
+  expect samples.find_where(sample => sample != 0.0) == 600
+  expect beam.is_silent() and samples[20_000..].all(sample => sample == 0.0)
+}
+
+test "the size of the blocks makes no difference" (times: [u8; 4]) {
+  var small = struck(300.0)
+  for time in times { small.strike(Blow { time: Int(time) * 2, strength: 0.5 }) }
+  var large = copy small
+  expect record(edit small, 8, block_size: 64) == record(edit large, 1, block_size: 512)
+}
+
+test "a beam at the right end is heard on the right" {
+  var beam = struck(200.0, pan: 1.0)
+  samples = record(edit beam, 1)
+  expect samples[0] == 0.0 and samples[1] > 0.0
+}
