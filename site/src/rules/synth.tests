@@ -1,0 +1,83 @@
+import ./coaster { Coaster, Lean }
+import ./joint { Joint, Strain }
+import ./vector { Vector }
+
+fn slip_at(node: Size, time: F64) -> Slip {
+  var joint = Joint(0.3, 0.0)
+  joint.bear(node, Strain { force: 2001.0, grip: 2000.0, start: time, duration: 0.0 })
+    else panic("the load is over the grip")
+}
+
+fn record(edit synth: Synth, milliseconds: Size) -> List<F32> {
+  var block = List.filled(64 * milliseconds, F32(0.0))
+  synth.fill(edit block)
+  block
+}
+
+fn loudest(block: [F32]) -> F64 {
+  var peak = 0.0
+  for sample in block { peak = max(peak, F64(sample).abs()) }
+  peak
+}
+
+fn tick(lumber: Lumber) -> List<F32> {
+  var synth = Synth(Trestle(1927), Lumber {})
+  synth.tune(lumber)
+  synth.play([slip_at(40, 5.0)])
+  record(edit synth, 700)
+}
+
+test "one slip is one tick, which begins after the delay and dies away" {
+  block = tick(Lumber {})
+  expect block.find_where(sample => sample != 0.0) == 64 * 50
+  expect loudest(block) > 0.05 and loudest(block[64 * 500..]) < 0.0001
+}
+
+test "soaked wood thuds, where dry wood rings" {
+  expect loudest(tick(Lumber { wetness: 100 })[64 * 150..])
+    < loudest(tick(Lumber {})[64 * 150..]) / 2.0
+}
+
+test "each beam is tuned by its own size" {
+  trestle = Trestle(1927)
+  synth = Synth(trestle, Lumber {})
+  for id, beam in trestle.beams {
+    var expected = Resonator(0.1 + 0.8 * trestle.nodes[beam.to].at.x / 66.0)
+    millihertz = 102_800 * 4600 * beam.role.thickness / (beam.length * beam.length)
+    expected.tune(F64(millihertz) / 1000.0, 44.0)
+    expect synth.resonators[id] == expected
+  }
+}
+
+test "slips keep their spacing, however they're split between frames" {
+  var together = Synth(Trestle(1927), Lumber {})
+  var apart = copy together
+  together.play([slip_at(40, 5.0), slip_at(40, 5.02)])
+  apart.play([slip_at(40, 5.0)])
+  expect record(edit together, 33) == record(edit apart, 33)
+  apart.play([slip_at(40, 5.02)])
+  expect record(edit together, 100) == record(edit apart, 100)
+}
+
+test "a slip is heard on time after either clock has stalled" {
+  var synth = Synth(Trestle(1927), Lumber {})
+  synth.play([slip_at(40, 5.0)])
+  _ = record(edit synth, 1000)
+  synth.play([slip_at(40, each(5.1, 90.0))])
+  expect record(edit synth, 100).find_where(sample => sample != 0.0) == 64 * 50
+}
+
+test "the hardest shove at the loosest coaster doesn't clip" {
+  var coaster = Coaster(1927)
+  var synth = Synth(coaster.trestle, Lumber { wood: :spruce })
+  coaster.tighten_all(0)
+  node = coaster.trestle.nearest(coaster.trestle.track.summit())
+  coaster.lean = Lean { node, reach: Vector { x: 100.0 } }
+  var peak = 0.0
+  for _ in 0..40 {
+    synth.play(coaster.advance(16))
+    peak = max(peak, loudest(record(edit synth, 16)))
+  }
+
+  expect 0.5 < peak <= 0.9
+}
