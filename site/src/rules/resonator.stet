@@ -45,7 +45,10 @@ pub fn Resonator.tune(edit self, hertz: F64, resonance: F64) {
 
     // A beam is too narrow to put much of a low note into the air.
     radiated = pitch / (pitch + 160.0) / (1.0 + pitch / 2500.0)
-    mode.gain = if pitch < highest_hertz { angle.sin() * radiated } else { 0.0 }
+
+    // Neighboring modes set off in opposite directions, which softens the click of a blow.
+    direction = if i % 2 == 0 { -1.0 } else { 1.0 }
+    mode.gain = if pitch < highest_hertz { direction * angle.sin() * radiated } else { 0.0 }
   }
 }
 

@@ -59,7 +59,7 @@ pub fn Synth.play(edit self, slips: [Slip]) {
   if slips.first() is some(first) { @keep_in_step(first.time) }
   for slip in slips {
     node = @trestle.nodes[slip.joint]
-    strength = 0.012 * node.loudness * (slip.release / F64(node.beams.size)).sqrt()
+    strength = 0.022 * node.loudness * (slip.release / F64(node.beams.size)).sqrt()
     blow = Blow { time: max(samples(slip.time) + @lead, @now), strength }
     for id in node.beams { @resonators[id].strike(blow) }
   }
