@@ -1,0 +1,25 @@
+// The picture of the coaster.
+import browser
+import ./park
+import ./picture/backdrop { Backdrop }
+import ./picture/scene
+
+pub view Stage() {
+  <div class="stage">
+    <Backdrop/>
+    <canvas
+      id="coaster"
+      role="img"
+      aria-label="A wooden roller coaster at dusk"
+      on.mount={await animate(element)}
+    ></canvas>
+  </div>
+}
+
+fn animate(canvas: HTMLCanvasElement) {
+  pen = canvas.get_context("2d") else return
+  loop {
+    scene.paint(pen, park.coaster)
+    _ = await Window.next_frame()
+  }
+}
