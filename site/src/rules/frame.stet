@@ -1,6 +1,6 @@
 // The trestle as springs and masses, through which a load spreads from one beam to the next.
 import ./trestle { Trestle }
-import ./vector { Vector }
+import ./vector { Vector, Vectors }
 
 const node_kilograms = 40.0
 
@@ -8,17 +8,18 @@ const node_kilograms = 40.0
 const air_drag = 2.2
 const beam_viscosity = 0.004
 
-type Mass {
-  offset: Vector = Vector {},
-  velocity: Vector = Vector {},
-  force: Vector = Vector {},
-  // What the beams that end here are handing on to those that begin here.
-  handed_on: Vector = Vector {},
-}
-
 type Spring { from: Size, to: Size, direction: Vector, stiffness: F64 }
 
-pub type Frame { masses: List<Mass>, springs: List<Spring>, footings: List<Size> }
+pub type Frame {
+  springs: List<Spring>,
+  footings: List<Size>,
+  // Each of these has a vector for every node.
+  offsets: Vectors,
+  velocities: Vectors,
+  forces: Vectors,
+  // What the beams that end at a node are handing on to those that begin there.
+  handed_on: Vectors,
+}
 
 pub fn Frame.new(trestle: Trestle) -> Frame {
   springs = trestle.beams.map(beam => {
@@ -32,41 +33,40 @@ pub fn Frame.new(trestle: Trestle) -> Frame {
     if node.tier == 0 { footings.push(id) }
   }
 
-  Frame { masses: List.filled(trestle.nodes.size, Mass {}), springs, footings }
+  zeros = Vectors(trestle.nodes.size)
+  Frame { springs, footings, offsets: zeros, velocities: zeros, forces: zeros, handed_on: zeros }
 }
 
 // How far a node has moved from where it was built.
-pub fn Frame.offset(self, node: Size) -> Vector { @masses[node].offset }
-pub fn Frame.force_through(self, node: Size) -> Vector { @masses[node].handed_on }
+pub fn Frame.offset(self, node: Size) -> Vector { @offsets.get(node) }
+pub fn Frame.force_through(self, node: Size) -> Vector { @handed_on.get(node) }
 
 // A beam's tension in newtons, which is negative if it's being squeezed.
 pub fn Frame.tension(self, beam: Size) -> F64 {
-  spring = @springs[beam]
-  spring.stiffness * (@masses[spring.to].offset - @masses[spring.from].offset).dot(spring.direction)
+  @springs[beam].stiffness * @springs[beam].stretch(@offsets)
 }
 
 // Adds a force from outside, which lasts for the next step only.
-pub fn Frame.push(edit self, node: Size, force: Vector) { @masses[node].force += force }
+pub fn Frame.push(edit self, node: Size, force: Vector) { @forces.add(node, force) }
 
 pub fn Frame.step(edit self, seconds: F64) {
-  for edit mass in @masses { mass.handed_on = Vector {} }
+  @handed_on.clear()
   for spring in @springs {
-    pull = spring.pull(@masses[spring.from], @masses[spring.to])
-    @masses[spring.from].force += pull
-    @masses[spring.to].force -= pull
-    @masses[spring.to].handed_on += pull
+    stretch = spring.stretch(@offsets) + beam_viscosity * spring.stretch(@velocities)
+    pull = spring.direction * (spring.stiffness * stretch)
+    @forces.add(spring.from, pull)
+    @handed_on.add(spring.to, pull)
   }
 
-  for footing in @footings { @masses[footing].force = Vector {} }
-  for edit mass in @masses {
-    mass.velocity += (mass.force / node_kilograms - mass.velocity * air_drag) * seconds
-    mass.offset += mass.velocity * seconds
-    mass.force = Vector {}
-  }
+  @forces.add_scaled(@handed_on, -1.0)
+  @forces.add_scaled(@velocities, -air_drag * node_kilograms)
+  for footing in @footings { @forces.set(footing, Vector {}) }
+  @velocities.add_scaled(@forces, seconds / node_kilograms)
+  @offsets.add_scaled(@velocities, seconds)
+  @forces.clear()
 }
 
-fn Spring.pull(self, from: Mass, to: Mass) -> Vector {
-  stretch = (to.offset - from.offset).dot(@direction)
-  stretching = (to.velocity - from.velocity).dot(@direction)
-  @direction * (@stiffness * (stretch + beam_viscosity * stretching))
+// How much these movements of its two ends would lengthen it.
+fn Spring.stretch(self, movements: Vectors) -> F64 {
+  (movements.get(@to) - movements.get(@from)).dot(@direction)
 }
