@@ -19,7 +19,7 @@ pub view Stage() {
 fn animate(canvas: HTMLCanvasElement) {
   pen = canvas.get_context("2d") else return
   loop {
-    scene.paint(pen, park.coaster)
+    scene.paint(pen, park.coaster, park.lamps)
     _ = await Window.next_frame()
   }
 }

@@ -1,16 +1,19 @@
 // Paints everything that moves, on a clear canvas in front of the backdrop.
 import browser
 import ../rules/coaster { Coaster }
+import ../rules/lamps { Lamps }
 import ./cars
 import ./layout
+import ./lights
 import ./shapes { Pen }
 import ./timbers
 
-pub fn paint(pen: Pen, coaster: Coaster) {
+pub fn paint(pen: Pen, coaster: Coaster, lamps: Lamps) {
   clear(pen)
   places = List.filled_by(coaster.trestle.nodes.size, id => layout.node(coaster, id))
   timbers.paint(pen, coaster, places)
   cars.paint(pen, coaster)
+  lights.paint(pen, coaster.trestle, lamps, places)
 }
 
 // This also gives the canvas as many pixels as it has on the screen, so that lines stay sharp.
