@@ -40,3 +40,15 @@ button.primary { min-width: 10.5em; background: var(--amber); color: #2a1a08 }
   -webkit-user-select: none;
 }
 .stage > * { position: absolute; inset: 0; width: 100%; height: 100% }
+
+/* A touch on the sky falls through, so it can still scroll the page. */
+#handles { pointer-events: none; touch-action: none }
+.handle { fill: transparent; cursor: grab; pointer-events: all; outline: none }
+#handles:active { cursor: grabbing }
+.handle:focus-visible { stroke: #8fe3ff; stroke-width: 3 }
+.ring { stroke: #8fe3ff; stroke-width: 1.5 }
+.rope, .hint { pointer-events: none; fill: var(--cream); text-anchor: middle; font-size: 17px }
+.rope line { stroke: var(--cream); stroke-width: 2; stroke-dasharray: 6 4 }
+.rope text { paint-order: stroke; stroke: var(--night); stroke-width: 5; font-weight: 600 }
+.hint { font-family: var(--font-heading); font-style: italic; font-size: 19px }
+.hint path { fill: none; stroke: var(--cream); stroke-width: 1.5; stroke-linecap: round }

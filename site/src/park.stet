@@ -1,9 +1,13 @@
 // The coaster that's on the page, and everything that can be done to it.
-import ./rules/coaster { Coaster }
+import ./rules/coaster { Coaster, Lean }
 import ./rules/lamps { Lamps }
+import ./rules/vector { Vector }
 
 pub var coaster = Coaster(1927)
 pub var lamps = Lamps(@coaster.joints.size)
+
+// The joint that was last taken hold of.
+pub var chosen: Size = @coaster.trestle.nearest(@coaster.trestle.track.summit())
 
 pub live is_riding = @coaster.train.drive is :riding(_)
 
@@ -26,3 +30,13 @@ fn advance(milliseconds: Size) {
 pub fn toggle_ride() {
   if @is_riding { @coaster.train.brake() } else { @coaster.train.dispatch() }
 }
+
+pub fn tow(to: F64) { @coaster.train.tow(to) }
+
+pub fn choose(joint: Size) {
+  stop_leaning()
+  @chosen = joint
+}
+
+pub fn lean(reach: Vector) { @coaster.lean = Lean { node: @chosen, reach } }
+pub fn stop_leaning() { @coaster.lean = none }

@@ -1,5 +1,6 @@
 // The picture of the coaster.
 import browser
+import ./handles { Handles }
 import ./park
 import ./picture/backdrop { Backdrop }
 import ./picture/scene
@@ -13,6 +14,7 @@ pub view Stage() {
       aria-label="A wooden roller coaster at dusk"
       on.mount={await animate(element)}
     ></canvas>
+    <Handles/>
   </div>
 }
 

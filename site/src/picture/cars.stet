@@ -5,13 +5,11 @@ import ../rules/vector { Vector }
 import ./layout
 import ./shapes { Pen, disc, line, stroke }
 
-const car_meters = 2.2
 const shirts = ["#f4d9a6", "#7cc4c0", "#e9a23b", "#b9a3e3", "#f4efe6", "#8fb8e8"]
 
 pub fn paint(pen: Pen, coaster: Coaster) {
   thrill = (coaster.train.speed.abs() / 5.0 - 1.0).clamp(0.0, 1.0)
-  for car in 0..3 {
-    x = coaster.trestle.track.travel(coaster.train.x, F64(car - 1) * car_meters)
+  for car, x in layout.cars(coaster) {
     place = layout.rail(coaster, x)
     slope = layout.rail(coaster, x + 0.4) - layout.rail(coaster, x - 0.4)
     pen.save()

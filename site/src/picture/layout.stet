@@ -32,5 +32,17 @@ pub fn rail(coaster: Coaster, x: F64) -> Vector {
   from_meters(trestle.track.point(x) + offset)
 }
 
+// The x of each of the train's three cars, in meters.
+pub fn cars(coaster: Coaster) -> List<F64> {
+  [-2.2, 0.0, 2.2].map(along => coaster.trestle.track.travel(coaster.train.x, along))
+}
+
+pub fn car_middles(coaster: Coaster) -> List<Vector> {
+  cars(coaster).map(x => {
+    along = coaster.trestle.track.direction(x)
+    rail(coaster, x) - Vector { x: along.y, y: along.x } * 20.0
+  })
+}
+
 expect from_meters(Vector { x: 10.0, y: 2.0 }) == Vector { x: 240.0, y: 406.0 }
 expect to_meters(Vector { x: 240.0, y: 406.0 }) == Vector { x: 10.0, y: 2.0 }

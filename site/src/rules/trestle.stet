@@ -135,3 +135,15 @@ pub fn Trestle.nearest(self, point: Vector) -> Size {
 
   nearest
 }
+
+// The next node that can be leaned on, up, down or to one side. At an edge it's the same node.
+pub fn Trestle.neighbor(self, id: Size, way: Vector) -> Size {
+  node = @nodes[id]
+  if way.y > 0.0 { return min(id + 1, @tops[node.bent]) }
+  if way.y < 0.0 {
+    return if node.tier > 1 { id - 1 } else { id }
+  }
+
+  top = @tops[(node.bent + (if way.x > 0.0 { 1 } else { -1 })).clamp(0, bays)]
+  top - max(@nodes[top].tier - node.tier, 0)
+}

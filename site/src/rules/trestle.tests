@@ -31,3 +31,14 @@ test "the nearest node to a footing is one above the ground" {
   top = trestle.tops[12]
   expect trestle.nearest(trestle.nodes[top].at + Vector { x: 0.3, y: 0.2 }) == top
 }
+
+test "neighbors are a bent or a tier away, and stop at the edges" {
+  trestle = Trestle(1927)
+  var id = 1, visited = List<(Int, Int)>()
+  for (x, y) in [(-1, 0), (0, -1), (1, 0), (0, 1), (0, 1), (-1, 0), (0, -1)] {
+    id = trestle.neighbor(id, Vector { x: F64(x), y: F64(y) })
+    visited.push((trestle.nodes[id].bent, trestle.nodes[id].tier))
+  }
+
+  expect visited == [(0, 1), (0, 1), (1, 1), (1, 2), (1, 2), (0, 2), (0, 1)]
+}

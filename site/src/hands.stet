@@ -1,0 +1,98 @@
+// What the pointer and the keys do to the coaster. One finger can tow while another leans.
+import ./park
+import ./picture/layout
+import ./rules/vector { Vector }
+
+// The train can be picked up within this many units of the middle of a car.
+pub const car_radius = 30.0
+
+// A pointer has the train, and took it this many meters from its middle.
+data Tow { pointer: Int, offset: F64 }
+
+// A pointer has the chosen joint, and was here when it took hold.
+data Push { pointer: Int, start: Vector }
+
+var tow: Tow? = none
+var push: Push? = none
+
+// The picture points out each of these until it has been tried.
+pub var has_towed = false
+pub var has_leaned = false
+
+fn in_picture(event: PointerEvent) -> Vector {
+  Vector { x: event.x, y: event.y } * (layout.width / event.width)
+}
+
+pub fn grab(event: PointerEvent) {
+  if event.button != 0 { return }
+
+  point = in_picture(event)
+  meters = layout.to_meters(point)
+  if layout.car_middles(park.coaster).any(car => (car - point).length() <= car_radius) {
+    @tow = Tow { pointer: event.id, offset: meters.x - park.coaster.train.x }
+    @has_towed = true
+    park.tow(park.coaster.train.x)
+  } else {
+    @push = Push { pointer: event.id, start: meters }
+    park.choose(park.coaster.trestle.nearest(meters))
+  }
+}
+
+pub fn drag(event: PointerEvent) {
+  meters = layout.to_meters(in_picture(event))
+  if @tow is some(tow) and tow.pointer == event.id { park.tow(meters.x - tow.offset) }
+  if @push is some(push) and push.pointer == event.id {
+    @has_leaned = true
+    park.lean(meters - push.start)
+  }
+}
+
+// The train is heavy and lags behind the pointer, so it carries on to where it was let go.
+pub fn let_go(event: PointerEvent) {
+  if @tow?.pointer == event.id { @tow = none }
+  if @push?.pointer == event.id {
+    @push = none
+    park.stop_leaning()
+  }
+}
+
+// A button or a key that's let go in another window is never reported.
+task let_go_on_leaving {
+  loop {
+    await Window.wait_for(["blur"])
+    @tow = none
+    @push = none
+    park.stop_leaning()
+  }
+}
+
+table arrow(key: Str) -> Vector? {
+  "ArrowLeft"  => Vector { x: -1.0 }
+  "ArrowRight" => Vector { x: 1.0 }
+  "ArrowUp"    => Vector { y: 1.0 }
+  "ArrowDown"  => Vector { y: -1.0 }
+  else         => none
+}
+
+pub fn press_on_train(event: KeyEvent) {
+  way = arrow(event.key) else return
+  event.prevent_default()
+  @has_towed = true
+  park.tow(park.coaster.train.x + (way.x + way.y) * (if event.shift { 4.0 } else { 0.5 }))
+}
+
+pub fn press_on_joint(event: KeyEvent) {
+  if event.key == " " {
+    event.prevent_default()
+    @has_leaned = true
+    park.lean(Vector { x: 7.0 })
+  } else if arrow(event.key) is some(way) {
+    event.prevent_default()
+    park.choose(park.coaster.trestle.neighbor(park.chosen, way))
+  }
+}
+
+// Ends a lean that Space began, and leaves a pointer's alone.
+pub fn lift_key() {
+  if @push is none { park.stop_leaning() }
+}

@@ -1,0 +1,88 @@
+import test_tabs { css, wait }
+import ./helpers { handles, number, open_park, pull_chosen, ring, train_x }
+
+with test_tabs
+
+test "the train follows a drag from where it was picked up, and ignores the pointer afterward" {
+  set_time_limit(120s)
+  tab = open_park()
+  expect tab.texts(css(".hint")) == ["Drag the train", "Pull on any timber"]
+  tab.point_at(handles, 80.0, 365.0)
+  tab.pointer_down()
+  tab.point_at(handles, 200.0, 100.0)
+  tab.pointer_up()
+  tab.point_at(handles, 900.0, 400.0)
+  wait(4s)
+  expect train_x(tab) == 10.0 and tab.texts(css(".hint")) == ["Pull on any timber"]
+}
+
+test "catching the train ends its ride" {
+  set_time_limit(120s)
+  tab = open_park()
+  tab.click("Send the train")
+  tab.point_at(handles, 130.0, 360.0)
+  tab.pointer_down()
+  wait(1s)
+  expect train_x(tab) < 4.5 and tab.is_visible("Send the train")
+}
+
+test "the frame leans while it's pulled, and swings back when it's let go" {
+  set_time_limit(120s)
+  tab = open_park()
+  upright = number(tab, ring, "cx")
+  pull_chosen(tab, 180.0)
+  wait(2s)
+
+  // A reach of 9 m gives 28 kN × 9 / √(9² + 12²).
+  expect tab.texts(css(".rope")) == ["16.8 kN"]
+  expect number(tab, ring, "cx") > upright + 7.0
+  tab.pointer_up()
+  wait(3s)
+  expect tab.count(css(".rope")) == 0 and number(tab, ring, "cx").is_near(upright, 0.5)
+}
+
+test "a drag across the sky moves nothing" {
+  set_time_limit(120s)
+  tab = open_park()
+  tab.point_at(css("#coaster"), 560.0, 180.0)
+  tab.pointer_down()
+  tab.point_at(handles, 400.0, 300.0)
+  expect tab.count(css(".rope")) == 0 and tab.is_visible("Pull on any timber")
+}
+
+test "one finger tows while another leans, and an interruption lets go of the frame" {
+  set_time_limit(120s)
+  tab = open_park()
+  tab.finger_down(handles, 120.0, 360.0)
+  tab.finger_down(handles, 780.0, 300.0, finger: 2)
+  tab.finger_move(handles, 160.0, 360.0)
+  tab.finger_move(handles, 680.0, 300.0, finger: 2)
+  tab.finger_up()
+  wait(2s)
+  expect train_x(tab) == 6.0 and tab.texts(css(".rope")) == ["10.8 kN"]
+  tab.cancel_touch()
+  expect tab.count(css(".rope")) == 0
+}
+
+test "the arrow keys inch the train along, and Shift hurries it" {
+  set_time_limit(120s)
+  tab = open_park()
+  tab.press_in(css("[aria-label=Train]"), "shift+right")
+  wait(3s)
+  expect train_x(tab) == 8.0
+  tab.press("left")
+  wait(2s)
+  expect train_x(tab) == 7.5
+}
+
+test "the arrows choose a joint, and Space leans on it until it's let go or the focus leaves" {
+  set_time_limit(120s)
+  tab = open_park()
+  top = number(tab, ring, "cy")
+  tab.press_in(ring, "down")
+  expect number(tab, ring, "cy") > top + 15.0
+  tab.key_down("space")
+  expect tab.count(css(".rope")) == 1
+  each(tab.key_up("space"), tab.focus("Send the train"))
+  expect tab.count(css(".rope")) == 0
+}

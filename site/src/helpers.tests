@@ -1,0 +1,27 @@
+import test_tabs { BrowserTab, css, open_tab, wait }
+
+pub const handles = css("#handles")
+pub const ring = css(".ring")
+
+// At this width, one unit of the picture is one pixel.
+pub fn open_park(address: Str = "/") -> BrowserTab {
+  tab = open_tab(address)
+  tab.resize(1400, 1200)
+  tab.set_frame_rate(20)
+  wait(100ms)
+  tab
+}
+
+pub fn number(tab: BrowserTab, target: Str, attribute: Str) -> F64 {
+  tab.attribute(target, attribute)?.to_float() else panic("{attribute} is a number")
+}
+
+pub fn train_x(tab: BrowserTab) -> F64 { number(tab, css("[aria-label=Train]"), "aria-valuenow") }
+
+// Takes hold of the chosen joint, draws it this many pixels to the right, and doesn't let go.
+pub fn pull_chosen(tab: BrowserTab, pixels: F64) {
+  (x, y) = (number(tab, ring, "cx"), number(tab, ring, "cy"))
+  tab.point_at(handles, x, y)
+  tab.pointer_down()
+  tab.point_at(handles, x + pixels, y)
+}
