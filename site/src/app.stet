@@ -1,8 +1,17 @@
+import icons { Icon }
 import ./park
+import ./speaker
 import ./stage { Stage }
 
 view Page() {
-  <main class="dark">
+  // A mouse may start the sound as it presses, but a finger only as it lifts.
+  <main
+    class="dark"
+    on.pointerdown={if not event.touch { speaker.wake() }}
+    on.pointerup={speaker.wake()}
+    on.click={speaker.wake()}
+    on.keydown={speaker.wake()}
+  >
     <header class="marquee">
       <h1>"The Groaning Coaster"</h1>
       <p>"Drag the train, or lean on the timbers. Go slowly for ticks, and faster for a groan."</p>
@@ -10,7 +19,14 @@ view Page() {
         <button class="primary" on.click={park.toggle_ride()}>
           if park.is_riding { "Pull the brake" } else { "Send the train" }
         </button>
+        <button on.click={speaker.toggle_mute()}>
+          <Icon name={if speaker.is_muted { icons.volume_x } else { icons.volume_2 }}/>
+          if speaker.is_muted { "Unmute" } else { "Mute" }
+        </button>
       </div>
+      if speaker.is_unavailable {
+        <p role="alert">"This browser won't play the sound, but the joints still light up."</p>
+      }
     </header>
     <Stage/>
   </main>

@@ -2,6 +2,7 @@
 import ./rules/coaster { Coaster, Lean }
 import ./rules/lamps { Lamps }
 import ./rules/vector { Vector }
+import ./speaker
 
 pub var coaster = Coaster(1927)
 pub var lamps = Lamps(@coaster.joints.size)
@@ -24,7 +25,8 @@ task run {
 
 fn advance(milliseconds: Size) {
   slips = @coaster.advance(milliseconds)
-  @lamps.advance(slips, @coaster.seconds())
+  speaker.play(slips)
+  @lamps.advance(slips, @coaster.seconds() - speaker.lag())
 }
 
 pub fn toggle_ride() {

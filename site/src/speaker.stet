@@ -1,0 +1,95 @@
+// Carries slips to the synthesizer, which runs on the browser's audio thread.
+import browser
+import sound
+import ./rules/echo
+import ./rules/joint { Slip }
+import ./rules/resonator { sample_rate }
+import ./rules/synth { Synth }
+import ./rules/timber { Lumber }
+import ./park
+
+// A painted frame takes about this many seconds to reach the eye.
+const screen_latency = 0.03
+
+// A browser allows sound only after a click or a key press, so this is made at the first one.
+var audio: AudioContext? = none
+var is_playing = false
+var unsent = List<Slip>()
+
+pub var is_muted = false
+pub var is_unavailable = false
+
+pub fn wake() {
+  if @audio is none and not @is_unavailable {
+    @audio = open_audio()
+    @is_unavailable = @audio is none
+  }
+
+  if @audio is some(context) and context.state != :running { resume(context) }
+}
+
+fn open_audio() -> AudioContext? {
+  if not window.supports("AudioContext") { return none }
+  AudioContext(sample_rate: sample_rate) catch _ { return none }
+}
+
+// A request that comes too early never ends, so it mustn't hold up the next one.
+action resume(context: AudioContext) {
+  overlap if running
+
+  await context.resume() catch _ { @is_unavailable = true }
+}
+
+pub fn toggle_mute() { @is_muted = not @is_muted }
+
+pub fn play(slips: [Slip]) {
+  if slips.is_empty() or @is_muted { return }
+  if @is_playing and @audio?.state == :running { @unsent.extend(slips) }
+}
+
+// How many seconds a slip's light has to wait, to be seen as it's heard.
+pub fn lag() -> F64 {
+  context = @audio else return 0.0
+  device = if context.supports("outputLatency") { context.output_latency } else { 0.0 }
+  synth.delay + context.base_latency + device - screen_latency
+}
+
+task synthesize {
+  run while @audio is not none
+
+  context = @audio else return
+  trestle = park.coaster.trestle
+  first_lumber = park.coaster.lumber
+  kept = await sound.keep(context, () => Synth(trestle, first_lumber), Synth.fill, channels: 2)
+  var (node, player) = kept else {
+    @is_unavailable = true
+    return
+  }
+
+  connect(node, context)
+  @is_playing = true
+  var tuned_to: Lumber = first_lumber
+  loop {
+    await until not @unsent.is_empty()
+    slips = replace(edit @unsent, [])
+    lumber = park.coaster.lumber
+    needs_tuning = lumber != tuned_to
+    tuned_to = lumber
+    await player.run((edit it) => {
+      if needs_tuning { it.tune(lumber) }
+      it.play(slips)
+    })
+  }
+}
+
+fn connect(node: AudioNode, context: AudioContext) {
+  response = AudioBuffer(length: echo.size, number_of_channels: 2, sample_rate: sample_rate)
+  for ear in 0..2 {
+    response.copy_to_channel(Float32Array(echo.response(ear)), ear)
+  }
+
+  fairground = ConvolverNode(context, buffer: response, disable_normalization: true)
+  node.connect(context.destination)
+  node.connect(fairground)
+  fairground.connect(context.destination)
+}
