@@ -52,3 +52,29 @@ button.primary { min-width: 10.5em; background: var(--amber); color: #2a1a08 }
 .rope text { paint-order: stroke; stroke: var(--night); stroke-width: 5; font-weight: 600 }
 .hint { font-family: var(--font-heading); font-style: italic; font-size: 19px }
 .hint path { fill: none; stroke: var(--cream); stroke-width: 1.5; stroke-linecap: round }
+
+.bench { display: grid; grid-template-columns: 4fr 6fr 5fr; gap: 1rem; padding: 0 1.25rem 1rem }
+.bench section {
+  display: flex;
+  flex-direction: column;
+  gap: 0.55rem;
+  min-width: 0;
+  padding: 0.8rem 1rem;
+  border: 1px solid var(--rule);
+  border-radius: 10px;
+  background: var(--panel);
+  font-variant-numeric: tabular-nums;
+}
+.bench header { display: flex; align-items: baseline; justify-content: space-between; gap: 0.5rem }
+.bench h2 { font-size: 1.2rem; margin: 0; white-space: nowrap }
+.bench p, .bench small { margin: 0; color: var(--faint) }
+.bench strong { color: var(--cream) }
+
+.ticking { color: var(--cream) }
+.creaking { color: var(--amber) }
+.groaning { color: #ff8352 }
+.tape { position: relative; flex: 1; min-height: 11rem; border-radius: 6px; background: var(--night) }
+.tape canvas { position: absolute; inset: 0; width: 100%; height: 100% }
+.band { position: absolute; left: 0; right: 0; padding: 0.2rem 0.5rem; font-size: 0.75rem }
+.band + .band { border-top: 1px dashed var(--rule) }
+.band span { color: var(--faint) }

@@ -2,6 +2,7 @@ import icons { Icon }
 import ./park
 import ./speaker
 import ./stage { Stage }
+import ./tape { Tape }
 
 view Page() {
   // A mouse may start the sound as it presses, but a finger only as it lifts.
@@ -29,5 +30,8 @@ view Page() {
       }
     </header>
     <Stage/>
+    <div class="bench">
+      <Tape/>
+    </div>
   </main>
 }

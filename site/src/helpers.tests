@@ -25,3 +25,11 @@ pub fn pull_chosen(tab: BrowserTab, pixels: F64) {
   tab.pointer_down()
   tab.point_at(handles, x + pixels, y)
 }
+
+// The number that an element's text begins with.
+pub fn figure(tab: BrowserTab, selector: Str) -> F64 {
+  (first, _) = tab.texts(css(selector))[0].cut(' ')
+  first.replace(",", "").to_float() else panic("{selector} begins with a number")
+}
+
+pub fn slip_count(tab: BrowserTab) -> F64 { figure(tab, "#tally") }
