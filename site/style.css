@@ -78,3 +78,24 @@ button.primary { min-width: 10.5em; background: var(--amber); color: #2a1a08 }
 .band { position: absolute; left: 0; right: 0; padding: 0.2rem 0.5rem; font-size: 0.75rem }
 .band + .band { border-top: 1px dashed var(--rule) }
 .band span { color: var(--faint) }
+
+.dial { display: grid; grid-template-columns: 4.6rem 1fr 4.8rem; align-items: center; gap: 0.5rem; margin: 0 }
+.dial > * { grid-column: auto }
+.dial input { min-width: 0; min-height: 1.5rem; height: 1.5rem; accent-color: var(--amber) }
+.dial > span { color: var(--faint); font-weight: 400; text-align: right; white-space: nowrap }
+
+.chosen::before {
+  content: "";
+  display: inline-block;
+  width: 0.75em;
+  height: 0.75em;
+  margin-right: 0.4em;
+  border: 2px solid #8fe3ff;
+  border-radius: 50%;
+}
+.gauge { display: grid; grid-template-columns: 6.4rem 1fr 6.2rem; align-items: center; gap: 0.4rem; white-space: nowrap }
+.gauge p:last-child { text-align: right }
+.bar { height: 0.7rem; border-right: 3px solid var(--cream); background: var(--night) }
+.bar div { height: 100%; background: #f2603c }
+.bench .beams { height: 11.6rem; border: 0; background: none; --background: var(--panel); --row-background: var(--panel) }
+.beams :is(th, td) { height: 1.25rem; padding: 0 0.3rem; border: 0; background: var(--panel); font-size: 0.8rem; line-height: 1.2 }

@@ -1,4 +1,5 @@
 import icons { Icon }
+import ./inspector { Inspector }
 import ./park
 import ./speaker
 import ./stage { Stage }
@@ -32,6 +33,7 @@ view Page() {
     <Stage/>
     <div class="bench">
       <Tape/>
+      <Inspector/>
     </div>
   </main>
 }

@@ -1,6 +1,7 @@
 // The coaster that's on the page, and everything that can be done to it.
 import ./rules/coaster { Coaster, Lean }
 import ./rules/lamps { Lamps }
+import ./rules/timber { Percent }
 import ./rules/vector { Vector }
 import ./speaker
 
@@ -8,7 +9,7 @@ pub var coaster = Coaster(1927)
 pub var lamps = Lamps(@coaster.joints.size)
 
 // The joint that was last taken hold of.
-pub var chosen: Size = @coaster.trestle.nearest(@coaster.trestle.track.summit())
+pub var chosen: Size = @coaster.trestle.showpiece()
 
 pub live is_riding = @coaster.train.drive is :riding(_)
 
@@ -42,3 +43,5 @@ pub fn choose(joint: Size) {
 
 pub fn lean(reach: Vector) { @coaster.lean = Lean { node: @chosen, reach } }
 pub fn stop_leaning() { @coaster.lean = none }
+
+pub fn tighten_chosen(tightness: Percent) { @coaster.tighten(@chosen, tightness) }

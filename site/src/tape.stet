@@ -7,7 +7,7 @@ import ./rules/lamps { Voice }
 import ./rules/vector { Vector }
 
 const width = 900.0
-const height = 400.0
+const height = 500.0
 const pixels_a_second = 150.0
 
 pub view Tape() {

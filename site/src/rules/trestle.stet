@@ -147,3 +147,14 @@ pub fn Trestle.neighbor(self, id: Size, way: Vector) -> Size {
   top = @tops[(node.bent + (if way.x > 0.0 { 1 } else { -1 })).clamp(0, bays)]
   top - max(@nodes[top].tier - node.tier, 0)
 }
+
+// A joint that's sure to creak, which is the loosest in the bent under the summit.
+pub fn Trestle.showpiece(self) -> Size {
+  var loosest = @nearest(@track.summit())
+  for id, node in @nodes {
+    rival = @nodes[loosest]
+    if node.bent == rival.bent and node.usual_grip < rival.usual_grip { loosest = id }
+  }
+
+  loosest
+}
