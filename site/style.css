@@ -99,3 +99,8 @@ button.primary { min-width: 10.5em; background: var(--amber); color: #2a1a08 }
 .bar div { height: 100%; background: #f2603c }
 .bench .beams { height: 11.6rem; border: 0; background: none; --background: var(--panel); --row-background: var(--panel) }
 .beams :is(th, td) { height: 1.25rem; padding: 0 0.3rem; border: 0; background: var(--panel); font-size: 0.8rem; line-height: 1.2 }
+
+.dial + small { margin-top: -0.5rem }
+.choice { display: grid; grid-template-columns: 4.6rem 1fr; align-items: center; gap: 0.5rem }
+.choice .segmented { display: flex; width: auto }
+.choice .segmented button { flex: 1 }

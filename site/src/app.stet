@@ -4,6 +4,7 @@ import ./park
 import ./speaker
 import ./stage { Stage }
 import ./tape { Tape }
+import ./workshop { Workshop }
 
 view Page() {
   // A mouse may start the sound as it presses, but a finger only as it lifts.
@@ -32,6 +33,7 @@ view Page() {
     </header>
     <Stage/>
     <div class="bench">
+      <Workshop/>
       <Tape/>
       <Inspector/>
     </div>

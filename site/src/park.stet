@@ -1,7 +1,8 @@
 // The coaster that's on the page, and everything that can be done to it.
+import ./rules/bolt
 import ./rules/coaster { Coaster, Lean }
 import ./rules/lamps { Lamps }
-import ./rules/timber { Percent }
+import ./rules/timber { Percent, Wood }
 import ./rules/vector { Vector }
 import ./speaker
 
@@ -10,6 +11,9 @@ pub var lamps = Lamps(@coaster.joints.size)
 
 // The joint that was last taken hold of.
 pub var chosen: Size = @coaster.trestle.showpiece()
+
+// How tight the bolts were when they were last all turned together.
+pub var tightness: Percent = bolt.usual_tightness
 
 pub live is_riding = @coaster.train.drive is :riding(_)
 
@@ -44,4 +48,12 @@ pub fn choose(joint: Size) {
 pub fn lean(reach: Vector) { @coaster.lean = Lean { node: @chosen, reach } }
 pub fn stop_leaning() { @coaster.lean = none }
 
-pub fn tighten_chosen(tightness: Percent) { @coaster.tighten(@chosen, tightness) }
+pub fn tighten_chosen(percent: Percent) { @coaster.tighten(@chosen, percent) }
+
+pub fn tighten_all(percent: Percent) {
+  @tightness = percent
+  @coaster.tighten_all(percent)
+}
+
+pub fn soak(wetness: Percent) { @coaster.lumber.wetness = wetness }
+pub fn use_wood(wood: Wood) { @coaster.lumber.wood = wood }

@@ -6,7 +6,7 @@ const stars = scatter(70, seed: 3)
 const trees = scatter(90, seed: 8)
 
 // Three numbers from 0 to 1 for each thing, to place it and size it by.
-fn scatter(count: Size, seed: Int) -> List<(F64, F64, F64)> {
+pub fn scatter(count: Size, seed: Int) -> List<(F64, F64, F64)> {
   var rng = random.new(seed)
   List.filled_by(count, _ => (rng.float(), rng.float(), rng.float()))
 }

@@ -7,12 +7,14 @@ import ./layout
 import ./lights
 import ./shapes { Pen }
 import ./timbers
+import ./weather
 
 pub fn paint(pen: Pen, coaster: Coaster, lamps: Lamps) {
   clear(pen)
   places = List.filled_by(coaster.trestle.nodes.size, id => layout.node(coaster, id))
   timbers.paint(pen, coaster, places)
   cars.paint(pen, coaster)
+  weather.paint(pen, coaster)
   lights.paint(pen, coaster.trestle, lamps, places)
 }
 

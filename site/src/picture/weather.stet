@@ -1,0 +1,27 @@
+// Paints the weather. It makes no sound of its own.
+import browser
+import ../rules/coaster { Coaster }
+import ../rules/vector { Vector }
+import ./backdrop { scatter }
+import ./layout
+import ./shapes { Pen, line, stroke }
+
+const drops = scatter(200, seed: 5)
+
+pub fn paint(pen: Pen, coaster: Coaster) {
+  for (x, y, nearness) in drops[..2 * coaster.lumber.wetness] {
+    velocity = Vector { x: 40.0, y: 420.0 } * (1.0 + nearness)
+    place = drift(x, y, velocity * coaster.seconds())
+    line(pen, place, place + velocity * 0.025)
+  }
+
+  stroke(pen, "#b4cdf055", 1.0)
+}
+
+// Whatever leaves one side of the picture comes in at the other.
+fn drift(x: F64, y: F64, by: Vector) -> Vector {
+  Vector {
+    x: (x * layout.width + by.x).floor_mod(layout.width),
+    y: (y * layout.height + by.y).floor_mod(layout.height) - 45.0,
+  }
+}

@@ -1,0 +1,47 @@
+import test_tabs { css, wait }
+import ./helpers { figure, open_park, pull_chosen, ring, slip_count }
+
+with test_tabs
+
+const highest_pitch = ".beams tbody tr:last-child > :last-child"
+
+test "soaking lowers the pitch by a quarter and swells the joints, without a sound" {
+  set_time_limit(120s)
+  tab = open_park()
+  (pitch, grip) = (figure(tab, highest_pitch), figure(tab, "#grip"))
+  tab.type("Soak", "100")
+  wait(2s)
+  expect figure(tab, highest_pitch).is_near(0.75 * pitch, 0.1)
+  expect figure(tab, "#grip").is_near(1.4 * grip, 0.02)
+  expect tab.is_visible("100% wet") and slip_count(tab) == 0.0
+}
+
+test "oak rings lower than pine, and spruce higher" {
+  tab = open_park()
+  pine = figure(tab, highest_pitch)
+  tab.click("Oak")
+  expect figure(tab, highest_pitch).is_near(pine * 36.0 / 46.0, 0.1)
+  tab.click("Spruce")
+  expect figure(tab, highest_pitch).is_near(pine * 58.0 / 46.0, 0.12)
+  expect tab.texts(css("[aria-pressed=true]")) == ["Spruce"]
+}
+
+test "turning all the bolts takes in one that was turned by itself" {
+  tab = open_park()
+  tab.type("This bolt", "5")
+  tab.type("All bolts", "80")
+  expect tab.value("This bolt") == "80"
+  tab.press_in(ring, "left")
+  expect tab.value("This bolt") == "80"
+}
+
+test "a push that tight bolts hold makes loose ones slip" {
+  set_time_limit(120s)
+  (tightness, holds) = each(("100", true), ("0", false))
+  tab = open_park()
+  tab.type("All bolts", tightness)
+  wait(1500ms)
+  pull_chosen(tab, 12.0)
+  wait(1s)
+  expect (slip_count(tab) == 0.0) == holds
+}
