@@ -56,4 +56,5 @@ pub fn tighten_all(percent: Percent) {
 }
 
 pub fn soak(wetness: Percent) { @coaster.lumber.wetness = wetness }
+pub fn blow(strength: Percent) { @coaster.wind = strength }
 pub fn use_wood(wood: Wood) { @coaster.lumber.wood = wood }

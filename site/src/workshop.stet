@@ -15,6 +15,8 @@ pub view Workshop() {
     <small>"Loose joints chatter. Tight ones hold, then crack."</small>
     <Dial label="Soak" unit="wet" percent={park.coaster.lumber.wetness} on.turn={park.soak(value)}/>
     <small>"Wet wood swells, and rings lower and duller."</small>
+    <Dial label="Wind" unit="gale" percent={park.coaster.wind} on.turn={park.blow(value)}/>
+    <small>"Sit back, and let the gusts do the leaning."</small>
     <div class="choice">
       "Timber"
       <div class="segmented" role="group" aria-label="Timber">

@@ -45,3 +45,11 @@ test "a push that tight bolts hold makes loose ones slip" {
   wait(1s)
   expect (slip_count(tab) == 0.0) == holds
 }
+
+test "the wind makes it creak with nobody touching it" {
+  set_time_limit(120s)
+  tab = open_park()
+  tab.type("Wind", "90")
+  wait(1s)
+  expect slip_count(tab) > 0.0
+}

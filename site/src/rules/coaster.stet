@@ -6,6 +6,7 @@ import ./timber { Lumber, Percent }
 import ./train { Train }
 import ./trestle { Seed, Trestle }
 import ./vector { Vector }
+import ./wind
 
 // Time passes in steps of a millisecond.
 const step_seconds = 0.001
@@ -35,6 +36,7 @@ pub type Coaster {
   pub train: Train = Train(),
   pub lumber: Lumber = Lumber {},
   pub lean: Lean? = none,
+  pub wind: Percent = 0,
   steps: Int = 0,
 }
 
@@ -96,6 +98,10 @@ fn Coaster.move_frame(edit self) {
     half = Vector { y: -@train.weight_a_meter((from + to) / 2.0) * (to - from) / 2.0 }
     @frame.push(left, half)
     @frame.push(right, half)
+  }
+
+  for top in @trestle.tops {
+    @frame.push(top, wind.push(@wind, @trestle.nodes[top].at, @seconds()))
   }
 
   if @lean is some(lean) { @frame.push(lean.node, lean.force()) }

@@ -69,7 +69,14 @@ test "tight bolts and swollen wood slip less, and loose bolts more" {
   expect counts[0] > counts[1] > counts[2] > counts[3] > 0
 }
 
-type Move = tow(u8) | ride | lean(u8, i8, i8) | let_go | tighten(Percent) | soak(Percent)
+type Move =
+  | tow(u8)
+  | ride
+  | lean(u8, i8, i8)
+  | let_go
+  | tighten(Percent)
+  | soak(Percent)
+  | blow(Percent)
 
 test "whatever is done to it, the frame stands and the counts add up" (
   seed: Seed,
@@ -87,6 +94,7 @@ test "whatever is done to it, the frame stands and the counts add up" (
       :let_go => coaster.lean = none
       :tighten(tightness) => coaster.tighten_all(tightness)
       :soak(wetness) => coaster.lumber.wetness = wetness
+      :blow(strength) => coaster.wind = strength
     }
 
     start = coaster.seconds()
@@ -96,4 +104,14 @@ test "whatever is done to it, the frame stands and the counts add up" (
     expect coaster.slip_count() == heard
     for node in 0..coaster.joints.size { expect coaster.frame.offset(node).length() < 3.0 }
   }
+}
+
+test "a breeze keeps it ticking, and a gale makes it groan" {
+  var breeze = Coaster(1927), gale = Coaster(1927)
+  breeze.wind = 35
+  gale.wind = 100
+  _ = (breeze.advance(10_000), gale.advance(10_000))
+  (ticks, groans) = (breeze.advance(15_000), gale.advance(15_000))
+  expect ticks.size > 15 and ticks.count(slip => slip.gap < 0.025) == 0
+  expect groans.count(slip => slip.gap < 0.025) > 50
 }
