@@ -104,3 +104,6 @@ button.primary { min-width: 10.5em; background: var(--amber); color: #2a1a08 }
 .choice { display: grid; grid-template-columns: 4.6rem 1fr; align-items: center; gap: 0.5rem }
 .choice .segmented { display: flex; width: auto }
 .choice .segmented button { flex: 1 }
+.seed { display: grid; grid-template-columns: 4.6rem minmax(4rem, 1fr) auto; align-items: center; gap: 0.5rem }
+.seed input { min-width: 0 }
+.seed small { grid-column: 1 / -1 }

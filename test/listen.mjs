@@ -88,6 +88,10 @@ async function listen() {
   await expect("a ride is heard", "loudness() > 0.05");
   await click("Mute");
   await expect("a muted ride is silent", `loudness() < 1e-5 && !!button("Pull the brake")`);
+  await click("Build another");
+  await click("Unmute");
+  await click("Send the train");
+  await expect("another coaster is heard too", "loudness() > 0.05");
 }
 
 try {

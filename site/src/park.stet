@@ -1,12 +1,19 @@
 // The coaster that's on the page, and everything that can be done to it.
+import router
 import ./rules/bolt
 import ./rules/coaster { Coaster, Lean }
 import ./rules/lamps { Lamps }
 import ./rules/timber { Percent, Wood }
+import ./rules/trestle { Seed, read_seed }
 import ./rules/vector { Vector }
 import ./speaker
 
-pub var coaster = Coaster(1927)
+const first_seed: Seed = 1927
+
+// The seed lives in the address, so a coaster can be shared, and Back returns to the one before.
+pub live seed: Seed = read_seed(router.query("seed") else "") else first_seed
+
+pub var coaster = Coaster(@seed)
 pub var lamps = Lamps(@coaster.joints.size)
 
 // The joint that was last taken hold of.
@@ -58,3 +65,24 @@ pub fn tighten_all(percent: Percent) {
 pub fn soak(wetness: Percent) { @coaster.lumber.wetness = wetness }
 pub fn blow(strength: Percent) { @coaster.wind = strength }
 pub fn use_wood(wood: Wood) { @coaster.lumber.wood = wood }
+
+// A new coaster keeps the timber, the weather and the tightness of all the bolts.
+task follow_seed {
+  restart on @seed
+
+  if @seed == @coaster.trestle.seed { return }
+  var next = Coaster(@seed)
+  next.lumber = @coaster.lumber
+  next.wind = @coaster.wind
+  next.tighten_all(@tightness)
+  @lamps = Lamps(next.joints.size)
+  @chosen = next.trestle.showpiece()
+  @coaster = next
+  speaker.forget_unsent()
+}
+
+pub fn build(wanted: Seed) {
+  if wanted != @seed { router.push("?seed={wanted}") }
+}
+
+pub fn build_another() { build(1 + (@seed + Random.below(9998)) % 9999) }

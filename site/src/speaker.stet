@@ -1,12 +1,12 @@
 // Carries slips to the synthesizer, which runs on the browser's audio thread.
 import browser
 import sound
+import ./park
 import ./rules/echo
 import ./rules/joint { Slip }
 import ./rules/resonator { sample_rate }
 import ./rules/synth { Synth }
-import ./rules/timber { Lumber }
-import ./park
+import ./rules/trestle { Trestle }
 
 // A painted frame takes about this many seconds to reach the eye.
 const screen_latency = 0.03
@@ -47,6 +47,9 @@ pub fn play(slips: [Slip]) {
   if @is_playing and @audio?.state == :running { @unsent.extend(slips) }
 }
 
+// The joints of an old coaster mean nothing on a new one.
+pub fn forget_unsent() { @unsent.clear() }
+
 // How many seconds a slip's light has to wait, to be seen as it's heard.
 pub fn lag() -> F64 {
   context = @audio else return 0.0
@@ -58,9 +61,13 @@ task synthesize {
   run while @audio is not none
 
   context = @audio else return
-  trestle = park.coaster.trestle
-  first_lumber = park.coaster.lumber
-  kept = await sound.keep(context, () => Synth(trestle, first_lumber), Synth.fill, channels: 2)
+  (first_seed, first_lumber) = (park.coaster.trestle.seed, park.coaster.lumber)
+  kept = await sound.keep(
+    context,
+    () => Synth(Trestle(first_seed), first_lumber),
+    Synth.fill,
+    channels: 2,
+  )
   var (node, player) = kept else {
     @is_unavailable = true
     return
@@ -68,17 +75,18 @@ task synthesize {
 
   connect(node, context)
   @is_playing = true
-  var tuned_to: Lumber = first_lumber
+  var built_from = first_seed, tuned_to = first_lumber
   loop {
     await until not @unsent.is_empty()
     slips = replace(edit @unsent, [])
-    lumber = park.coaster.lumber
-    needs_tuning = lumber != tuned_to
-    tuned_to = lumber
+    (seed, lumber) = (park.coaster.trestle.seed, park.coaster.lumber)
     await player.run((edit it) => {
-      if needs_tuning { it.tune(lumber) }
+      if seed != built_from { it = Synth(Trestle(seed), lumber) }
+      if lumber != tuned_to { it.tune(lumber) }
       it.play(slips)
     })
+
+    (built_from, tuned_to) = (seed, lumber)
   }
 }
 

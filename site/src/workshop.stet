@@ -1,7 +1,9 @@
 // The controls that change the whole coaster's voice.
+import icons { Icon }
 import ./dial { Dial }
 import ./park
 import ./rules/timber { Wood }
+import ./rules/trestle { read_seed }
 
 pub view Workshop() {
   <section aria-label="Workshop">
@@ -27,5 +29,38 @@ pub view Workshop() {
         }
       </div>
     </div>
+    <SeedForm/>
   </section>
+}
+
+view SeedForm() {
+  var draft = "{park.seed}"
+  live typed = read_seed(@draft)
+
+  task follow_seed {
+    restart on park.seed
+
+    @draft = "{park.seed}"
+  }
+
+  fn build() {
+    if @typed is some(seed) { park.build(seed) }
+  }
+
+  <form class="seed" on.submit={build()}>
+    <label for="seed">"Seed"</label>
+    <input
+      id="seed"
+      inputmode="numeric"
+      aria-invalid={@typed is none}
+      value={edit @draft}
+      on.change={build()}
+    />
+    <button type="button" on.click={park.build_another()}>
+      <Icon name={icons.dices}/>"Build another"
+    </button>
+    if @typed is none {
+      <small role="alert">"Use a whole number from 1 to 999999."</small>
+    }
+  </form>
 }

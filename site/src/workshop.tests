@@ -53,3 +53,45 @@ test "the wind makes it creak with nobody touching it" {
   wait(1s)
   expect slip_count(tab) > 0.0
 }
+
+test "another coaster starts unslipped with the same settings, and Back returns to the first" {
+  set_time_limit(120s)
+  tab = open_park()
+  tab.click("Oak")
+  tab.type("All bolts", "20")
+  first_beams = tab.texts(css(".beams tbody tr"))
+  tab.click("Send the train")
+  wait(1500ms)
+  expect slip_count(tab) > 0.0
+
+  tab.click("Build another")
+  wait(500ms)
+  expect tab.address() == "/?seed={tab.value("Seed")}" and tab.value("Seed") != "1927"
+  expect tab.texts(css(".beams tbody tr")) != first_beams
+  expect slip_count(tab) == 0.0 and tab.is_visible("Silent") and tab.is_visible("Send the train")
+  expect tab.value("This bolt") == "20" and tab.texts(css("[aria-pressed=true]")) == ["Oak"]
+  tab.back()
+  expect tab.value("Seed") == "1927" and tab.texts(css(".beams tbody tr")) == first_beams
+}
+
+test "a typed seed builds the same coaster as a link to it" {
+  tab = open_park("/?seed=42")
+  linked = tab.texts(css(".beams tbody tr"))
+  tab.visit("/")
+  expect tab.texts(css(".beams tbody tr")) != linked
+  tab.type("Seed", "42")
+  tab.press("enter")
+  expect tab.texts(css(".beams tbody tr")) == linked
+  tab.back()
+  expect tab.value("Seed") == "1927"
+}
+
+test "a seed that makes no sense builds nothing, whether it's typed or linked to" {
+  nonsense = each("", "0", "1000000", "oak")
+  tab = open_park("/?seed={nonsense}")
+  expect tab.value("Seed") == "1927"
+  tab.type("Seed", nonsense)
+  tab.press("enter")
+  expect tab.is_visible("Use a whole number from 1 to 999999.")
+  expect tab.texts(css("#tally")) == ["0 slips at 0 of 150 joints"]
+}

@@ -7,7 +7,9 @@ import ./timber { Length, Thickness }
 import ./track { Track }
 import ./vector { Vector }
 
-pub type Seed = Int where 1 <= it <= 999_999, "Use a whole number from 1 to 999,999."
+pub type Seed = Int where 1 <= it <= 999_999
+
+pub fn read_seed(text: Str) -> Seed? { Seed.of(try text.trim().to_int()) }
 
 const bays = 30
 const shortest_post = 0.9
@@ -38,6 +40,7 @@ pub data Node {
 }
 
 pub type Trestle {
+  pub readonly seed: Seed,
   pub readonly track: Track,
   pub readonly nodes: List<Node> = [],
   pub readonly beams: List<Beam> = [],
@@ -47,7 +50,7 @@ pub type Trestle {
 
 pub fn Trestle.new(seed: Seed) -> Trestle {
   var rng = random.new(seed)
-  var trestle = Trestle { track: Track(edit rng) }
+  var trestle = Trestle { seed, track: Track(edit rng) }
   levels = tier_heights(edit rng)
   var previous = List<Size>()
   for bent in 0..=bays {
