@@ -12,8 +12,8 @@
   --font-heading: "Rockwell", "Roboto Slab", "Bookman Old Style", Georgia, serif;
 }
 
-body { background: var(--night); color: var(--cream) }
-main { background: var(--night); color: inherit; position: relative; max-width: 2000px; margin: 0 auto }
+html, body, main { background: var(--night); color: var(--cream) }
+main { position: relative; max-width: 2000px; margin: 0 auto }
 button.primary { min-width: 10.5em; background: var(--amber); color: #2a1a08 }
 
 .marquee {
@@ -22,18 +22,20 @@ button.primary { min-width: 10.5em; background: var(--amber); color: #2a1a08 }
   top: 1.6vw;
   right: 2.4vw;
   display: grid;
-  justify-items: end;
   gap: 0.5rem;
   text-align: right;
   pointer-events: none;
 }
-.marquee h1 { font-size: clamp(1.6rem, 3.1vw, 3.6rem); line-height: 1.1; color: var(--cream) }
-.marquee p { color: #d5cbdc }
-.marquee button { pointer-events: auto }
+.marquee h1 { margin: 0; font-size: clamp(1.6rem, 3.1vw, 3.6rem); line-height: 1.1 }
+.marquee p { margin: 0; font-size: max(0.9rem, 1vw); color: #d5cbdc }
+
+/* On a narrow screen the picture stays large enough to touch, and scrolls sideways. */
+#viewport { overflow: auto hidden; scrollbar-width: thin }
 
 /* The backdrop, the canvas and the handles lie exactly on top of each other. */
 .stage {
   position: relative;
+  min-width: 880px;
   aspect-ratio: 1400 / 480;
   background: linear-gradient(#10142b, #23244a 38%, #563a5c 66%, #a85a4c 84%);
   user-select: none;
@@ -52,6 +54,22 @@ button.primary { min-width: 10.5em; background: var(--amber); color: #2a1a08 }
 .rope text { paint-order: stroke; stroke: var(--night); stroke-width: 5; font-weight: 600 }
 .hint { font-family: var(--font-heading); font-style: italic; font-size: 19px }
 .hint path { fill: none; stroke: var(--cream); stroke-width: 1.5; stroke-linecap: round }
+
+.platform {
+  position: relative;
+  display: flex;
+  flex-wrap: wrap;
+  align-items: center;
+  gap: 0.5rem;
+  margin-top: -0.6rem;
+  padding: 0 1.25rem 0.75rem;
+}
+.legend { display: flex; gap: 1.4rem; margin: 0 0 0 auto; padding: 0; font-size: 0.8rem }
+.legend li { display: flex; align-items: center; gap: 0.45rem; margin: 0; color: var(--faint) }
+.legend li::before { content: ""; width: 1rem; height: 4px; border-radius: 4px }
+.legend .squeezed::before { background: #f2603c }
+.legend .stretched::before { background: #6cc7e6 }
+.legend .slipping::before { width: 7px; height: 7px; background: #fff; box-shadow: 0 0 6px 3px orange }
 
 .bench { display: grid; grid-template-columns: 4fr 6fr 5fr; gap: 1rem; padding: 0 1.25rem 1rem }
 .bench section {
@@ -75,7 +93,8 @@ button.primary { min-width: 10.5em; background: var(--amber); color: #2a1a08 }
 .groaning { color: #ff8352 }
 .tape { position: relative; flex: 1; min-height: 11rem; border-radius: 6px; background: var(--night) }
 .tape canvas { position: absolute; inset: 0; width: 100%; height: 100% }
-.band { position: absolute; left: 0; right: 0; padding: 0.2rem 0.5rem; font-size: 0.75rem }
+.band { position: absolute; z-index: 1; left: 0; right: 0; padding: 0.2rem 0.5rem; font-size: 0.75rem }
+.band { text-shadow: 0 0 3px var(--night), 0 0 3px var(--night), 0 0 3px var(--night) }
 .band + .band { border-top: 1px dashed var(--rule) }
 .band span { color: var(--faint) }
 
@@ -107,3 +126,19 @@ button.primary { min-width: 10.5em; background: var(--amber); color: #2a1a08 }
 .seed { display: grid; grid-template-columns: 4.6rem minmax(4rem, 1fr) auto; align-items: center; gap: 0.5rem }
 .seed input { min-width: 0 }
 .seed small { grid-column: 1 / -1 }
+
+@media (max-width: 1100px) {
+  .marquee { position: static; padding: 1rem 1rem 0; background: #10142b; text-align: left }
+  .platform { margin-top: 0; padding-inline: 0.75rem }
+  .bench { grid-template-columns: 1fr 1fr; padding-inline: 0.75rem }
+  .bench section:nth-child(2) { order: -1; grid-column: 1 / -1 }
+}
+@media (min-width: 880px) {
+  .swipe { display: none }
+}
+@media (max-width: 720px) {
+  .platform .primary { flex: 1 }
+  .legend { width: 100%; justify-content: center }
+  .bench { grid-template-columns: 1fr }
+  .bench .beams { height: auto }
+}

@@ -17,25 +17,38 @@ view Page() {
   >
     <header class="marquee">
       <h1>"The Groaning Coaster"</h1>
-      <p>"Drag the train, or lean on the timbers. Go slowly for ticks, and faster for a groan."</p>
-      <div class="row">
-        <button class="primary" on.click={park.toggle_ride()}>
-          if park.is_riding { "Pull the brake" } else { "Send the train" }
-        </button>
-        <button on.click={speaker.toggle_mute()}>
-          <Icon name={if speaker.is_muted { icons.volume_x } else { icons.volume_2 }}/>
-          if speaker.is_muted { "Unmute" } else { "Mute" }
-        </button>
-      </div>
-      if speaker.is_unavailable {
-        <p role="alert">"This browser won't play the sound, but the joints still light up."</p>
-      }
+      <p>
+        "Turn your sound up, and lean on it. Go slowly for ticks, and faster for a groan."
+        <span class="swipe">" Swipe the sky to see the rest."</span>
+      </p>
     </header>
     <Stage/>
+    <Platform/>
     <div class="bench">
       <Workshop/>
       <Tape/>
       <Inspector/>
     </div>
   </main>
+}
+
+// The strip under the picture, with its buttons and its key.
+view Platform() {
+  <div class="platform">
+    <button class="primary" on.click={park.toggle_ride()}>
+      if park.is_riding { "Pull the brake" } else { "Send the train" }
+    </button>
+    <button on.click={speaker.toggle_mute()}>
+      <Icon name={if speaker.is_muted { icons.volume_x } else { icons.volume_2 }}/>
+      if speaker.is_muted { "Unmute" } else { "Mute" }
+    </button>
+    if speaker.is_unavailable {
+      <span role="alert">"This browser won't play the sound, but the joints still light up."</span>
+    }
+    <ul class="legend">
+      <li class="squeezed">"Squeezed"</li>
+      <li class="stretched">"Stretched"</li>
+      <li class="slipping">"A joint slips"</li>
+    </ul>
+  </div>
 }

@@ -1,4 +1,5 @@
-import test_tabs { BrowserTab, css, open_tab, wait }
+import test_tabs { BrowserTab, becomes_true, css, wait }
+import ./helpers { open_park }
 
 with test_tabs
 
@@ -9,13 +10,28 @@ fn is_train_at(tab: BrowserTab, x: F64) -> Bool {
 
 test "the train rides from one station to the other" {
   set_time_limit(120s)
-  tab = open_tab("/")
-  tab.resize(1400, 900)
-  tab.set_frame_rate(20)
-  wait(100ms)
+  tab = open_park()
   expect is_train_at(tab, 120.0) and not is_train_at(tab, 1320.0)
   tab.click("Send the train")
   expect tab.is_visible("Pull the brake")
-  expect test_tabs.becomes_true(30s, () => tab.is_visible("Send the train"))
+  expect becomes_true(30s, () => tab.is_visible("Send the train"))
   expect not is_train_at(tab, 120.0) and is_train_at(tab, 1320.0)
+}
+
+test "on a phone the page fits, the sky scrolls the picture, and a ride stays in view" {
+  set_time_limit(120s)
+  tab = open_park()
+  tab.resize(360, 740)
+  expect not tab.overflows_horizontally(css("html"))
+  expect not tab.overflows_horizontally(css("section"))
+  tab.finger_down(css("#coaster"), 330.0, 30.0)
+  tab.finger_move(css("#coaster"), 30.0, 30.0)
+  tab.finger_up()
+  expect tab.bounding_box(css("[aria-label=Train]")).x < 0.0
+
+  tab.click("Send the train")
+  for _ in 0..5 {
+    wait(2s)
+    expect 0.0 < tab.bounding_box(css("[aria-label=Train]")).x < 250.0
+  }
 }

@@ -54,9 +54,9 @@ fn row_id(row: BeamRow) -> Text { "{row.id}" }
 view Beams() {
   live rows = beams_at(@trestle, @lumber, park.chosen)
   live columns = [
-    column("role", "Rings"),
-    column("thickness", "Thick", numeric: true),
-    column("length", "Long", numeric: true),
+    column("role", "Its beams"),
+    column("thickness", "Thickness", numeric: true),
+    column("length", "Length", numeric: true),
     column("pitch", "Pitch", numeric: true),
   ]
   live table = data_table.table(@rows, row_id, @columns, default_sort: "pitch")

@@ -7,7 +7,6 @@ import ./rules/lamps { Voice }
 import ./rules/vector { Vector }
 
 const width = 900.0
-const height = 500.0
 const pixels_a_second = 150.0
 
 pub view Tape() {
@@ -29,7 +28,6 @@ pub view Tape() {
       <canvas
         id="tape"
         width={width}
-        height={height}
         role="img"
         aria-label="The last six seconds of slips"
         on.mount={await record(element)}
@@ -54,6 +52,7 @@ fn record(canvas: HTMLCanvasElement) {
   var wound = 0.0
   loop {
     _ = await Window.next_frame()
+    keep_in_shape(canvas)
 
     // It moves by whole pixels, so that the dots don't blur as they're copied along.
     reached = (park.lamps.now * pixels_a_second).round()
@@ -65,6 +64,12 @@ fn record(canvas: HTMLCanvasElement) {
   }
 }
 
+// The canvas is stretched to fit its box, so it needs the box's shape for its dots to be round.
+fn keep_in_shape(canvas: HTMLCanvasElement) {
+  height = canvas.width * canvas.client_height / max(canvas.client_width, 1)
+  if height > 0 and canvas.height != height { canvas.height = height }
+}
+
 fn mark(pen: Pen, slip: Slip, wound: F64) {
   x = width - 8.0 + slip.time * pixels_a_second - wound
   (radius, color) = match lamps.voice_of(slip) {
@@ -73,7 +78,7 @@ fn mark(pen: Pen, slip: Slip, wound: F64) {
     :groaning => (2.4, "#ff8352")
   }
 
-  disc(pen, Vector { x, y: height * depth_of(1.0 / slip.gap) }, radius, color)
+  disc(pen, Vector { x, y: F64(pen.canvas.height) * depth_of(1.0 / slip.gap) }, radius, color)
 }
 
 expect [0.01, 1.0, 10.0, 100.0, 5000.0].map(rate => depth_of(rate).round_to(2))
