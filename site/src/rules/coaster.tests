@@ -115,3 +115,14 @@ test "a breeze keeps it ticking, and a gale makes it groan" {
   expect ticks.size > 15 and ticks.count(slip => slip.gap < 0.025) == 0
   expect groans.count(slip => slip.gap < 0.025) > 50
 }
+
+test "a violent shake still groans, and doesn't whistle at the rate of the steps" {
+  var coaster = Coaster(1), slips = List<Slip>()
+  for tick in 0..120 {
+    reach = Vector { x: 30.0 * (F64(tick) / 10.0).sin() }
+    coaster.lean = Lean { node: summit(coaster), reach }
+    slips.append(coaster.advance(16))
+  }
+
+  expect slips.count(slip => slip.gap < 0.0015) < slips.size / 100
+}

@@ -1,10 +1,14 @@
 // Stick and slip at one joint. Forces are in newtons, and times in seconds.
 
 // A joint that has been still for this long has seized fully, and gives its largest jerk.
-const seizing_time = 0.3
+const seizing_time = 0.4
 
 // However soon it slips again, it gives this share of its largest jerk.
 const least_seizure = 0.16
+
+// A slip lasts for this long, times the joint's coarseness, and also sheds whatever load comes in
+// meanwhile. That gives each joint a highest note of its own, however hard it's pushed.
+const sliding_time = 0.008
 
 // One jerk of one joint. Only `Joint.bear` can make one, and it counts each one that it makes.
 pub type Slip {
@@ -19,7 +23,7 @@ pub type Slip {
 }
   claim @load > @grip
 
-// The share of its grip that a joint lets go of in its largest jerk.
+// The share of its grip that a joint lets go of in one slow tick.
 pub type Coarseness = F64 where 0.01 <= it <= 0.5
 
 pub type Joint {
@@ -64,7 +68,8 @@ pub fn Joint.bear(edit self, id: Size, strain: Strain) -> Slip? {
 
   time = strain.start + strain.duration * crossing(load_before, load, strain.grip)
   gap = time - @last_slip
-  release = strain.grip * @coarseness * seizure(gap)
+  while_sliding = (load - load_before) / strain.duration * sliding_time * @coarseness
+  release = strain.grip * jerk(@coarseness * seizure(gap) + while_sliding / strain.grip)
   @shed += if @force > @shed { release } else { -release }
   @last_slip = time
   @slips += 1
@@ -79,11 +84,13 @@ fn crossing(before: F64, after: F64, grip: F64) -> F64 {
 
 // Surfaces seize as they rest. So a hurried joint takes smaller jerks as well as more of them,
 // which is what runs ticks together into a groan.
-fn seizure(rest: F64) -> F64 {
-  claim least_seizure <= result <= 1.0
+fn seizure(rest: F64) -> F64 { (rest / seizing_time).sqrt().clamp(least_seizure, 1.0) }
 
-  share = (rest / seizing_time).sqrt()
-  if share >= 1.0 { 1.0 } else if share > least_seizure { share } else { least_seizure }
+// A jerk always lets go of some share of the grip, and never of more than all of it.
+fn jerk(share: F64) -> F64 {
+  claim 0.001 <= result <= 1.0
+
+  if share >= 1.0 { 1.0 } else if share > 0.001 { share } else { 0.001 }
 }
 
 // Each slip is at one of these joints, and each joint's count has risen by just its own slips.

@@ -23,9 +23,13 @@ test "a joint holds a load that only equals its grip" {
 
 test "a slip in either direction sheds a little of the load" {
   var joint = Joint(0.1, 0.0)
-  slip = joint.bear(7, strain(each(1001.0, -1001.0)))
-  expect slip?.joint == 7 and slip?.release == 100.0
-  expect joint.load() == 901.0 and joint.slips == 1
+  way = each(1.0, -1.0)
+  _ = joint.bear(7, strain(1000.0 * way))
+  slip = joint.bear(7, strain(1001.0 * way))
+
+  // That's a tenth of the grip, and the 0.8 N that came in while it slid for 0.8 ms.
+  expect slip?.joint == 7 and slip?.release.round_to(6) == 100.8
+  expect joint.load().round_to(6) == 900.2 and joint.slips == 1
 }
 
 test "a slip is timed at the moment when the load passed the grip" {
@@ -42,7 +46,7 @@ test "slow pressure gives separate ticks" {
 test "ten times the pace gives a groan, with slips over a hundred times a second" {
   slips = press(2100.0)
   expect slips.size > 200
-  expect slips[10..].all(slip => slip.gap.is_near(16.0 / 2100.0, 0.0001))
+  expect slips[10..].all(slip => slip.gap.is_near(16.0 / 2100.0 + 0.0008, 0.0001))
 }
 
 test "under a steady force a joint comes to rest" (newtons: u16) {

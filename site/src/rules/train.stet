@@ -2,7 +2,7 @@
 import math { pi }
 import ./track { Track }
 
-pub const weight = 40_000.0
+pub const weight = 42_000.0
 
 // Its middle stays between these, so that no car runs off the rails.
 pub const left_stop = 4.0

@@ -99,7 +99,7 @@ fn weathered_node(at: Vector, bent: Size, tier: Size, is_loose: Bool, edit rng: 
     seam: Vector { x: angle.cos(), y: angle.sin() },
     usual_grip: grip,
     coarseness: 0.2 + 0.3 * rng.float(),
-    loudness: 0.2 + 0.8 * rng.float().powi(3),
+    loudness: 0.14 + 0.86 * rng.float().powi(4),
   }
 }
 
