@@ -69,7 +69,12 @@ button.primary { min-width: 10.5em; background: var(--amber); color: #2a1a08 }
 .legend li::before { content: ""; width: 1rem; height: 4px; border-radius: 4px }
 .legend .squeezed::before { background: #f2603c }
 .legend .stretched::before { background: #6cc7e6 }
-.legend .slipping::before { width: 7px; height: 7px; background: #fff; box-shadow: 0 0 6px 3px orange }
+.legend .slipping::before {
+  width: 7px;
+  height: 7px;
+  background: #fff;
+  box-shadow: 0 0 6px 3px orange;
+}
 
 .bench { display: grid; grid-template-columns: 4fr 6fr 5fr; gap: 1rem; padding: 0 1.25rem 1rem }
 .bench section {
@@ -91,14 +96,33 @@ button.primary { min-width: 10.5em; background: var(--amber); color: #2a1a08 }
 .ticking { color: var(--cream) }
 .creaking { color: var(--amber) }
 .groaning { color: #ff8352 }
-.tape { position: relative; flex: 1; min-height: 11rem; border-radius: 6px; background: var(--night) }
+.tape {
+  position: relative;
+  flex: 1;
+  min-height: 11rem;
+  border-radius: 6px;
+  background: var(--night);
+}
 .tape canvas { position: absolute; inset: 0; width: 100%; height: 100% }
-.band { position: absolute; z-index: 1; left: 0; right: 0; padding: 0.2rem 0.5rem; font-size: 0.75rem }
-.band { text-shadow: 0 0 3px var(--night), 0 0 3px var(--night), 0 0 3px var(--night) }
+.band {
+  position: absolute;
+  z-index: 1;
+  left: 0;
+  right: 0;
+  padding: 0.2rem 0.5rem;
+  font-size: 0.75rem;
+  text-shadow: 0 0 3px var(--night), 0 0 3px var(--night), 0 0 3px var(--night);
+}
 .band + .band { border-top: 1px dashed var(--rule) }
 .band span { color: var(--faint) }
 
-.dial { display: grid; grid-template-columns: 4.6rem 1fr 4.8rem; align-items: center; gap: 0.5rem; margin: 0 }
+.dial {
+  display: grid;
+  grid-template-columns: 4.6rem 1fr 4.8rem;
+  align-items: center;
+  gap: 0.5rem;
+  margin: 0;
+}
 .dial > * { grid-column: auto }
 .dial input { min-width: 0; min-height: 1.5rem; height: 1.5rem; accent-color: var(--amber) }
 .dial > span { color: var(--faint); font-weight: 400; text-align: right; white-space: nowrap }
@@ -112,18 +136,36 @@ button.primary { min-width: 10.5em; background: var(--amber); color: #2a1a08 }
   border: 2px solid #8fe3ff;
   border-radius: 50%;
 }
-.gauge { display: grid; grid-template-columns: 6.4rem 1fr 6.2rem; align-items: center; gap: 0.4rem; white-space: nowrap }
+.gauge {
+  display: grid;
+  grid-template-columns: 6.4rem 1fr 6.2rem;
+  align-items: center;
+  gap: 0.4rem;
+  white-space: nowrap;
+}
 .gauge p:last-child { text-align: right }
 .bar { height: 0.7rem; border-right: 3px solid var(--cream); background: var(--night) }
 .bar div { height: 100%; background: #f2603c }
-.bench .beams { height: 11.6rem; border: 0; background: none; --background: var(--panel); --row-background: var(--panel) }
-.beams :is(th, td) { height: 1.25rem; padding: 0 0.3rem; border: 0; background: var(--panel); font-size: 0.8rem; line-height: 1.2 }
+.bench .beams { height: 11.6rem; border: 0; background: none }
+.beams :is(th, td) {
+  height: 1.25rem;
+  padding: 0 0.3rem;
+  border: 0;
+  background: var(--panel);
+  font-size: 0.8rem;
+  line-height: 1.2;
+}
 
 .dial + small { margin-top: -0.5rem }
 .choice { display: grid; grid-template-columns: 4.6rem 1fr; align-items: center; gap: 0.5rem }
 .choice .segmented { display: flex; width: auto }
 .choice .segmented button { flex: 1 }
-.seed { display: grid; grid-template-columns: 4.6rem minmax(4rem, 1fr) auto; align-items: center; gap: 0.5rem }
+.seed {
+  display: grid;
+  grid-template-columns: 4.6rem minmax(4rem, 1fr) auto;
+  align-items: center;
+  gap: 0.5rem;
+}
 .seed input { min-width: 0 }
 .seed small { grid-column: 1 / -1 }
 

@@ -21,7 +21,8 @@ await once(server, "listening");
 const address = `http://127.0.0.1:${server.address().port}`;
 
 const profile = mkdtempSync(join(tmpdir(), "listen-"));
-const flags = ["--headless", "--mute-audio", "--remote-debugging-pipe", `--user-data-dir=${profile}`];
+const flags = ["--headless", "--mute-audio", "--remote-debugging-pipe"];
+flags.push(`--user-data-dir=${profile}`);
 if (process.getuid() === 0) flags.push("--no-sandbox"); // Chromium has no sandbox for root.
 const browser = spawn(CHROME_PATH || "chromium", flags, {
   stdio: ["ignore", "ignore", "ignore", "pipe", "pipe"],

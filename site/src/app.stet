@@ -12,7 +12,6 @@ view Page() {
     class="dark"
     on.pointerdown={if not event.touch { speaker.wake() }}
     on.pointerup={speaker.wake()}
-    on.click={speaker.wake()}
     on.keydown={speaker.wake()}
   >
     <header class="marquee">
@@ -32,10 +31,16 @@ view Page() {
   </main>
 }
 
+// A screen reader may click a button with no pointer or key, so this starts the sound too.
+fn toggle_ride() {
+  speaker.wake()
+  park.toggle_ride()
+}
+
 // The strip under the picture, with its buttons and its key.
 view Platform() {
   <div class="platform">
-    <button class="primary" on.click={park.toggle_ride()}>
+    <button class="primary" on.click={toggle_ride()}>
       if park.is_riding { "Pull the brake" } else { "Send the train" }
     </button>
     <button on.click={speaker.toggle_mute()}>

@@ -1,5 +1,5 @@
 import test_tabs { BrowserTab, becomes_true, css, wait }
-import ./helpers { open_park }
+import ./helpers { open_park, slip_count }
 
 with test_tabs
 
@@ -34,4 +34,27 @@ test "on a phone the page fits, the sky scrolls the picture, and a ride stays in
     wait(2s)
     expect 0.0 < tab.bounding_box(css("[aria-label=Train]")).x < 250.0
   }
+}
+
+test "a muted coaster still counts its slips" {
+  set_time_limit(120s)
+  tab = open_park()
+  tab.click("Mute")
+  tab.click("Send the train")
+  wait(1500ms)
+  expect tab.is_visible("Unmute") and slip_count(tab) > 0.0
+}
+
+test "the post under the train is tinted as squeezed, and one that's far away isn't" {
+  tab = open_park()
+  near = tab.color_at(css("#coaster"), 130.0, 425.0)
+  far = tab.color_at(css("#coaster"), 1360.0, 425.0)
+  expect near.r > near.g + 90 and far.a == 255 and far.r < far.g + 50
+}
+
+test "random fiddling breaks nothing" {
+  set_time_limit(120s)
+  tab = open_park()
+  tab.set_frame_rate(2)
+  tab.run_random_steps(40)
 }

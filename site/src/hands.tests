@@ -86,3 +86,13 @@ test "the arrows choose a joint, and Space leans on it until it's let go or the 
   each(tab.key_up("space"), tab.focus("Send the train"))
   expect tab.count(css(".rope")) == 0
 }
+
+test "leaving for another tab in the middle of a pull lets go of the frame" {
+  tab = open_park()
+  pull_chosen(tab, 100.0)
+  expect tab.count(css(".rope")) == 1
+  tab.hide()
+  tab.show()
+  tab.point_at(handles, 600.0, 400.0)
+  expect tab.count(css(".rope")) == 0
+}

@@ -36,6 +36,11 @@ task run {
 }
 
 fn advance(milliseconds: Size) {
+  // The speaker and the lamps both get the very slips that were counted.
+  claim after Coaster.advance returned counted {
+    speaker.play(counted) called and Lamps.advance(slips: counted) called
+  }
+
   slips = @coaster.advance(milliseconds)
   speaker.play(slips)
   @lamps.advance(slips, @coaster.seconds() - speaker.lag())

@@ -40,7 +40,10 @@ action resume(context: AudioContext) {
   await context.resume() catch _ { @is_unavailable = true }
 }
 
-pub fn toggle_mute() { @is_muted = not @is_muted }
+pub fn toggle_mute() {
+  wake()
+  @is_muted = not @is_muted
+}
 
 pub fn play(slips: [Slip]) {
   if slips.is_empty() or @is_muted { return }
