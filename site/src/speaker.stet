@@ -78,18 +78,14 @@ task synthesize {
 
   connect(node, context)
   @is_playing = true
-  var built_from = first_seed, tuned_to = first_lumber
   loop {
     await until not @unsent.is_empty()
     slips = replace(edit @unsent, [])
     (seed, lumber) = (park.coaster.trestle.seed, park.coaster.lumber)
     await player.run((edit it) => {
-      if seed != built_from { it = Synth(Trestle(seed), lumber) }
-      if lumber != tuned_to { it.tune(lumber) }
+      it.follow(seed, lumber)
       it.play(slips)
     })
-
-    (built_from, tuned_to) = (seed, lumber)
   }
 }
 

@@ -25,6 +25,10 @@ test "a shove groans, is counted and taped, and ends in silence" with test_tabs 
   pull_chosen(tab, 200.0)
   wait(250ms)
   expect tab.texts(css(".voice")) == ["Groaning"] and slip_count(tab) > 50.0
+
+  // Only some of the joints have slipped, and most of those many times.
+  joints = tab.texts(css("#tally"))[0].words().list()[3].to_int() else panic("it's a count")
+  expect 5 < joints < 75 and F64(joints) < slip_count(tab) / 2.0
   wait(1s)
   expect has_groan(tab, 1.1, true) and not has_groan(tab, 1.1, false)
   expect not has_groan(tab, 1.6, true)

@@ -3,7 +3,7 @@ import ./joint { Slip }
 import ./resonator { Blow, Resonator, sample_rate }
 import ./timber { Lumber }
 import ./track
-import ./trestle { Trestle }
+import ./trestle { Seed, Trestle }
 
 // Slips come a frame's worth at a time. Playing them this many seconds late keeps their spacing.
 pub const delay = 0.05
@@ -15,6 +15,7 @@ const limiter_memory = 0.9999
 
 pub type Synth {
   trestle: Trestle,
+  lumber: Lumber,
   // There's one for each beam of the trestle.
   resonators: List<Resonator>,
   // The next sample to make, and how far that clock is ahead of the coaster's.
@@ -30,16 +31,25 @@ pub fn Synth.new(trestle: Trestle, lumber: Lumber) -> Synth {
     Resonator(0.1 + 0.8 * trestle.nodes[beam.to].at.x / track.span)
   })
 
-  var synth = Synth { trestle, resonators }
+  var synth = Synth { trestle, lumber, resonators }
   synth.tune(lumber)
   synth
 }
 
 pub fn Synth.is_silent(self) -> Bool { @resonators.all(beam => beam.is_silent()) }
 
-pub fn Synth.tune(edit self, lumber: Lumber) {
+// Catches up with the coaster that's on the page, which may have been rebuilt or soaked.
+pub fn Synth.follow(edit self, seed: Seed, lumber: Lumber) {
   claim if old @is_silent() { @is_silent() }
 
+  if seed != @trestle.seed { self = Synth(Trestle(seed), lumber) }
+  if lumber != @lumber { @tune(lumber) }
+}
+
+fn Synth.tune(edit self, lumber: Lumber) {
+  claim if old @is_silent() { @is_silent() }
+
+  @lumber = lumber
   for id, beam in @trestle.beams {
     @resonators[id].tune(lumber.hertz(beam.role.thickness, beam.length), lumber.resonance())
   }

@@ -22,7 +22,7 @@ fn loudest(block: [F32]) -> F64 {
 
 fn tick(lumber: Lumber) -> List<F32> {
   var synth = Synth(Trestle(1927), Lumber {})
-  synth.tune(lumber)
+  synth.follow(1927, lumber)
   synth.play([slip_at(40, 5.0)])
   record(edit synth, 700)
 }
@@ -38,9 +38,10 @@ test "soaked wood thuds, where dry wood rings" {
     < loudest(tick(Lumber {})[64 * 150..]) / 2.0
 }
 
-test "each beam is tuned by its own size" {
+test "each beam is tuned by its own size, even after a rebuild and a soaking" {
   trestle = Trestle(1927)
-  synth = Synth(trestle, Lumber {})
+  var synth = Synth(Trestle(5), Lumber {})
+  for wetness in [0, 80, 0] { synth.follow(1927, Lumber { wetness }) }
   for id, beam in trestle.beams {
     var expected = Resonator(0.1 + 0.8 * trestle.nodes[beam.to].at.x / 66.0)
     millihertz = 102_800 * 4600 * beam.role.thickness / (beam.length * beam.length)
