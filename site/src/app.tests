@@ -15,6 +15,9 @@ test "the train rides from one station to the other" {
   tab.click("Send the train")
   expect tab.is_visible("Pull the brake")
   expect becomes_true(30s, () => tab.is_visible("Send the train"))
+
+  // A lit joint would tint the car above it.
+  expect becomes_true(10s, () => tab.is_visible("Silent"))
   expect not is_train_at(tab, 120.0) and is_train_at(tab, 1320.0)
 }
 

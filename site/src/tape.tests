@@ -23,7 +23,10 @@ test "a shove groans, is counted and taped, and ends in silence" with test_tabs 
   expect tab.texts(css("#tally")) == ["0 slips at 0 of 150 joints"]
 
   pull_chosen(tab, 200.0)
-  wait(250ms)
+
+  // The page shows a slip as it's heard, and how soon that is depends on the audio device.
+  expect becomes_true(1s, () => tab.texts(css(".voice")) != ["Silent"])
+  wait(150ms)
   expect tab.texts(css(".voice")) == ["Groaning"] and slip_count(tab) > 50.0
 
   // Only some of the joints have slipped, and most of those many times.
