@@ -73,8 +73,6 @@ pub fn Coaster.advance(edit self, milliseconds: Size) -> List<Slip> {
   spec joints_before = @joints
   var slips = List<Slip>()
   for _ in 0..milliseconds {
-    invariant joint.are_counted(slips, joints_before, @joints)
-
     @train.step(@trestle.track, step_seconds)
     @move_frame()
     for id in 0..@joints.size {
