@@ -1,0 +1,154 @@
+// Opens the built site in Chromium, for the scripts that need real ears or eyes.
+import { spawn } from "node:child_process";
+import { once } from "node:events";
+import { existsSync, mkdtempSync, readFileSync, rmSync } from "node:fs";
+import { createServer } from "node:http";
+import { tmpdir } from "node:os";
+import { join } from "node:path";
+import { setTimeout as sleep } from "node:timers/promises";
+
+const { SITE, CHROME_PATH } = process.env;
+
+function serve(request, response) {
+  const [path] = request.url.split("?");
+  const folder = path === "/ear.js" ? import.meta.dirname : SITE;
+  const file = join(folder, path === "/" ? "index.html" : path);
+  if (!existsSync(file)) return response.writeHead(404).end();
+  const type = file.endsWith(".html") ? "text/html" : "text/javascript";
+  response.writeHead(200, { "content-type": type }).end(readFileSync(file));
+}
+
+// Gives `steps` a tab, and closes everything afterward.
+export async function withTab(steps) {
+  const server = createServer(serve).listen(0, "127.0.0.1");
+  await once(server, "listening");
+
+  const profile = mkdtempSync(join(tmpdir(), "coaster-"));
+  const flags = ["--headless", "--mute-audio", "--remote-debugging-pipe"];
+  flags.push(`--user-data-dir=${profile}`);
+  if (process.getuid() === 0) flags.push("--no-sandbox"); // Chromium has no sandbox for root.
+  const browser = spawn(CHROME_PATH || "chromium", flags, {
+    stdio: ["ignore", "ignore", "ignore", "pipe", "pipe"],
+  });
+
+  // The DevTools protocol is JSON messages, each ended by a zero byte.
+  const replies = [];
+  let unread = "";
+  browser.stdio[4].setEncoding("utf8").on("data", (text) => {
+    const messages = (unread + text).split("\0");
+    unread = messages.pop();
+    for (const message of messages.map((it) => JSON.parse(it))) replies[message.id - 1]?.(message);
+  });
+
+  async function send(method, params, sessionId) {
+    const { result, error } = await new Promise((resolve) => {
+      const id = replies.push(resolve);
+      browser.stdio[3].write(JSON.stringify({ id, method, params, sessionId }) + "\0");
+    });
+    if (error) throw new Error(`${method}: ${error.message}`);
+    return result;
+  }
+
+  try {
+    const { targetId } = await send("Target.createTarget", { url: "about:blank" });
+    const { sessionId } = await send("Target.attachToTarget", { targetId, flatten: true });
+    const address = `http://127.0.0.1:${server.address().port}`;
+    await steps(new Tab(address, (method, params) => send(method, params, sessionId)));
+  } finally {
+    server.close();
+    send("Browser.close", {});
+    await once(browser, "exit");
+    rmSync(profile, { recursive: true, force: true, maxRetries: 10 });
+  }
+}
+
+// This runs in the page. Whatever is connected to the speaker is connected to ear.js too.
+function addEar() {
+  const connect = AudioNode.prototype.connect;
+  let ear;
+  AudioNode.prototype.connect = function (target, ...rest) {
+    if (target instanceof AudioDestinationNode) {
+      ear ??= this.context.audioWorklet
+        .addModule("/ear.js")
+        .then(() => new AudioWorkletNode(this.context, "ear", { numberOfOutputs: 0 }));
+      ear.then((node) => (window.ear = connect.call(this, node)));
+    }
+    return connect.call(this, target, ...rest);
+  };
+}
+
+class Tab {
+  constructor(address, send) {
+    Object.assign(this, { address, send });
+  }
+
+  // Runs a function in the page, and gives its answer.
+  async run(code, ...values) {
+    const { result, exceptionDetails } = await this.send("Runtime.evaluate", {
+      expression: `(${code})(...${JSON.stringify(values)})`,
+      awaitPromise: true,
+      returnByValue: true,
+      userGesture: true,
+    });
+    if (exceptionDetails) throw new Error(exceptionDetails.exception.description);
+    return result.value;
+  }
+
+  // Opens a fresh page, and starts its sound.
+  async open() {
+    await this.send("Page.setBypassCSP", { enabled: true }); // The page wouldn't let ear.js in.
+    await this.resize(1400);
+    await this.send("Page.navigate", { url: `${this.address}/?seed=1927` });
+    await soon("the page loads", () => this.shows("Send the train"));
+    await this.run(addEar);
+    await this.click("Mute");
+    await this.click("Unmute");
+    await soon("the sound starts", () => this.run(() => window.ear?.context.state === "running"));
+  }
+
+  resize(width) {
+    const metrics = { width, height: 1000, deviceScaleFactor: 1, mobile: false };
+    return this.send("Emulation.setDeviceMetricsOverride", metrics);
+  }
+
+  shows(words) {
+    return this.run((words) => document.body?.innerText.includes(words), words);
+  }
+
+  click(label) {
+    return this.run((label) => {
+      [...document.querySelectorAll("button")].find((it) => it.textContent.trim() === label).click();
+    }, label);
+  }
+
+  // The `peak` and the `rms` of all that has reached the speaker since the last call.
+  async hear() {
+    // The numbers travel as text, since JSON would turn a NaN into null.
+    const [peak, rms] = await this.run(() => new Promise((resolve) => {
+      ear.port.onmessage = ({ data }) => resolve([data.peak, data.rms].map(String));
+      ear.port.postMessage("");
+    }));
+    return { peak: Number(peak), rms: Number(rms) };
+  }
+
+  async listenFor(milliseconds) {
+    await this.hear();
+    await sleep(milliseconds);
+    return this.hear();
+  }
+}
+
+export async function soon(what, isSo, seconds = 30) {
+  const deadline = performance.now() + 1000 * seconds;
+  while (performance.now() < deadline) {
+    if (await isSo()) return;
+    await sleep(100);
+  }
+  throw new Error(`Expected that ${what}.`);
+}
+
+// A failure fails the script, but lets it go on to report the rest.
+export function expect(what, isSo) {
+  console.log(`${isSo ? "ok" : "FAILED"}: ${what}`);
+  if (!isSo) process.exitCode = 1;
+}
