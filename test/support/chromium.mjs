@@ -121,6 +121,31 @@ class Tab {
     }, label);
   }
 
+  slide(label, value) {
+    return this.run((label, value) => {
+      const slider = document.querySelector(`input[aria-label="${label}"]`);
+      slider.value = value;
+      slider.dispatchEvent(new Event("input", { bubbles: true }));
+    }, label, value);
+  }
+
+  // Holds the ringed joint with the mouse, and swings it this far to each side, once a second.
+  async sway(pixels, seconds) {
+    const [x, y] = await this.run(() => {
+      const box = document.querySelector(".ring").getBoundingClientRect();
+      return [box.x + box.width / 2, box.y + box.height / 2];
+    });
+    const mouse = (type, reach) =>
+      this.send("Input.dispatchMouseEvent", { type, x: x + reach, y, button: "left", clickCount: 1 });
+
+    await mouse("mousePressed", 0);
+    const start = performance.now();
+    for (let time = 0; time < seconds; time = (performance.now() - start) / 1000) {
+      await mouse("mouseMoved", pixels * Math.sin(2 * Math.PI * time));
+    }
+    await mouse("mouseReleased", 0);
+  }
+
   // The `peak` and the `rms` of all that has reached the speaker since the last call.
   async hear() {
     // The numbers travel as text, since JSON would turn a NaN into null.
