@@ -62,12 +62,15 @@ export async function withTab(steps) {
   }
 }
 
-// This runs in the page. Whatever is connected to the speaker is connected to ear.js too.
+// This runs in the page. Whatever is connected to the speaker is connected to ear.js too, and is
+// listed in `lastNodes`.
 function addEar() {
   const connect = AudioNode.prototype.connect;
   let ear;
+  window.lastNodes = [];
   AudioNode.prototype.connect = function (target, ...rest) {
     if (target instanceof AudioDestinationNode) {
+      lastNodes.push(this);
       ear ??= this.context.audioWorklet
         .addModule("/ear.js")
         .then(() => new AudioWorkletNode(this.context, "ear", { numberOfOutputs: 0 }));
