@@ -35,11 +35,19 @@ needs https or localhost, and starts just after your first click or key press.
 - Proved: each joint's count rises by just its own slips, and the speaker and the lamps are both
   handed those slips. (That last proof rests on Stet's experimental model of a page.) A slip strikes
   every beam that's listed at its joint, and no other. A silent synthesizer stays silent until it's
-  given a slip. A lamp is lit afresh just when a slip at its joint falls due.
+  given a slip, and a silent limiter until it's given a sound. A lamp is lit afresh just when a slip
+  at its joint falls due.
 - Only tested: that a joint lists the right beams, that a struck beam is heard and dies away, that
   the right joint is painted, and that the built page is silent at rest and sounds during a ride.
 - Neither: how closely light and sound line up on a real device. The light waits for as long as the
-  browser says that sound takes. Slips are still counted and lit while the sound is muted or starting.
+  page holds its sound back, and the browser says that sound takes. Slips are still counted and lit
+  while the sound is muted or starting.
+
+**The sound at the speaker never goes over full scale.** The beams and their echo go through a
+limiter together. It looks 5 ms ahead, and turns both ears down before any peak over 0.9.
+- Proved: no sample that leaves the limiter is beyond ±1, whatever goes in.
+- Only tested: that nothing reaches the speaker any other way, that no peak is cut flat, that gentle
+  sound comes through untouched, that a ride's RMS is within 3 dB of 0.072, and that it echoes.
 
 **Of two beams in the same wood and thickness, the longer always rings lower.**
 - Proved: the longer has the lower pitch, for every wood, wetness and thickness, and any two lengths
@@ -60,7 +68,7 @@ and aren't an engineer's. The sound was tuned from its spectrograms, and not by 
 - site/src/picture/ paints the scene.
 - In site/src/, park.stet has the state, hands.stet the gestures and speaker.stet the browser's
   audio. The other files are views.
-- test/listen.mjs listens to the built page in Chromium.
+- The scripts in test/ listen to the built page in Chromium.
 
 To check it all, run `stet prove --thorough`, and then `stet test --thorough --scripts`.
 

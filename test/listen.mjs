@@ -1,5 +1,6 @@
 #!/usr/bin/env node
 // Page tests have no ears. This opens the built site in Chromium, and listens to its speaker.
+import { setTimeout as sleep } from "node:timers/promises";
 import { expect, soon, withTab } from "./support/chromium.mjs";
 
 await withTab(async (tab) => {
@@ -17,6 +18,11 @@ await withTab(async (tab) => {
   await tab.click("Send the train");
   await soon("a ride is heard", async () => (await loudness()) > 0.05);
   await tab.click("Mute");
+
+  // No beam rings for over half a second.
+  await sleep(2000);
+  const { seconds } = await tab.hear();
+  expect(`the echo outlasts the beams: ${seconds} s`, seconds > 0.8);
   await soon("a muted ride is silent", async () => {
     return (await loudness()) < 1e-5 && tab.shows("Pull the brake");
   });

@@ -4,6 +4,7 @@ import sound
 import ./park
 import ./rules/echo
 import ./rules/joint { Slip }
+import ./rules/limiter { Limiter }
 import ./rules/resonator { sample_rate }
 import ./rules/synth { Synth }
 import ./rules/trestle { Trestle }
@@ -57,7 +58,7 @@ pub fn forget_unsent() { @unsent.clear() }
 pub fn lag() -> F64 {
   context = @audio else return 0.0
   device = if context.supports("outputLatency") { context.output_latency } else { 0.0 }
-  synth.delay + context.base_latency + device - screen_latency
+  synth.delay + limiter.delay + context.base_latency + device - screen_latency
 }
 
 task synthesize {
@@ -65,18 +66,19 @@ task synthesize {
 
   context = @audio else return
   (first_seed, first_lumber) = (park.coaster.trestle.seed, park.coaster.lumber)
-  kept = await sound.keep(
+  kept_synth = await sound.keep(
     context,
     () => Synth(Trestle(first_seed), first_lumber),
     Synth.fill,
     channels: 2,
   )
-  var (node, player) = kept else {
+  kept_limiter = await sound.keep(context, () => Limiter(), Limiter.limit, channels: 2)
+  var (some((beams, player)), some((outlet, _))) = (kept_synth, kept_limiter) else {
     @is_unavailable = true
     return
   }
 
-  connect(node, context)
+  connect(beams, outlet, context)
   @is_playing = true
   loop {
     await until not @unsent.is_empty()
@@ -89,14 +91,16 @@ task synthesize {
   }
 }
 
-fn connect(node: AudioNode, context: AudioContext) {
+// The echo adds to the beams' own sound, so the two go through the limiter together.
+fn connect(beams: AudioNode, outlet: AudioNode, context: AudioContext) {
   response = AudioBuffer(length: echo.size, number_of_channels: 2, sample_rate: sample_rate)
   for ear in 0..2 {
     response.copy_to_channel(Float32Array(echo.response(ear)), ear)
   }
 
   fairground = ConvolverNode(context, buffer: response, disable_normalization: true)
-  node.connect(context.destination)
-  node.connect(fairground)
-  fairground.connect(context.destination)
+  beams.connect(outlet)
+  beams.connect(fairground)
+  fairground.connect(outlet)
+  outlet.connect(context.destination)
 }

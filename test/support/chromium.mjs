@@ -149,14 +149,14 @@ class Tab {
     await mouse("mouseReleased", 0);
   }
 
-  // The `peak` and the `rms` of all that has reached the speaker since the last call.
+  // The `peak`, the `rms` and the `seconds` of sound that have reached the speaker since last time.
   async hear() {
     // The numbers travel as text, since JSON would turn a NaN into null.
-    const [peak, rms] = await this.run(() => new Promise((resolve) => {
-      ear.port.onmessage = ({ data }) => resolve([data.peak, data.rms].map(String));
+    const [peak, rms, seconds] = await this.run(() => new Promise((resolve) => {
+      ear.port.onmessage = ({ data }) => resolve(data.map(String));
       ear.port.postMessage("");
     }));
-    return { peak: Number(peak), rms: Number(rms) };
+    return { peak: Number(peak), rms: Number(rms), seconds: Number(seconds) };
   }
 
   async listenFor(milliseconds) {

@@ -4,12 +4,14 @@ registerProcessor("ear", class extends AudioWorkletProcessor {
   peak = 0;
   energy = 0;
   count = 0;
+  sounding = 0;
 
   constructor() {
     super();
     this.port.onmessage = () => {
-      this.port.postMessage({ peak: this.peak, rms: Math.sqrt(this.energy / this.count) });
-      this.peak = this.energy = this.count = 0;
+      const rms = Math.sqrt(this.energy / this.count);
+      this.port.postMessage([this.peak, rms, this.sounding / 2 / sampleRate]);
+      this.peak = this.energy = this.count = this.sounding = 0;
     };
   }
 
@@ -19,6 +21,7 @@ registerProcessor("ear", class extends AudioWorkletProcessor {
         this.peak = Math.max(this.peak, Math.abs(sample));
         this.energy += sample * sample;
         this.count++;
+        if (sample !== 0) this.sounding++;
       }
     }
     return true;

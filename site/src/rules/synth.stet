@@ -99,6 +99,7 @@ pub fn Synth.fill(edit self, edit block: [F32]) {
 }
 
 // A whole hill that groans is far louder than one tick, so this turns the loud passages down.
+// The echo is added later, so it's limiter.stet that keeps the speaker within full scale.
 fn Synth.limit(edit self, edit block: [F32]) {
   for edit sample in block {
     @peak = max(@peak * limiter_memory, F64(sample).abs())
