@@ -1,5 +1,5 @@
 import test_tabs { css, wait }
-import ./helpers { handles, number, open_park, pull_chosen, ring, train_x }
+import ./helpers { chosen, ground, handles, number, open_park, pull_chosen, ring, train_x }
 
 with test_tabs
 
@@ -95,4 +95,45 @@ test "leaving for another tab in the middle of a pull lets go of the frame" {
   tab.show()
   tab.point_at(handles, 600.0, 400.0)
   expect tab.count(css(".rope")) == 0
+}
+
+test "Down reaches a footing and stops there, Right goes to the next, and Up leaves it" {
+  set_time_limit(120s)
+  tab = open_park()
+  tab.focus(ring)
+  expect chosen(tab) == "Joint 9–8"
+  for tier in [7, 6, 5, 4, 3, 2, 1, 0, 0] {
+    tab.press("down")
+    expect chosen(tab) == "Joint 9–{tier}"
+  }
+
+  tab.press("right")
+  expect chosen(tab) == "Joint 10–0"
+  tab.press("up")
+  expect chosen(tab) == "Joint 10–1"
+}
+
+test "a pull on a footing, by pointer or Space, pulls the top of its post and leaves it chosen" {
+  set_time_limit(120s)
+  tab = open_park()
+  x = number(tab, ring, "cx")
+  tab.point_at(handles, x, ground)
+  tab.pointer_down()
+  if each(true, false) {
+    tab.point_at(handles, x + 180.0, ground)
+    expect tab.texts(css(".rope")) == ["16.8 kN"]
+  } else {
+    tab.pointer_up()
+    tab.focus(ring)
+    tab.key_down("space")
+    expect tab.texts(css(".rope")) == ["14.1 kN"]
+  }
+
+  wait(2s)
+  expect chosen(tab) == "Joint 9–0"
+  expect (number(tab, ring, "cx"), number(tab, ring, "cy")) == (x, ground)
+
+  // Joint 9–1 is 2.12 m up, and has been drawn to the right.
+  expect number(tab, css(".rope line"), "y1").is_near(ground - 42.4, 0.5)
+  expect x + 1.0 < number(tab, css(".rope line"), "x1") < x + 10.0
 }

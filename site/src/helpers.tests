@@ -3,6 +3,9 @@ import test_tabs { BrowserTab, css, open_tab, wait }
 pub const handles = css("#handles")
 pub const ring = css(".ring")
 
+// How far down the picture the footings stand.
+pub const ground = 446.0
+
 // At this width, one unit of the picture is one pixel.
 pub fn open_park(address: Str = "/") -> BrowserTab {
   tab = open_tab(address)
@@ -15,6 +18,8 @@ pub fn open_park(address: Str = "/") -> BrowserTab {
 pub fn number(tab: BrowserTab, target: Str, attribute: Str) -> F64 {
   tab.attribute(target, attribute)?.to_float() else panic("{attribute} is a number")
 }
+
+pub fn chosen(tab: BrowserTab) -> Text { tab.texts(css(".chosen"))[0] }
 
 pub fn train_x(tab: BrowserTab) -> F64 { number(tab, css("[aria-label=Train]"), "aria-valuenow") }
 

@@ -1,5 +1,5 @@
 import test_tabs { BrowserTab, becomes_true, css, wait }
-import ./helpers { figure, handles, number, open_park, ring, slip_count }
+import ./helpers { chosen, figure, ground, handles, number, open_park, ring, slip_count }
 
 with test_tabs
 
@@ -61,4 +61,22 @@ test "tightening one bolt raises its grip, and leaves its neighbor's alone" {
   expect figure(tab, "#grip").is_near(2.25 * grip, 0.02) and tab.is_visible("100% tight")
   tab.press_in(ring, "right")
   expect tab.value("This bolt") == "50"
+}
+
+test "a click chooses a footing, which has its own beams and bolt" {
+  set_time_limit(120s)
+  tab = open_park()
+  tab.point_at(handles, number(tab, ring, "cx"), ground)
+  tab.pointer_down()
+  tab.pointer_up()
+  expect chosen(tab) == "Joint 9–0" and tab.texts(css("#joint-slips")) == ["0 slips"]
+  expect tab.texts(css(".beams tbody tr"))
+    == ["Brace 14 cm 3.32 m 60.1 Hz", "Brace 14 cm 2.71 m 90.1 Hz", "Post 20 cm 2.12 m 210.4 Hz"]
+
+  grip = figure(tab, "#grip")
+  tab.type("This bolt", "100")
+  wait(4s)
+  expect figure(tab, "#grip").is_near(2.25 * grip, 0.02)
+  tab.press_in(ring, "up")
+  expect chosen(tab) == "Joint 9–1" and tab.value("This bolt") == "50"
 }
