@@ -1,5 +1,6 @@
 import test_tabs { css, wait }
 import ./helpers { chosen, ground, handles, number, open_park, pull_chosen, ring, train_x }
+import ./rules/trestle { Trestle }
 
 with test_tabs
 
@@ -136,4 +137,29 @@ test "a pull on a footing, by pointer or Space, pulls the top of its post and le
   // Joint 9–1 is 2.12 m up, and has been drawn to the right.
   expect number(tab, css(".rope line"), "y1").is_near(ground - 42.4, 0.5)
   expect x + 1.0 < number(tab, css(".rope line"), "x1") < x + 10.0
+}
+
+test "a mouse or a finger chooses any joint that's clear of the train, even from the ground" {
+  set_time_limit(120s)
+  (width, is_finger) = each((1400, false), (880, true))
+  tab = open_park()
+  tab.resize(width, 1200)
+  for node in Trestle(1927).nodes {
+    if node.at.x < 8.0 and node.at.y > 3.0 { continue }
+
+    // A finger is far wider than a footing, and may well land under it.
+    below = if node.tier == 0 { 20.0 } else { 0.0 }
+    scale = F64(width) / 1400.0
+    (x, y) = ((40.0 + 20.0 * node.at.x) * scale, (ground - 20.0 * node.at.y + below) * scale)
+    if is_finger {
+      tab.finger_down(handles, x, y)
+      tab.finger_up()
+    } else {
+      tab.point_at(handles, x, y)
+      tab.pointer_down()
+      tab.pointer_up()
+    }
+
+    expect chosen(tab) == "Joint {node.bent + 1}–{node.tier}"
+  }
 }

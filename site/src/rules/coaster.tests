@@ -126,3 +126,20 @@ test "a violent shake still groans, and doesn't whistle at the rate of the steps
 
   expect slips.count(slip => slip.gap < 0.0015) < slips.size / 100
 }
+
+test "every joint that's counted can be pointed at, and reached by the arrows" (seed: Seed) {
+  coaster = Coaster(seed)
+  var reached: List<Size> = [coaster.trestle.showpiece()], explored = 0
+  while explored < reached.size {
+    for (x, y) in [(1.0, 0.0), (-1.0, 0.0), (0.0, 1.0), (0.0, -1.0)] {
+      next = coaster.trestle.neighbor(reached[explored], Vector { x, y })
+      if not reached.has(next) { reached.push(next) }
+    }
+
+    explored += 1
+  }
+
+  for id in 0..coaster.joints.size {
+    expect reached.has(id) and coaster.trestle.nearest(coaster.trestle.nodes[id].at) == id
+  }
+}

@@ -130,6 +130,10 @@ fn Trestle.join(edit self, role: Role, from: Size, to: Size) {
 
 // The nearest node that can be leaned on, which leaves out the footings.
 pub fn Trestle.nearest(self, point: Vector) -> Size {
+  claim every node in @nodes {
+    not ((node.at - point).length() < (@nodes[result].at - point).length())
+  }
+
   var nearest = @tops[0]
   for id, node in @nodes {
     is_nearer = (node.at - point).length() < (@nodes[nearest].at - point).length()
