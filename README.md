@@ -13,9 +13,11 @@ needs https or localhost, and starts just after your first click or key press.
 ## Playing it
 
 - **Drag the train** along the rails, or press **Send the train** for a whole ride.
-- **Pull on any timber** to sway the frame. One finger can tow while another pulls.
+- **Pull on any timber** to sway the frame. One finger can tow while another pulls. A footing stays
+  in the ground, so a pull on one goes to the top of its post, while the footing stays chosen.
 - **Click a joint** to see its load, its grip and its beams, and to turn its own bolt. For a solo,
-  tighten all the bolts and then loosen one.
+  tighten all the bolts and then loosen one. The footings are tier 0, as in "Joint 9–0", and a press
+  on the ground under one chooses it too.
 - **Change its voice** with the bolts, a soaking or another timber, or let the wind play it.
 - **Build another** from a seed. The seed is in the address, so a link shares the trestle. A new
   coaster keeps your timber, weather and All bolts, and a reload resets them.
@@ -48,6 +50,12 @@ limiter together. It looks 5 ms ahead, and turns both ears down before any peak 
 - Proved: no sample that leaves the limiter is beyond ±1, whatever goes in.
 - Only tested: that nothing reaches the speaker any other way, that no peak is cut flat, that gentle
   sound comes through untouched, that a ride's RMS is within 3 dB of 0.072, and that it echoes.
+
+**Every joint that's counted can be chosen, and its bolt turned.** A press beside a car takes the
+train, so for a joint that's right under it, use the arrows or move the train.
+- Proved: no joint was built nearer to a point than the one that's found for it.
+- Only tested: that a press chooses that joint, that the arrows reach every joint, and that This
+  bolt turns the chosen joint's bolt.
 
 **Of two beams in the same wood and thickness, the longer always rings lower.**
 - Proved: the longer has the lower pitch, for every wood, wetness and thickness, and any two lengths

@@ -25,9 +25,10 @@ pub view Handles() {
   </svg>
 }
 
-// The trestle's silhouette, with a meter to spare.
+// The trestle's silhouette, with a meter to spare, and all the ground under it.
 fn outline(rails: Track) -> Text {
-  var corners: List<Vector> = [Vector { x: track.span + 1.0, y: -0.5 }, Vector { x: -1.0, y: -0.5 }]
+  y = layout.to_meters(Vector { y: layout.height }).y
+  var corners: List<Vector> = [Vector { x: track.span + 1.0, y }, Vector { x: -1.0, y }]
   for step in 0..=68 {
     x = (track.span + 2.0) * F64(step) / 68.0 - 1.0
     corners.push(rails.point(x) + Vector { y: 1.0 / rails.direction(x).x })

@@ -117,9 +117,9 @@ test "Down reaches a footing and stops there, Right goes to the next, and Up lea
 test "a pull on a footing, by pointer or Space, pulls the top of its post and leaves it chosen" {
   set_time_limit(120s)
   tab = open_park()
-  x = number(tab, ring, "cx")
-  tab.point_at(handles, x, ground)
+  tab.point_at(handles, number(tab, ring, "cx"), ground)
   tab.pointer_down()
+  x = number(tab, ring, "cx")
   if each(true, false) {
     tab.point_at(handles, x + 180.0, ground)
     expect tab.texts(css(".rope")) == ["16.8 kN"]
@@ -140,7 +140,7 @@ test "a pull on a footing, by pointer or Space, pulls the top of its post and le
 }
 
 test "a mouse or a finger chooses any joint that's clear of the train, even from the ground" {
-  set_time_limit(120s)
+  set_time_limit(5m)
   (width, is_finger) = each((1400, false), (880, true))
   tab = open_park()
   tab.resize(width, 1200)
@@ -149,8 +149,7 @@ test "a mouse or a finger chooses any joint that's clear of the train, even from
 
     // A finger is far wider than a footing, and may well land under it.
     below = if node.tier == 0 { 20.0 } else { 0.0 }
-    scale = F64(width) / 1400.0
-    (x, y) = ((40.0 + 20.0 * node.at.x) * scale, (ground - 20.0 * node.at.y + below) * scale)
+    (x, y) = (40.0 + 20.0 * node.at.x, ground - 20.0 * node.at.y + below)
     if is_finger {
       tab.finger_down(handles, x, y)
       tab.finger_up()

@@ -57,7 +57,11 @@ pub fn choose(joint: Size) {
   @chosen = joint
 }
 
-pub fn lean(reach: Vector) { @coaster.lean = Lean { node: @chosen, reach } }
+// A footing is fixed in the ground, so a pull on one goes to the top of its post.
+pub fn lean(reach: Vector) {
+  @coaster.lean = Lean { node: @coaster.trestle.post_head(@chosen), reach }
+}
+
 pub fn stop_leaning() { @coaster.lean = none }
 
 pub fn tighten_chosen(percent: Percent) { @coaster.tighten(@chosen, percent) }

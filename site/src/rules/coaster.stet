@@ -107,8 +107,7 @@ fn Coaster.move_frame(edit self) {
 }
 
 fn Coaster.seam_force(self, node: Size) -> F64 {
-  // The nodes of a bent are numbered upward, and a footing is pried by the post above it.
-  head = if @trestle.nodes[node].tier == 0 { node + 1 } else { node }
+  head = @trestle.post_head(node)
   out_of_plumb = @frame.offset(head).x - @frame.offset(head - 1).x
   @frame.force_through(node).dot(@trestle.nodes[node].seam) + prying_stiffness * out_of_plumb
 }

@@ -128,7 +128,12 @@ fn Trestle.join(edit self, role: Role, from: Size, to: Size) {
   @beams.push(Beam { role, from, to, length })
 }
 
-// The nearest node that can be leaned on, which leaves out the footings.
+// The node at the top of a node's post. A footing's post stands on it, and any other's is under it.
+pub fn Trestle.post_head(self, id: Size) -> Size {
+  // The nodes of a bent are numbered upward.
+  if @nodes[id].tier == 0 { id + 1 } else { id }
+}
+
 pub fn Trestle.nearest(self, point: Vector) -> Size {
   claim every node in @nodes {
     not ((node.at - point).length() < (@nodes[result].at - point).length())
@@ -136,19 +141,18 @@ pub fn Trestle.nearest(self, point: Vector) -> Size {
 
   var nearest = @tops[0]
   for id, node in @nodes {
-    is_nearer = (node.at - point).length() < (@nodes[nearest].at - point).length()
-    if node.tier > 0 and is_nearer { nearest = id }
+    if (node.at - point).length() < (@nodes[nearest].at - point).length() { nearest = id }
   }
 
   nearest
 }
 
-// The next node that can be leaned on, up, down or to one side. At an edge it's the same node.
+// The next node up, down or to one side. At an edge it's the same node.
 pub fn Trestle.neighbor(self, id: Size, way: Vector) -> Size {
   node = @nodes[id]
   if way.y > 0.0 { return min(id + 1, @tops[node.bent]) }
   if way.y < 0.0 {
-    return if node.tier > 1 { id - 1 } else { id }
+    return if node.tier > 0 { id - 1 } else { id }
   }
 
   top = @tops[(node.bent + (if way.x > 0.0 { 1 } else { -1 })).clamp(0, bays)]

@@ -25,9 +25,9 @@ test "the bents reach the rails, and no joint dangles" (seed: Seed) {
   expect trestle.nodes.all(node => node.tier == 0 or node.beams.size >= 2)
 }
 
-test "the nearest node to a footing is one above the ground" {
+test "the nearest node may be a footing or a top" {
   trestle = Trestle(1927)
-  expect trestle.nearest(trestle.nodes[0].at) == 1
+  expect trestle.nearest(trestle.nodes[0].at) == 0
   top = trestle.tops[12]
   expect trestle.nearest(trestle.nodes[top].at + Vector { x: 0.3, y: 0.2 }) == top
 }
@@ -35,10 +35,29 @@ test "the nearest node to a footing is one above the ground" {
 test "neighbors are a bent or a tier away, and stop at the edges" {
   trestle = Trestle(1927)
   var id = 1, visited = List<(Int, Int)>()
-  for (x, y) in [(-1, 0), (0, -1), (1, 0), (0, 1), (0, 1), (-1, 0), (0, -1)] {
+  for (x, y) in [(-1, 0), (0, -1), (0, -1), (1, 0), (0, 1), (0, 1), (0, 1), (-1, 0), (0, -1)] {
     id = trestle.neighbor(id, Vector { x: F64(x), y: F64(y) })
     visited.push((trestle.nodes[id].bent, trestle.nodes[id].tier))
   }
 
-  expect visited == [(0, 1), (0, 1), (1, 1), (1, 2), (1, 2), (0, 2), (0, 1)]
+  expect visited == [(0, 1), (0, 0), (0, 0), (1, 0), (1, 1), (1, 2), (1, 2), (0, 2), (0, 1)]
+}
+
+test "left and right go along the footings, and stop at the ends" (seed: Seed) {
+  trestle = Trestle(seed)
+  for id, node in trestle.nodes {
+    if node.tier > 0 { continue }
+    left = trestle.nodes[trestle.neighbor(id, Vector { x: -1.0 })]
+    right = trestle.nodes[trestle.neighbor(id, Vector { x: 1.0 })]
+    expect (left.bent, left.tier) == (max(node.bent - 1, 0), 0)
+    expect (right.bent, right.tier) == (min(node.bent + 1, 30), 0)
+  }
+}
+
+test "a footing hands a pull to the top of its post, and any other node keeps it" (seed: Seed) {
+  trestle = Trestle(seed)
+  for post in trestle.beams.filter(beam => beam.role == :post) {
+    expect trestle.post_head(post.to) == post.to
+    if trestle.nodes[post.from].at.y == 0.0 { expect trestle.post_head(post.from) == post.to }
+  }
 }
