@@ -21,19 +21,13 @@ await withTab(async (tab) => {
     expect(`${what} is loud, and peaks within full scale: ${peak}`, 0.5 < peak && peak <= 1);
   }
 
-  async function openLooseSpruce() {
-    await tab.open();
-    await tab.click("Spruce");
-    await tab.slide("All bolts", 0);
-  }
-
   await tab.open();
   await sway("a sway", 200);
 
-  await openLooseSpruce();
+  await tab.openLooseSpruce();
   await sway("a hard sway", 380);
 
-  await openLooseSpruce();
+  await tab.openLooseSpruce();
   await tab.slide("Wind", 100);
   await tab.click("Send the train");
   await sway("a hard sway during a ride in a gale", 380);

@@ -109,6 +109,13 @@ class Tab {
     await soon("the sound starts", () => this.run(() => window.ear?.context.state === "running"));
   }
 
+  // Opens a fresh page with the timber and the bolts that make the most noise.
+  async openLooseSpruce() {
+    await this.open();
+    await this.click("Spruce");
+    await this.slide("All bolts", 0);
+  }
+
   resize(width) {
     const metrics = { width, height: 1000, deviceScaleFactor: 1, mobile: false };
     return this.send("Emulation.setDeviceMetricsOverride", metrics);
