@@ -14,6 +14,17 @@ function boxOfWords(voice) {
   return { x, y, width: Math.floor(right) - x, height: Math.floor(bottom) - y, scale: 1 };
 }
 
+// This runs in the page. It paints the whole tape in every frame, so it couldn't be fuller.
+function flood() {
+  const pen = document.querySelector("#tape").getContext("2d");
+  function paint() {
+    pen.fillStyle = "white";
+    pen.fillRect(0, 0, pen.canvas.width, pen.canvas.height);
+    requestAnimationFrame(paint);
+  }
+  paint();
+}
+
 await withTab(async (tab) => {
   async function pictures() {
     const taken = {};
@@ -39,4 +50,10 @@ await withTab(async (tab) => {
     await tab.click("Send the train");
     await tab.sway(380, 8);
   });
+
+  for (const width of [320, 390, 900, 1400]) {
+    await tab.open();
+    await tab.resize(width);
+    await expectClear(`on a full tape, ${width} pixels wide`, () => tab.run(flood));
+  }
 });
