@@ -66,6 +66,9 @@ train, so for a joint that's right under it, use the arrows or move the train.
 **Slow pressure gives separate ticks, and faster pressure gives a groan.** This is only tested, on
 one joint and on whole coasters.
 
+**The tape's labels can be read however full it is,** since its dots pass behind them. This is only
+tested, by pictures of the built page at widths from 320 to 1400 pixels.
+
 The pitches follow the formula for a real wooden bar. The stiffnesses and grips are chosen for play,
 and aren't an engineer's. The sound was tuned from its spectrograms, and not by ear.
 
@@ -76,7 +79,7 @@ and aren't an engineer's. The sound was tuned from its spectrograms, and not by 
 - site/src/picture/ paints the scene.
 - In site/src/, park.stet has the state, hands.stet the gestures and speaker.stet the browser's
   audio. The other files are views.
-- The scripts in test/ listen to the built page in Chromium.
+- The scripts in test/ listen to the built page in Chromium, and look at its tape.
 
 To check it all, run `stet prove --thorough`, and then `stet test --thorough --scripts`.
 

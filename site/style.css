@@ -109,10 +109,11 @@ button.primary { min-width: 10.5em; background: var(--amber); color: #2a1a08 }
   z-index: 1;
   left: 0;
   right: 0;
-  padding: 0.2rem 0.5rem;
+  padding: 0.2rem;
   font-size: 0.75rem;
-  text-shadow: 0 0 3px var(--night), 0 0 3px var(--night), 0 0 3px var(--night);
 }
+/* The dots pass behind a label, since they're the same color as its words. */
+.plate { width: fit-content; padding: 0 0.3rem; border-radius: 4px; background: var(--night) }
 .band + .band { border-top: 1px dashed var(--rule) }
 .band span { color: var(--faint) }
 

@@ -8,7 +8,7 @@ const voices = ["ticking", "creaking", "groaning"];
 // This runs in the page, and gives the box around a label's words.
 function boxOfWords(voice) {
   const words = new Range();
-  words.selectNodeContents(document.querySelector(`.band.${voice}`));
+  words.selectNodeContents(document.querySelector(`.band.${voice} .plate`));
   const { left, top, right, bottom } = words.getBoundingClientRect();
   const [x, y] = [Math.ceil(left), Math.ceil(top)];
   return { x, y, width: Math.floor(right) - x, height: Math.floor(bottom) - y, scale: 1 };

@@ -39,8 +39,10 @@ pub view Tape() {
 
 view Band(voice: Voice, words: Str, top: F64) {
   <div class="band {voice.name}" style.top="{100.0 * top}%">
-    {words}
-    if voice.from_rate > 0.0 { <span>" over {voice.from_rate} a second"</span> }
+    <div class="plate">
+      {words}
+      if voice.from_rate > 0.0 { <span>" over {voice.from_rate} a second"</span> }
+    </div>
   </div>
 }
 
