@@ -139,9 +139,8 @@ test "a pull on a footing, by pointer or Space, pulls the top of its post and le
   expect x + 1.0 < number(tab, css(".rope line"), "x1") < x + 10.0
 }
 
-test "a mouse or a finger chooses any joint that's clear of the train, even from the ground" {
-  set_time_limit(5m)
-  (width, is_finger) = each((1400, false), (880, true))
+// Presses each joint that's clear of the train, and expects it to be chosen.
+fn press_each_joint(width: Int, is_finger: Bool = false) {
   tab = open_park()
   tab.resize(width, 1200)
   for node in Trestle(1927).nodes {
@@ -161,4 +160,14 @@ test "a mouse or a finger chooses any joint that's clear of the train, even from
 
     expect chosen(tab) == "Joint {node.bent + 1}–{node.tier}"
   }
+}
+
+test "a mouse chooses any joint" {
+  set_time_limit(5m)
+  press_each_joint(1400)
+}
+
+test "a finger chooses any joint, where the picture is as small as on a phone" {
+  set_time_limit(5m)
+  press_each_joint(880, is_finger: true)
 }

@@ -127,7 +127,8 @@ class Tab {
 
   click(label) {
     return this.run((label) => {
-      [...document.querySelectorAll("button")].find((it) => it.textContent.trim() === label).click();
+      const buttons = [...document.querySelectorAll("button")];
+      buttons.find((it) => it.textContent.trim() === label).click();
     }, label);
   }
 
@@ -145,8 +146,9 @@ class Tab {
       const box = document.querySelector(".ring").getBoundingClientRect();
       return [box.x + box.width / 2, box.y + box.height / 2];
     });
+    const button = { button: "left", clickCount: 1 };
     const mouse = (type, reach) =>
-      this.send("Input.dispatchMouseEvent", { type, x: x + reach, y, button: "left", clickCount: 1 });
+      this.send("Input.dispatchMouseEvent", { type, x: x + reach, y, ...button });
 
     await mouse("mousePressed", 0);
     const start = performance.now();
