@@ -17,7 +17,7 @@ const memory = 0.9999
 
 // A sample, and the level that has to be turned down to the ceiling by the time that it leaves.
 type Waiting { sample: F32 = 0.0, level: F64 = ceiling }
-  claim @level >= ceiling and not (F64(@sample).abs() > @level)
+  claim @sample.is_finite() and @level >= ceiling and F64(@sample).abs() <= @level
 
 pub type Limiter {
   ring: List<Waiting>,
@@ -37,15 +37,17 @@ pub spec fn Limiter.is_silent(self) -> Bool { @ring.all(waiting => waiting.sampl
 
 // Takes a block of left and right samples, and leaves in it what the speaker should play.
 pub fn Limiter.limit(edit self, edit block: [F32]) {
-  // Whatever comes in, nothing leaves that's over full scale. And it makes no sound of its own.
-  claim every sample in block { not (sample.abs() > 1.0) }
+  // Whatever comes in, what leaves is a number within full scale. It makes no sound of its own.
+  claim every sample in block { -1.0 <= sample <= 1.0 }
   claim if old @is_silent() and (old block).all(sample => sample == 0.0) {
     @is_silent() and block.all(sample => sample == 0.0)
   }
 
   for edit sample in block {
     leaving = @let_out()
-    @take_in(sample)
+
+    // A NaN can't be turned down, and an infinite peak would turn the rest down for ever.
+    @take_in(if sample.is_finite() { sample } else { 0.0 })
     sample = leaving
   }
 }
@@ -62,8 +64,8 @@ fn Limiter.let_out(edit self) -> F32 {
 }
 
 fn turned_down(sample: F32, level: F64) -> F32 {
-  proved require level >= ceiling and not (F64(sample).abs() > level)
-  claim not (result.abs() > 1.0)
+  proved require sample.is_finite() and level >= ceiling and F64(sample).abs() <= level
+  claim -1.0 <= result <= 1.0
   claim if sample == 0.0 { result == 0.0 }
 
   prove if sample == 0.0 { F64(sample) == 0.0 }
@@ -74,6 +76,8 @@ fn turned_down(sample: F32, level: F64) -> F32 {
 }
 
 fn Limiter.take_in(edit self, sample: F32) {
+  proved require sample.is_finite()
+
   peak = F64(sample).abs()
   is_over = peak > ceiling
   @ring[@oldest] = Waiting { sample, level: if is_over { peak } else { ceiling } }

@@ -46,3 +46,11 @@ test "it's back to full volume soon after a loud passage" {
   played = limited(tone(440.0, 1.5, 100) + quiet)
   expect played[64 * 200..] == quiet[64 * 100..]
 }
+
+test "a sample that isn't a finite number is dropped, and the sound around it is untouched" {
+  var sound = tone(440.0, 0.3, 20)
+  var expected = copy sound
+  sound[100] = F32(each(F64.nan(), F64.infinity(), -F64.infinity()))
+  expected[100] = 0.0
+  expect limited(sound) == expected
+}
