@@ -1,10 +1,15 @@
 import icons { Icon }
 import ./inspector { Inspector }
 import ./park
+import ./rules/coaster { Coaster }
+import ./rules/joint { Joint }
 import ./speaker
 import ./stage { Stage }
 import ./tape { Tape }
 import ./workshop { Workshop }
+
+// Only a coaster's step can make a joint slip, so the claims on that step cover every slip.
+claim never uses Joint.bear except [Coaster.step]
 
 view Page() {
   // A mouse may start the sound as it presses, but a finger only as it lifts.

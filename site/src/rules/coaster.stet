@@ -30,26 +30,29 @@ pub type Coaster {
   pub readonly trestle: Trestle,
   pub readonly frame: Frame,
   // Each node of the trestle has a joint, a bolt, and a force that has crept in so far.
-  pub readonly joints: List<Joint> = [],
+  pub readonly joints: List<Joint>,
   pub readonly bolts: List<Bolt>,
-  crept: List<F64> = [],
+  crept: List<F64>,
   pub train: Train = Train(),
   pub lumber: Lumber = Lumber {},
   pub lean: Lean? = none,
   pub wind: Percent = 0,
   steps: Int = 0,
 }
+  claim @joints.size == @bolts.size == @crept.size == @trestle.nodes.size
 
 // A coaster that has settled under its train, so it's silent until it's touched.
 pub fn Coaster.new(seed: Seed) -> Coaster {
   trestle = Trestle(seed)
   bolts = trestle.nodes.map(node => Bolt(node.usual_grip))
-  var coaster = Coaster { frame: Frame(trestle), bolts, trestle }
+  joints = trestle.nodes.map(node => Joint(node.coarseness, 0.0))
+  crept = List.filled(trestle.nodes.size, 0.0)
+  var coaster = Coaster { frame: Frame(trestle), joints, bolts, crept, trestle }
   for _ in 0..500 { coaster.move_frame() }
   for id, node in trestle.nodes {
     force = coaster.seam_force(id)
-    coaster.crept.push(force)
-    coaster.joints.push(Joint(node.coarseness, force))
+    coaster.crept[id] = force
+    coaster.joints[id] = Joint(node.coarseness, force)
   }
 
   coaster
@@ -69,23 +72,60 @@ pub fn Coaster.tighten_all(edit self, tightness: Percent) {
 // Lets time pass, and gives the slips that happened.
 pub fn Coaster.advance(edit self, milliseconds: Size) -> List<Slip> {
   claim joint.are_counted(result, old @joints, @joints)
+  claim Coaster.step.calls.size == milliseconds
 
   spec joints_before = @joints
   var slips = List<Slip>()
   for _ in 0..milliseconds {
-    @train.step(@trestle.track, step_seconds)
-    @move_frame()
-    for id in 0..@joints.size {
-      invariant joint.are_counted(slips, joints_before, @joints)
+    invariant joint.are_counted(slips, joints_before, @joints)
 
-      strain = @next_strain(id)
-      if @joints[id].bear(id, strain) is some(slip) { slips.push(slip) }
-    }
-
-    @steps += 1
+    slips.append(@step())
   }
 
   slips
+}
+
+fn Coaster.step(edit self) -> List<Slip> {
+  claim joint.are_counted(result, old @joints, @joints)
+
+  // A joint slips exactly when its own load exceeds its own bolt's grip, and its slip names both.
+  claim every id, before in old @joints { @has_borne(id, before) }
+
+  claim every slip in result { @explains(slip, (old @joints)[slip.joint]) }
+
+  spec joints_before = @joints
+  @train.step(@trestle.track, step_seconds)
+  @move_frame()
+  var slips = List<Slip>()
+  for id in 0..@joints.size {
+    invariant joint.are_counted(slips, joints_before, @joints)
+    invariant every later in id..@joints.size { identical(@joints[later], joints_before[later]) }
+    invariant every done in 0..id { @has_borne(done, joints_before[done]) }
+    invariant every slip in slips {
+      slip.joint < id and @explains(slip, joints_before[slip.joint])
+    }
+
+    strain = @next_strain(id)
+    if @joints[id].bear(id, strain) is some(slip) { slips.push(slip) }
+  }
+
+  @steps += 1
+  slips
+}
+
+// The joint has slipped once more if its load is over its grip, and otherwise it hasn't.
+spec fn Coaster.has_borne(self, id: Size, before: Joint) -> Bool {
+  is_over = before.load_under(@force_on(id)) > @bolts[id].grip
+  @joints[id].slips == before.slips + (if is_over { 1 } else { 0 })
+}
+
+spec fn Coaster.explains(self, slip: Slip, before: Joint) -> Bool {
+  slip.load == before.load_under(@force_on(slip.joint)) and slip.grip == @bolts[slip.joint].grip
+}
+
+// The force along a joint's seam, less the part that has yet to creep in.
+spec fn Coaster.force_on(self, node: Size) -> F64 {
+  @seam_force(node) + (@crept[node] - @seam_force(node)) * creeping_share
 }
 
 fn Coaster.move_frame(edit self) {

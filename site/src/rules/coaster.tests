@@ -21,6 +21,36 @@ test "a coaster that's left alone never slips" (seed: Seed) {
   expect coaster.advance(1000).is_empty()
 }
 
+// The force along a joint's seam, from the beams that end at it and the tilt of its post.
+fn plain_force(coaster: Coaster, id: Size) -> F64 {
+  (nodes, frame) = (coaster.trestle.nodes, coaster.frame)
+  var force = 0.0
+  for beam_id, beam in coaster.trestle.beams {
+    along = nodes[beam.to].at - nodes[beam.from].at
+    if beam.to == id {
+      force += frame.tension(beam_id) * along.dot(nodes[id].seam) / along.length()
+    }
+
+    if beam.role == :post and (if nodes[id].tier == 0 { beam.from } else { beam.to }) == id {
+      force += 75_000.0 * (frame.offset(beam.to).x - frame.offset(beam.from).x)
+    }
+  }
+
+  force
+}
+
+test "once a gentle push has crept in, each joint's load is what its own timbers put on it" {
+  var coaster = Coaster(each(1, 1927))
+  coaster.tighten_all(100)
+  _ = coaster.advance(1000)
+  coaster.lean = Lean { node: summit(coaster), reach: Vector { x: 0.6, y: -0.3 } }
+  expect coaster.advance(10_000).is_empty()
+  expect coaster.joints.count(joint => joint.load() > 200.0) > 20
+  for id, joint in coaster.joints {
+    expect joint.load().is_near(joint.load_under(plain_force(coaster, id)), 1.0)
+  }
+}
+
 test "a slow train gives separate ticks, and a fast one runs them together" {
   seed = each(1, 2, 1927)
   var slow = Coaster(seed), fast = Coaster(seed)
