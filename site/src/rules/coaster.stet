@@ -62,10 +62,15 @@ pub fn Coaster.seconds(self) -> F64 { F64(@steps) * step_seconds }
 pub fn Coaster.slip_count(self) -> Int { @joints.sum(joint => joint.slips) }
 
 pub fn Coaster.tighten(edit self, node: Size, tightness: Percent) {
+  claim @bolts[node].tightness == tightness
+  claim every id, before in old @bolts { id == node or identical(@bolts[id], before) }
+
   @bolts[node].tightness = tightness
 }
 
 pub fn Coaster.tighten_all(edit self, tightness: Percent) {
+  claim every bolt in @bolts { bolt.tightness == tightness }
+
   for edit bolt in @bolts { bolt.tightness = tightness }
 }
 
@@ -92,6 +97,9 @@ fn Coaster.step(edit self) -> List<Slip> {
   claim every id, before in old @joints { @has_borne(id, before) }
 
   claim every slip in result { @explains(slip, (old @joints)[slip.joint]) }
+
+  // Each grip follows that joint's own bolt, and the wetness of the wood.
+  claim every id, before in old @bolts { @bolts[id].has_bedded_in(before, @lumber.wetness) }
 
   spec joints_before = @joints
   @train.step(@trestle.track, step_seconds)

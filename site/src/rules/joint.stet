@@ -1,4 +1,5 @@
 // Stick and slip at one joint. Forces are in newtons, and times in seconds.
+import ./bolt
 
 // A joint that has been still for this long has seized fully, and gives its largest jerk.
 const seizing_time = 0.4
@@ -22,6 +23,8 @@ pub type Slip {
   pub readonly gap: F64,
 }
   claim @load > @grip
+  // It lets go of enough to be heard, and of no more than the joint was holding.
+  claim bolt.is_grip(@grip) and 0.09 <= @release <= @grip + 1e-6
 
 // The share of its grip that a joint lets go of in one slow tick.
 pub type Coarseness = F64 where 0.01 <= it <= 0.5
@@ -49,6 +52,7 @@ pub data Strain { force: F64, grip: F64, start: F64, duration: F64 }
 
 // Takes up a new force, and gives the slip if there is one. `id` says which joint this is.
 pub fn Joint.bear(edit self, id: Size, strain: Strain) -> Slip? {
+  proved require bolt.is_grip(strain.grip)
   spec asked = old @load_under(strain.force)
   claim (result is not none) == (asked > strain.grip)
   claim @slips == old @slips + (if result is none { 0 } else { 1 })
@@ -58,7 +62,7 @@ pub fn Joint.bear(edit self, id: Size, strain: Strain) -> Slip? {
   }
 
   // A slip never adds to the load, or a joint could shriek for ever with nobody touching it.
-  spec is_ordinary = 1.0 <= strain.grip and strain.force.abs() <= 1e9 and (old @shed).abs() <= 1e9
+  spec is_ordinary = strain.force.abs() <= 1e9 and (old @shed).abs() <= 1e9
   claim if result is not none and is_ordinary { @load() < asked }
 
   load_before = @load()
