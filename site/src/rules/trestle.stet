@@ -24,6 +24,8 @@ pub table Role | label: Str | thickness: Thickness | stiffness: F64 {
 
 pub data Beam { role: Role, from: Size, to: Size, length: Length }
 
+pub spec fn Beam.is_attached_to(self, node: Int) -> Bool { @from == node or @to == node }
+
 // A place where beams are bolted together, and the character that its builder left it with.
 pub data Node {
   at: Vector,
@@ -46,6 +48,25 @@ pub type Trestle {
   pub readonly beams: List<Beam> = [],
   // The nodes that carry the rails, from left to right.
   pub readonly tops: List<Size> = [],
+}
+  // Each beam is as long as the gap between its ends, to the nearest centimeter.
+  claim every beam in @beams {
+    beam.from < @nodes.size
+      and beam.to < @nodes.size
+      and spans(beam.length, @nodes[beam.from].at, @nodes[beam.to].at)
+  }
+  // A node lists each beam that's attached to it once, and no other.
+  claim every node in @nodes {
+    every listed in node.beams { listed < @beams.size }
+  }
+  claim every id, node in @nodes {
+    every beam_id, beam in @beams {
+      node.beams.count(listed => listed == beam_id) == (if beam.is_attached_to(id) { 1 } else { 0 })
+    }
+  }
+
+spec fn spans(centimeters: Int, from: Vector, to: Vector) -> Bool {
+  ((to - from).length() * 100.0).round().to_int() == centimeters
 }
 
 pub fn Trestle.new(seed: Seed) -> Trestle {
