@@ -16,7 +16,8 @@ pub type Resonator {
   modes: List<Mode>,
   // Where it stands between the left ear, at 0, and the right, at 1.
   pan: F64,
-  blows: List<Blow> = [],
+  // The blows that have yet to land.
+  pub readonly blows: List<Blow> = [],
   // How long a blow can be heard for, and how much of that is left.
   ring_time: Int = 0,
   ring_left: Int = 0,
@@ -32,7 +33,7 @@ pub fn Resonator.new(pan: F64) -> Resonator {
 pub fn Resonator.is_silent(self) -> Bool { @blows.is_empty() and @ring_left <= 0 }
 
 pub fn Resonator.tune(edit self, hertz: F64, resonance: F64) {
-  claim @is_silent() == old @is_silent()
+  claim @is_silent() == old @is_silent() and identical(@blows, old @blows)
 
   // This is a decay of 60 dB in the lowest mode, which lasts longest.
   @ring_time = (6.9 / decay_rate(hertz, resonance)).to_int_clamped(0, 1_000_000)
@@ -56,13 +57,17 @@ pub fn Resonator.tune(edit self, hertz: F64, resonance: F64) {
 fn decay_rate(hertz: F64, resonance: F64) -> F64 { (14.0 + pi * hertz / resonance) / sample_rate }
 
 pub fn Resonator.strike(edit self, blow: Blow) {
-  claim not @is_silent()
+  proved require 0.0 < blow.strength <= 20.0
+  claim identical(self, Resonator { ..old self, blows: @blows })
+  claim identical(@blows, old @blows + [blow])
 
   @blows.push(blow)
 }
 
 // Adds its sound to a block of left and right samples, which begins at the time `start`.
 pub fn Resonator.add_to(edit self, edit block: [F32], start: Int) {
+  claim identical(@blows, (old @blows).filter(blow => blow.time >= start + block.size / 2))
+
   end = start + block.size / 2
   var time = start
   while time < end {

@@ -60,6 +60,21 @@ test "the size of the blocks makes no difference" (times: [u8; 4]) {
   expect record(edit small, 8, block_size: 64) == record(edit large, 1, block_size: 512)
 }
 
+test "each blow lands once, on its own sample and with its own strength" (blows: List<(u8, u8)>) {
+  var alone = struck(300.0)
+  one_ring = record(edit alone, 4)
+  var beam = struck(300.0), expected = one_ring.map(sample => F64(sample))
+  for (time, size) in blows {
+    strength = F64(Int(size) + 1) / 256.0
+    beam.strike(Blow { time: Int(time), strength })
+    for i in 2 * Int(time)..expected.size {
+      expected[i] += strength * F64(one_ring[i - 2 * Int(time)])
+    }
+  }
+
+  for i, sample in record(edit beam, 4) { expect F64(sample).is_near(expected[i], 0.0001) }
+}
+
 test "a beam at the right end is heard on the right" {
   var beam = struck(200.0, pan: 1.0)
   samples = record(edit beam, 1)

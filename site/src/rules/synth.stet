@@ -3,7 +3,7 @@ import ./joint { Slip }
 import ./resonator { Blow, Resonator, sample_rate }
 import ./timber { Lumber }
 import ./track
-import ./trestle { Seed, Trestle }
+import ./trestle { Node, Seed, Trestle }
 
 // Slips come a frame's worth at a time. Playing them this many seconds late keeps their spacing.
 pub const delay = 0.05
@@ -23,6 +23,9 @@ pub type Synth {
   lead: Int = 0,
   peak: F64 = 0.0,
 }
+  claim @resonators.size == @trestle.beams.size
+  // No blow is left behind by the clock, where it would never land.
+  claim every beam in @resonators { beam.blows.all(blow => blow.time >= @now) }
 
 pub fn Synth.new(trestle: Trestle, lumber: Lumber) -> Synth {
   claim result.is_silent()
@@ -56,23 +59,71 @@ fn Synth.tune(edit self, lumber: Lumber) {
 }
 
 pub fn Synth.play(edit self, slips: [Slip]) {
-  // A slip rings every beam that's attached to its joint, and leaves every other beam alone.
-  claim @resonators.size == old @resonators.size
-  claim every id in 0..@resonators.size {
-    if slips.any(slip => @trestle.nodes[slip.joint].beams.has(id)) {
-      not @resonators[id].is_silent()
+  // A slip gives one blow to each beam that's attached to its joint, and leaves the rest alone.
+  claim identical(self, Synth { ..old self, resonators: @resonators, lead: @lead })
+  claim every id, before in old @resonators {
+    identical(@resonators[id].blows, before.blows + @blows_from(slips, id))
+      and (@blows_from(slips, id).size > 0 or identical(@resonators[id], before))
+  }
+
+  // However the clocks have drifted, the first of these slips sounds within 80 ms.
+  claim if slips.first() is some(first) { 0 <= samples(first.time) + @lead - @now <= 80 * 32 }
+
+  if slips.first() is some(first) { @keep_in_step(first.time) }
+  spec at_first = @resonators
+  for done, slip in slips {
+    invariant every id, before in at_first {
+      identical(@resonators[id].blows, before.blows + @blows_from(slips[..done], id))
+        and (@blows_from(slips[..done], id).size > 0 or identical(@resonators[id], before))
+    }
+
+    @strike(slip)
+  }
+}
+
+// The blows that these slips give to one beam.
+spec fn Synth.blows_from(self, slips: [Slip], beam: Size) -> [Blow] {
+  own_slips = slips.filter(slip => @trestle.beams[beam].is_attached_to(slip.joint))
+  own_slips.map(slip => blow_of(slip, @trestle.nodes[slip.joint], @lead, @now))
+}
+
+fn Synth.strike(edit self, slip: Slip) {
+  claim identical(self, Synth { ..old self, resonators: @resonators })
+  claim every id, before in old @resonators {
+    if @trestle.beams[id].is_attached_to(slip.joint) {
+      identical(
+        @resonators[id].blows,
+        before.blows + [blow_of(slip, @trestle.nodes[slip.joint], @lead, @now)],
+      )
     } else {
-      identical(@resonators[id], (old @resonators)[id])
+      identical(@resonators[id], before)
     }
   }
 
-  if slips.first() is some(first) { @keep_in_step(first.time) }
-  for slip in slips {
-    node = @trestle.nodes[slip.joint]
-    strength = 0.022 * node.loudness * (slip.release / F64(node.beams.size)).sqrt()
-    blow = Blow { time: max(samples(slip.time) + @lead, @now), strength }
-    for id in node.beams { @resonators[id].strike(blow) }
+  node = @trestle.nodes[slip.joint]
+  blow = blow_of(slip, node, @lead, @now)
+  spec at_first = @resonators
+  for done, id in node.beams {
+    invariant every beam, before in at_first {
+      times = node.beams[..done].count(listed => listed == beam)
+      if times == 0 {
+        identical(@resonators[beam], before)
+      } else if times == 1 {
+        identical(@resonators[beam].blows, before.blows + [blow])
+      }
+    }
+
+    @resonators[id].strike(blow)
   }
+}
+
+// A slip's jerk is shared among its joint's beams.
+fn blow_of(slip: Slip, node: Node, lead: Int, now: Int) -> Blow {
+  claim 0.0 < result.strength <= 20.0
+  claim if node.beams.size <= 16 { result.strength >= 0.0001 }
+
+  share = slip.release / F64(max(node.beams.size, 1))
+  Blow { time: max(samples(slip.time) + lead, now), strength: 0.022 * node.loudness * share.sqrt() }
 }
 
 // The two clocks drift apart whenever either stalls, so this sets the lead afresh if it's far out.

@@ -1,5 +1,6 @@
 import ./coaster { Coaster, Lean }
 import ./joint { Joint, Strain }
+import ./timber { Wood }
 import ./vector { Vector }
 
 fn slip_at(node: Size, time: F64) -> Slip {
@@ -31,6 +32,32 @@ test "one slip is one tick, which begins after the delay and dies away" {
   block = tick(Lumber {})
   expect block.find_where(sample => sample != 0.0) == 64 * 50
   expect loudest(block) > 0.05 and loudest(block[64 * 500..]) < 0.0001
+}
+
+// The smallest jerk that a node can give: its bolt is slack, and it has only just slipped.
+fn faintest_slip(trestle: Trestle, id: Size) -> Slip {
+  node = trestle.nodes[id]
+  grip = F64(node.usual_grip) / 4.0
+  var joint = Joint(node.coarseness, 0.0)
+  strain = Strain { force: 3.0 * grip, grip, start: 5.0, duration: 0.001 }
+  _ = joint.bear(id, strain)
+  joint.bear(id, Strain { ..strain, start: 5.001 }) else panic("the load is still over the grip")
+}
+
+test "the faintest slip at any joint rings each of its beams, above -72 dB" {
+  trestle = Trestle(each(1, 1927))
+  lumber = Lumber { wood: each(Wood.oak, Wood.spruce), wetness: each(0, 100) }
+  at_rest = Synth(trestle, lumber)
+  for id, node in trestle.nodes {
+    var synth = copy at_rest
+    synth.play([faintest_slip(trestle, id)])
+    expect node.beams.size <= 16
+    for beam in node.beams {
+      var block = List.filled(64 * 20, F32(0.0))
+      synth.resonators[beam].add_to(edit block, samples(delay))
+      expect loudest(block) > 0.00025
+    }
+  }
 }
 
 test "soaked wood thuds, where dry wood rings" {

@@ -26,6 +26,9 @@ pub data Beam { role: Role, from: Size, to: Size, length: Length }
 
 pub spec fn Beam.is_attached_to(self, node: Int) -> Bool { @from == node or @to == node }
 
+// How much of a jerk gets into a node's beams.
+pub type Loudness = F64 where 0.1 <= it <= 1.0
+
 // A place where beams are bolted together, and the character that its builder left it with.
 pub data Node {
   at: Vector,
@@ -36,8 +39,7 @@ pub data Node {
   seam: Vector,
   usual_grip: UsualGrip,
   coarseness: Coarseness,
-  // How much of a jerk gets into its beams, from 0 to 1.
-  loudness: F64,
+  loudness: Loudness,
   beams: List<Size> = [],
 }
 
