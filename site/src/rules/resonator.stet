@@ -13,6 +13,9 @@ type Mode { feedback: F64, damping: F64, gain: F64, latest: F64 = 0.0, earlier: 
 pub data Blow { time: Int, strength: F64 }
 
 pub type Resonator {
+  // The pitch of its lowest mode, and how well it rings.
+  pub readonly hertz: F64 = 0.0,
+  pub readonly resonance: F64 = 0.0,
   modes: List<Mode>,
   // Where it stands between the left ear, at 0, and the right, at 1.
   pan: F64,
@@ -33,7 +36,11 @@ pub fn Resonator.new(pan: F64) -> Resonator {
 pub fn Resonator.is_silent(self) -> Bool { @blows.is_empty() and @ring_left <= 0 }
 
 pub fn Resonator.tune(edit self, hertz: F64, resonance: F64) {
+  claim identical(@hertz, hertz) and identical(@resonance, resonance)
   claim @is_silent() == old @is_silent() and identical(@blows, old @blows)
+
+  @hertz = hertz
+  @resonance = resonance
 
   // This is a decay of 60 dB in the lowest mode, which lasts longest.
   @ring_time = (6.9 / decay_rate(hertz, resonance)).to_int_clamped(0, 1_000_000)

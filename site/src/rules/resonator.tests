@@ -1,4 +1,4 @@
-import ./timber { Length, Lumber }
+import ./timber { Length, Lumber, Thickness, Wood }
 
 fn struck(hertz: F64, at: Int = 0, pan: F64 = 0.0) -> Resonator {
   var beam = Resonator(pan)
@@ -44,6 +44,57 @@ fn lowest_peak(length: Length) -> Int {
 test "the lowest note in the samples is the beam's pitch, so a longer beam is heard lower" {
   expect [lowest_peak(150), lowest_peak(200), lowest_peak(201), lowest_peak(300)]
     == [420, 236, 234, 105]
+}
+
+// The first peak in the spectrum of a struck beam, which is found with no hint of where it should
+// be.
+fn heard_pitch(lumber: Lumber, thickness: Thickness, length: Length) -> F64 {
+  var beam = Resonator(0.0)
+  beam.tune(lumber.hertz(thickness, length), lumber.resonance())
+  beam.strike(Blow { time: 0, strength: 1.0 })
+  samples = record(edit beam, 1, block_size: beam.ring_time)
+
+  // It climbs until the level has clearly fallen again, and then closes in on the top.
+  var hertz = 4.0, top = 0.0, top_level = 0.0
+  loop {
+    here = level(samples, hertz)
+    if here < 0.95 * top_level { break }
+    if here > top_level { (top, top_level) = (hertz, here) }
+    hertz *= 1.06
+  }
+
+  var stride = 0.03 * top
+  for _ in 0..12 {
+    is_rising = level(samples, top * 1.00001) > level(samples, top)
+    top += if is_rising { stride } else { -stride }
+    stride /= 2.0
+  }
+
+  top
+}
+
+// No seed builds a beam of over 5.82 m.
+type ShorterLength = Length where it < 600
+
+fn expect_longer_heard_lower(lumber: Lumber, thickness: Thickness, length: ShorterLength) {
+  heard = heard_pitch(lumber, thickness, length)
+  expect heard_pitch(lumber, thickness, length + 1) < heard
+
+  // Every peak is at least 4.5 Hz wide, so the lower it is, the more the next mode tilts it.
+  expect heard.is_near(lumber.hertz(thickness, length), 12.0 / heard + 0.005 * heard)
+}
+
+test "in any wood and thickness, a beam is heard at its pitch, and 1 cm more is heard lower" (
+  lumber: Lumber,
+  thickness: Thickness,
+  length: ShorterLength,
+) {
+  expect_longer_heard_lower(lumber, thickness, length)
+}
+
+test "that holds for the highest and lowest beams too, dry or soaked" {
+  lumber = Lumber { wood: each(Wood.oak, Wood.pine, Wood.spruce), wetness: each(0, 100) }
+  expect_longer_heard_lower(lumber, each(10, 30), each(50, 599))
 }
 
 test "a beam is silent until the very sample of a blow, and dies away after it" {

@@ -23,38 +23,62 @@ pub type Synth {
   lead: Int = 0,
   peak: F64 = 0.0,
 }
-  claim @resonators.size == @trestle.beams.size
+  claim are_tuned(@resonators, @trestle, @lumber)
   // No blow is left behind by the clock, where it would never land.
   claim every beam in @resonators { beam.blows.all(blow => blow.time >= @now) }
 
-pub fn Synth.new(trestle: Trestle, lumber: Lumber) -> Synth {
-  claim result.is_silent()
+// Each resonator has the pitch of its own beam, in this wood.
+spec fn are_tuned(resonators: [Resonator], trestle: Trestle, lumber: Lumber) -> Bool {
+  resonators.size == trestle.beams.size and every id, beam in trestle.beams {
+    identical(resonators[id].hertz, lumber.hertz(beam.role.thickness, beam.length))
+      and identical(resonators[id].resonance, lumber.resonance())
+  }
+}
 
-  resonators = trestle.beams.map(beam => {
+pub proof fn longer_is_tuned_lower(synth: Synth, short: Size, long: Size) {
+  spec beams = synth.trestle.beams
+
+  require short < beams.size, long < beams.size
+  require beams[short].role.thickness == beams[long].role.thickness
+  require beams[short].length < beams[long].length
+
+  claim synth.resonators[long].hertz < synth.resonators[short].hertz
+
+  timber.longer_rings_lower(
+    synth.lumber,
+    beams[long].role.thickness,
+    beams[short].length,
+    beams[long].length,
+  )
+}
+
+pub fn Synth.new(trestle: Trestle, lumber: Lumber) -> Synth {
+  claim result.is_silent() and result.trestle.seed == trestle.seed and result.lumber == lumber
+
+  var resonators = trestle.beams.map(beam => {
     Resonator(0.1 + 0.8 * trestle.nodes[beam.to].at.x / track.span)
   })
 
-  var synth = Synth { trestle, lumber, resonators }
-  synth.tune(lumber)
-  synth
+  tune(edit resonators, trestle, lumber)
+  Synth { trestle, lumber, resonators }
 }
 
 pub fn Synth.is_silent(self) -> Bool { @resonators.all(beam => beam.is_silent()) }
 
 // Catches up with the coaster that's on the page, which may have been rebuilt or soaked.
 pub fn Synth.follow(edit self, seed: Seed, lumber: Lumber) {
+  claim @trestle.seed == seed and @lumber == lumber
   claim if old @is_silent() { @is_silent() }
 
   if seed != @trestle.seed { self = Synth(Trestle(seed), lumber) }
-  if lumber != @lumber { @tune(lumber) }
+  if lumber == @lumber { return }
+  @lumber = lumber
+  tune(edit @resonators, @trestle, lumber)
 }
 
-fn Synth.tune(edit self, lumber: Lumber) {
-  claim if old @is_silent() { @is_silent() }
-
-  @lumber = lumber
-  for id, beam in @trestle.beams {
-    @resonators[id].tune(lumber.hertz(beam.role.thickness, beam.length), lumber.resonance())
+fn tune(edit resonators: [Resonator], trestle: Trestle, lumber: Lumber) {
+  for id, beam in trestle.beams {
+    resonators[id].tune(lumber.hertz(beam.role.thickness, beam.length), lumber.resonance())
   }
 }
 
