@@ -28,6 +28,16 @@ test "no lamp is lit while the first sound is still on its way" {
   expect lamps.glow(0) == 0.0
 }
 
+test "a faded lamp stays dark when the sound's delay grows, as with wireless headphones" {
+  var lamps = Lamps(2)
+  lamps.advance(slips_at(0, [2.0]), 2.0)
+  lamps.advance([], 2.5)
+  lamps.advance(slips_at(1, [2.55]), 2.25)
+  expect [lamps.glow(0), lamps.glow(1)] == [0.0, 0.0]
+  lamps.advance([], 2.55)
+  expect [lamps.glow(0), lamps.glow(1)] == [0.0, 1.0]
+}
+
 test "the voice is that of the most hurried joint" {
   (gap, voice) = each((0.11, Voice.ticking), (0.09, Voice.creaking), (0.02, Voice.groaning))
   var lamps = Lamps(2)
