@@ -3,6 +3,8 @@ import ./inspector { Inspector }
 import ./park
 import ./rules/coaster { Coaster }
 import ./rules/joint { Joint }
+import ./rules/resonator { Resonator }
+import ./rules/synth { Synth }
 import ./speaker
 import ./stage { Stage }
 import ./tape { Tape }
@@ -10,6 +12,16 @@ import ./workshop { Workshop }
 
 // Only a coaster's step can make a joint slip, so the claims on that step cover every slip.
 claim never uses Joint.bear except [Coaster.step]
+
+// From there, there's just one way to a beam, and each function on it claims what it hands on.
+claim never uses Coaster.step except [Coaster.advance]
+claim never uses Coaster.advance except [park.advance]
+claim never uses speaker.play except [park.advance]
+claim never uses speaker.add_unsent except [speaker.play]
+claim never uses speaker.take_unsent except [speaker.send_unsent]
+claim never uses Synth.play except [speaker.send_unsent]
+claim never uses Resonator.strike except [Synth.play]
+claim before Synth.play(_, played) { speaker.take_unsent returned played }
 
 view Page() {
   // A mouse may start the sound as it presses, but a finger only as it lifts.

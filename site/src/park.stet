@@ -41,6 +41,15 @@ fn advance(milliseconds: Size) {
     speaker.play(counted) called and Lamps.advance(slips: counted) called
   }
 
+  // Each gets them once, and the lamps run behind the coaster by the speaker's lag.
+  claim Coaster.advance.calls.size == 1
+  claim speaker.play.calls.size == 1 and Lamps.advance.calls.size == 1
+  claim before Lamps.advance(_, _, now) {
+    last Coaster.seconds returned seconds
+      and last speaker.lag returned lag
+      and identical(now, seconds - lag)
+  }
+
   slips = @coaster.advance(milliseconds)
   speaker.play(slips)
   @lamps.advance(slips, @coaster.seconds() - speaker.lag())

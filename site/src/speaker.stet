@@ -1,13 +1,15 @@
 // Carries slips to the synthesizer, which runs on the browser's audio thread.
 import browser
 import sound
+import worker { Kept }
 import ./park
 import ./rules/echo
 import ./rules/joint { Slip }
 import ./rules/limiter { Limiter }
 import ./rules/resonator { sample_rate }
 import ./rules/synth { Synth }
-import ./rules/trestle { Trestle }
+import ./rules/timber { Lumber }
+import ./rules/trestle { Seed, Trestle }
 
 // A painted frame takes about this many seconds to reach the eye.
 const screen_latency = 0.03
@@ -47,8 +49,25 @@ pub fn toggle_mute() {
 }
 
 pub fn play(slips: [Slip]) {
-  if slips.is_empty() or @is_muted { return }
-  if @is_playing and @audio?.state == :running { @unsent.extend(slips) }
+  claim add_unsent.calls.size <= 1
+  claim slips.is_empty() or can_be_heard returned false or add_unsent(slips) called
+  claim before add_unsent(_) { can_be_heard returned true }
+
+  if not slips.is_empty() and can_be_heard() { add_unsent(slips) }
+}
+
+fn can_be_heard() -> Bool { not @is_muted and @is_playing and @audio?.state == :running }
+
+fn add_unsent(slips: [Slip]) {
+  claim identical(@unsent, old @unsent + slips)
+
+  @unsent.extend(slips)
+}
+
+fn take_unsent() -> List<Slip> {
+  claim identical(result, old @unsent) and @unsent.is_empty()
+
+  replace(edit @unsent, [])
 }
 
 // The joints of an old coaster mean nothing on a new one.
@@ -82,13 +101,24 @@ task synthesize {
   @is_playing = true
   loop {
     await until not @unsent.is_empty()
-    slips = replace(edit @unsent, [])
-    (seed, lumber) = (park.coaster.trestle.seed, park.coaster.lumber)
-    await player.run((edit it) => {
-      it.follow(seed, lumber)
-      it.play(slips)
-    })
+    await send_unsent(edit player, park.coaster.trestle.seed, park.coaster.lumber)
   }
+}
+
+fn send_unsent(edit player: Kept<Synth>, seed: Seed, lumber: Lumber) {
+  claim take_unsent.calls.size == 1 and Kept.run.calls.size == 1
+
+  slips = take_unsent()
+  await player.run((edit it) => {
+    // The synthesizer plays these slips once, in this coaster's voice.
+    claim Synth.play.calls.size == 1
+    claim before Synth.play(_, played) {
+      identical(played, slips) and Synth.follow(seed: seed, lumber: lumber) called
+    }
+
+    it.follow(seed, lumber)
+    it.play(slips)
+  })
 }
 
 // The echo adds to the beams' own sound, so the two go through the limiter together.
