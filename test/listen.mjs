@@ -9,13 +9,6 @@ await withTab(async (tab) => {
   await tab.open();
   expect("a coaster at rest is silent", (await tab.listenFor(1000)).rms === 0);
   await tab.click("Send the train");
-  await soon("the ride begins", () => tab.shows("Pull the brake"));
-  await soon("the ride ends", () => tab.shows("Send the train"), 90);
-  const { rms } = await tab.hear();
-  expect(`a ride's RMS, ${rms.toFixed(4)}, is within 3 dB of 0.072`, 0.051 <= rms && rms <= 0.102);
-
-  await tab.open();
-  await tab.click("Send the train");
   await soon("a ride is heard", async () => (await loudness()) > 0.05);
   await tab.click("Mute");
 

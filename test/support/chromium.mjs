@@ -97,16 +97,37 @@ class Tab {
     return result.value;
   }
 
-  // Opens a fresh page, and starts its sound.
-  async open() {
-    await this.send("Page.setBypassCSP", { enabled: true }); // The page wouldn't let ear.js in.
+  async load() {
     await this.resize(1400);
     await this.send("Page.navigate", { url: `${this.address}/?seed=1927` });
     await soon("the page loads", () => this.shows("Send the train"));
+  }
+
+  // Opens a fresh page, and starts its sound.
+  async open() {
+    await this.send("Page.setBypassCSP", { enabled: true }); // The page wouldn't let ear.js in.
+    await this.load();
     await this.run(addEar);
     await this.click("Mute");
     await this.click("Unmute");
     await soon("the sound starts", () => this.run(() => window.ear?.context.state === "running"));
+  }
+
+  // Opens a fresh page whose time passes only when it's told to, as clocks.js describes.
+  async openWithStoppedClocks(options) {
+    const clocks = readFileSync(join(import.meta.dirname, "clocks.js"));
+    const source = `${clocks} stopClocks(${JSON.stringify(options)});`;
+    await this.send("Page.enable");
+    const script = await this.send("Page.addScriptToEvaluateOnNewDocument", { source });
+    await this.load();
+    await this.send("Page.removeScriptToEvaluateOnNewDocument", script);
+    await this.click("Mute");
+    await this.click("Unmute");
+    await soon("the sound starts", () => this.run(() => clocks.start()));
+  }
+
+  pass(milliseconds) {
+    return this.run((milliseconds) => clocks.pass(milliseconds), milliseconds);
   }
 
   // Opens a fresh page with the timber and the bolts that make the most noise.
