@@ -79,13 +79,8 @@ pub fn Coaster.advance(edit self, milliseconds: Size) -> List<Slip> {
   claim joint.are_counted(result, old @joints, @joints)
   claim Coaster.step.calls.size == milliseconds
 
-  spec joints_before = @joints
   var slips = List<Slip>()
-  for _ in 0..milliseconds {
-    invariant joint.are_counted(slips, joints_before, @joints)
-
-    slips.append(@step())
-  }
+  for _ in 0..milliseconds { slips.append(@step()) }
 
   slips
 }
@@ -106,7 +101,7 @@ fn Coaster.step(edit self) -> List<Slip> {
   @move_frame()
   var slips = List<Slip>()
   for id in 0..@joints.size {
-    invariant joint.are_counted(slips, joints_before, @joints)
+    // The joints still to come are untouched, and those that are done keep the rule.
     invariant every later in id..@joints.size { identical(@joints[later], joints_before[later]) }
     invariant every done in 0..id { @has_borne(done, joints_before[done]) }
     invariant every slip in slips {
