@@ -26,42 +26,64 @@ needs https or localhost, and starts just after your first click or key press.
 
 ## The rules that it keeps
 
-**A joint slips only when its load exceeds its grip.**
-- Proved: a joint slips in a step exactly when its load is over its grip, and otherwise sheds none
-  of it. No other code can make a slip. At any ordinary size of force, a slip lessens the load. A
-  tighter bolt beds in to a harder grip.
-- Only tested: working out each joint's load from the train, the hand and the wind, and handing it
-  its own load and grip.
+Each proof is about the calls that return. Those on the page's state, and on which code may call
+what, rest on Stet's experimental model of a page.
 
-**Every creak comes from a counted slip at a particular joint, which lights up as it sounds.**
-- Proved: each joint's count rises by just its own slips, and the speaker and the lamps are both
-  handed those slips. (That last proof rests on Stet's experimental model of a page.) A slip strikes
-  every beam that's listed at its joint, and no other. A silent synthesizer stays silent until it's
-  given a slip, and a silent limiter until it's given a sound. A lamp is lit afresh just when a slip
-  at its joint falls due.
-- Only tested: that a joint lists the right beams, that a struck beam is heard and dies away, that
-  the right joint is painted, and that the built page is silent at rest and sounds during a ride.
-- Neither: how closely light and sound line up on a real device. The light waits for as long as the
-  page holds its sound back, and the browser says that sound takes. Slips are still counted and lit
-  while the sound is muted or starting.
+**A joint slips only when its load exceeds its grip.**
+- Proved: in every step of a coaster, each joint slips exactly when its own load is over its own
+  bolt's grip. No other code can make a slip. At any ordinary size of force, a slip lessens the
+  load. Each grip moves toward what its own bolt and the wetness give, and is never under 100 N. A
+  tighter bolt beds in to a harder grip.
+- Only tested: working out the force along each joint's seam from the train, the hand and the wind,
+  and how it creeps in. The proof takes that force as given.
+
+**Every creak comes from a counted slip at a particular joint.**
+- Proved: each joint's count rises by just its own slips. Each frame's slips are handed to the
+  speaker once, which queues them once if it can be heard, and each batch that's taken from the
+  queue is played once. Nothing else strikes a beam. A slip gives one blow, of some strength, to
+  each beam that's attached to its joint, and none to any other. A silent synthesizer stays silent
+  until it's given a slip, and a silent limiter until it's given a sound.
+- Only tested: that the queue is kept and emptied, that a blow lands once and dies away, and that
+  the faintest slip's blows are still above -72 dB. The built page is silent at rest. Through a
+  ride, changes of timber, a soaking, muting and a rebuild, its samples match those of the rules run
+  by themselves.
+- Slips are still counted and lit while the sound is muted or starting.
+
+**A joint lights up as it sounds.** The light waits for as long as the page holds its sound back,
+and the browser says that sound takes.
+- Proved: the lamps get each frame's slips once, and run behind the coaster by the speaker's lag. A
+  lamp is at full glow when a slip at its joint falls due, and nothing else makes it brighter. The
+  synthesizer sets the first slip of each batch to sound within 80 ms.
+- Only tested: that the right joint is painted, that its lamp goes out, and that the lag is right.
+  With steady frames, the built page's first light and first sound are within 3 ms of each other,
+  for three made-up audio devices.
+- Neither: how closely they line up on a real device. The light allows 30 ms for the screen, and
+  50 ms for the synthesizer. After a stall, that wait may be anything from 0 to 80 ms, so the sound
+  may be up to 50 ms early or 30 ms late.
 
 **The sound at the speaker never goes over full scale.** The beams and their echo go through a
 limiter together. It looks 5 ms ahead, and turns both ears down before any peak over 0.9.
-- Proved: no sample that leaves the limiter is beyond ±1, whatever goes in.
+- Proved: every sample that leaves the limiter is a number from -1 to 1, whatever goes in.
 - Only tested: that nothing reaches the speaker any other way, that no peak is cut flat, that gentle
-  sound comes through untouched, that a ride's RMS is within 3 dB of 0.072, and that it echoes.
+  sound comes through untouched, that a NaN or an infinity costs only its own sample, that a ride's
+  RMS is within 0.5 dB of 0.0745, and that it echoes.
 
 **Every joint that's counted can be chosen, and its bolt turned.** A press beside a car takes the
 train, so for a joint that's right under it, use the arrows or move the train.
-- Proved: no joint was built nearer to a point than the one that's found for it.
+- Proved: no joint was built nearer to a point than the one that's found for it. Turning one bolt
+  sets that bolt and no other.
 - Only tested: that a press chooses that joint, that the arrows reach every joint, and that This
-  bolt turns the chosen joint's bolt.
+  bolt is wired to the chosen joint.
 
 **Of two beams in the same wood and thickness, the longer always rings lower.**
 - Proved: the longer has the lower pitch, for every wood, wetness and thickness, and any two lengths
-  in whole centimeters from 0.5 to 10 m. Wetter wood has a lower pitch too.
-- Only tested: that each beam is as long as the gap that it spans, and that its pitch is the one
-  that's shown, and the lowest note in its samples.
+  in whole centimeters from 0.5 to 10 m. Wetter wood has a lower pitch too. Each beam is as long as
+  the gap that it spans, to the centimeter, and the synthesizer always has it tuned to its own
+  pitch, in the wood that it was last given.
+- Checked as a trestle is built: that each beam is from 0.5 to 10 m long.
+- Only tested: that the pitch is the one that's shown, and that it's the lowest note in the beam's
+  samples, where 1 cm more is heard lower. That's tried on any wood, wetness and thickness, at
+  lengths up to 6 m. No seed builds a longer beam.
 
 **Slow pressure gives separate ticks, and faster pressure gives a groan.** This is only tested, on
 one joint and on whole coasters.
@@ -78,8 +100,9 @@ and aren't an engineer's. The sound was tuned from its spectrograms, and not by 
   then coaster.stet and synth.stet.
 - site/src/picture/ paints the scene.
 - In site/src/, park.stet has the state, hands.stet the gestures and speaker.stet the browser's
-  audio. The other files are views.
-- The scripts in test/ listen to the built page in Chromium, and look at its tape.
+  audio. The other files are views, and app.stet has the claims about which code may call what.
+- The scripts in test/ listen to the built page in Chromium, and look at its tape. Those on
+  loudness, timing and playback stop its clocks, so the machine's speed can't change their results.
 
 To check it all, run `stet prove --thorough`, and then `stet test --thorough --scripts`.
 
