@@ -55,8 +55,8 @@ and the browser says that sound takes.
   lamp is at full glow when a slip at its joint falls due, and nothing else makes it brighter. The
   synthesizer sets the first slip of each batch to sound within 80 ms.
 - Only tested: that the right joint is painted, that its lamp goes out, and that the lag is right.
-  With steady frames, the built page's first light and first sound are within 3 ms of each other,
-  for three made-up audio devices.
+  With a frame every millisecond, the built page's first light and first sound are within 3 ms of
+  each other, for three made-up audio devices. On a real screen, the light waits for the next frame.
 - Neither: how closely they line up on a real device. The light allows 30 ms for the screen, and
   50 ms for the synthesizer. After a stall, that wait may be anything from 0 to 80 ms, so the sound
   may be up to 50 ms early or 30 ms late.

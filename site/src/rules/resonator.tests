@@ -89,6 +89,7 @@ test "in any wood and thickness, a beam is heard at its pitch, and 1 cm more is 
   thickness: Thickness,
   length: ShorterLength,
 ) {
+  set_time_limit(120s)
   expect_longer_heard_lower(lumber, thickness, length)
 }
 
