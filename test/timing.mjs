@@ -1,5 +1,6 @@
 #!/usr/bin/env node
-// Checks that the built page shows a slip just as it's heard, whatever the audio device's latency.
+// Checks that the built page shows a slip just as it's heard, whatever the audio device's latency,
+// and whichever of its clocks has stalled.
 import { expect, withTab } from "./support/chromium.mjs";
 
 // How many milliseconds a painted frame is taken to need, to reach the eye.
@@ -12,32 +13,59 @@ const devices = [
   { baseLatency: 0.012 },
 ];
 
-// This runs in the page. It leans on the ringed joint, and gives the time in milliseconds of the
-// first frame that has the joint lit, and of the first sample at the speaker.
-async function leanAndWatch() {
+// This runs in the page. It taps Space on the ringed joint after each stall. For each tap, it gives
+// the milliseconds of the first frame with the joint lit, and of the first sample at the speaker.
+async function tapAndWatch(stalls) {
   const [ring, canvas] = [document.querySelector(".ring"), document.querySelector("#coaster")];
+  const space = (kind) => ring.dispatchEvent(new KeyboardEvent(kind, { key: " ", bubbles: true }));
   function isLit() {
     const [x, y] = [ring.cx, ring.cy].map((it) => (it.baseVal.value * canvas.width) / 1400);
     const [red, , blue] = canvas.getContext("2d").getImageData(x, y, 1, 1).data;
     return Math.min(red, blue) > 240;
   }
 
-  let painted;
-  ring.dispatchEvent(new KeyboardEvent("keydown", { key: " ", bubbles: true }));
-  await clocks.pass(300, (time) => (painted ??= isLit() ? time : undefined));
+  const taps = [];
+  for (const { screen, sound } of stalls) {
+    clocks.setPace({ frame: 1, buffer: 4 });
+    if (screen) await clocks.stallScreen(screen);
+    if (sound) await clocks.stallSound(sound);
+    await clocks.pass(4);
+
+    const tap = { start: clocks.read() };
+    const look = (time) => (tap.painted ??= isLit() ? time : undefined);
+    space("keydown");
+    await clocks.pass(20, look);
+    space("keyup");
+    while (!tap.painted && clocks.read().now < tap.start.now + 400) await clocks.pass(4, look);
+    taps.push(tap);
+
+    // The lamps and the echo die away.
+    clocks.setPace({ frame: 48, buffer: 48 });
+    await clocks.pass(1920);
+  }
+
   const [left] = await clocks.finish();
-  return { painted, played: left.findIndex((sample) => Math.abs(sample) > 1e-5) / 32 };
+  return taps.map(({ start, painted }) => {
+    const quiet = left.subarray(32 * start.played).findIndex((sample) => Math.abs(sample) > 1e-5);
+    return { painted, played: start.now + quiet / 32 };
+  });
 }
 
 await withTab(async (tab) => {
-  for (const device of devices) {
-    await tab.openWithStoppedClocks({ device, frame: 1, buffer: 4, seconds: 1 });
-    const { painted, played } = await tab.run(leanAndWatch);
-    const seen = painted + screenLatency;
-    const heard = played + 1000 * (device.baseLatency + (device.outputLatency ?? 0));
+  async function expectInStep(device, stalls) {
+    await tab.openWithStoppedClocks({ device, seconds: 3 * stalls.length });
+    for (const [i, { painted, played }] of (await tab.run(tapAndWatch, stalls)).entries()) {
+      const seen = painted + screenLatency;
+      const heard = played + 1000 * (device.baseLatency + (device.outputLatency ?? 0));
 
-    // A slip waits up to 3 ms for the audio thread's next block.
-    const what = `a slip is seen at ${seen} ms and heard at ${heard} ms`;
-    expect(`${what}, given ${JSON.stringify(device)}`, -1 <= heard - seen && heard - seen <= 3);
+      // A slip waits up to 3 ms for the audio thread's next block.
+      const what = `a slip is seen at ${seen} ms and heard at ${heard} ms`;
+      const given = JSON.stringify({ ...device, ...stalls[i] });
+      expect(`${what}, given ${given}`, -1 <= heard - seen && heard - seen <= 3);
+    }
   }
+
+  for (const device of devices) await expectInStep(device, [{}]);
+
+  await expectInStep(devices[0], [{}, { screen: 92 }]);
 });

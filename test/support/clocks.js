@@ -61,11 +61,20 @@ function stopClocks({ device = { baseLatency: 0 }, frame = 16, buffer = 16, seco
     return connect.call(this, target, ...rest);
   };
 
+  // The milliseconds that have passed, and how many of them the audio thread has made sound for.
   let now = 0;
+  let played = 0;
   let recording;
   function playOn() {
     if (recording) audio.resume();
     else recording = audio.startRendering();
+  }
+
+  function playFor(milliseconds) {
+    // This is rounded up to a whole block of samples, so it asks for a little less.
+    const paused = audio.suspend(((played += milliseconds) - 1) / 1000);
+    playOn();
+    return paused;
   }
 
   window.clocks = {
@@ -79,10 +88,7 @@ function stopClocks({ device = { baseLatency: 0 }, frame = 16, buffer = 16, seco
     // Lets this many milliseconds pass, and calls `look` with the time of each frame.
     async pass(milliseconds, look = () => {}) {
       for (const end = now + milliseconds; now < end; ) {
-        // This is rounded up to a whole block of samples, so it asks for a little less.
-        const paused = audio.suspend((now + buffer - 1) / 1000);
-        playOn();
-        await paused;
+        await playFor(buffer);
         for (let frames = buffer / frame; frames > 0; frames--) {
           await showFrame((now += frame));
           look(now);
@@ -92,11 +98,30 @@ function stopClocks({ device = { baseLatency: 0 }, frame = 16, buffer = 16, seco
       }
     },
 
+    // Changes `frame` and `buffer`, so that a dull stretch can be passed quickly.
+    setPace(pace) {
+      ({ frame, buffer } = pace);
+    },
+
+    // The sound plays on, but the page is too busy to show a frame.
+    async stallScreen(milliseconds) {
+      await playFor(milliseconds);
+      now += milliseconds;
+    },
+
+    // The frames go on, but the audio thread falls behind, and never makes up the time.
+    async stallSound(milliseconds) {
+      await showFrame((now += milliseconds));
+    },
+
+    // The time, and how much sound has been made by then, in milliseconds.
+    read: () => ({ now, played }),
+
     // Ends the recording, and gives each ear's samples so far.
     async finish() {
       playOn();
       const sound = await recording;
-      const length = (now * sound.sampleRate) / 1000;
+      const length = (played * sound.sampleRate) / 1000;
       return [0, 1].map((ear) => sound.getChannelData(ear).subarray(0, length));
     },
   };
