@@ -68,4 +68,5 @@ await withTab(async (tab) => {
   for (const device of devices) await expectInStep(device, [{}]);
 
   await expectInStep(devices[0], [{}, { screen: 92 }]);
+  await expectInStep(devices[0], [{}, { sound: 24 }]);
 });

@@ -93,6 +93,11 @@ pub fn Synth.play(edit self, slips: [Slip]) {
   // However the clocks have drifted, the first of these slips sounds within 80 ms.
   claim if slips.first() is some(first) { 0 <= samples(first.time) + @lead - @now <= 80 * 32 }
 
+  // A creak that breaks a silence waits just the 50 ms that its lamp allows for.
+  claim if old @is_silent() and slips.first() is some(first) {
+    samples(first.time) + @lead - @now == 50 * 32
+  }
+
   if slips.first() is some(first) { @keep_in_step(first.time) }
   spec at_first = @resonators
   for done, slip in slips {
