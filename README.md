@@ -53,13 +53,15 @@ what, rest on Stet's experimental model of a page.
 and the browser says that sound takes.
 - Proved: the lamps get each frame's slips once, and run behind the coaster by the speaker's lag. A
   lamp is at full glow when a slip at its joint falls due, and nothing else makes it brighter. The
-  synthesizer sets the first slip of each batch to sound within 80 ms.
+  synthesizer sets a slip that breaks a silence to sound in the 50 ms that the light allows for it,
+  and the first slip of any other batch within 80 ms.
 - Only tested: that the right joint is painted, that its lamp goes out, and that the lag is right.
-  With a frame every millisecond, the built page's first light and first sound are within 3 ms of
-  each other, for three made-up audio devices. On a real screen, the light waits for the next frame.
-- Neither: how closely they line up on a real device. The light allows 30 ms for the screen, and
-  50 ms for the synthesizer. After a stall, that wait may be anything from 0 to 80 ms, so the sound
-  may be up to 50 ms early or 30 ms late.
+  With a frame every millisecond, the built page's light and sound begin within 3 ms of each other,
+  for three made-up audio devices, and after the screen or the sound has stalled in a silence. On a
+  real screen, the light waits for the next frame.
+- Neither: how closely they line up on a real device, where the light allows 30 ms for the screen.
+  A stall in the middle of a sound may leave it about 50 ms early or late, until the next silence.
+  Below 20 frames a second, the coaster slows down, and the lights fall further behind.
 
 **The sound at the speaker never goes over full scale.** The beams and their echo go through a
 limiter together. It looks 5 ms ahead, and turns both ears down before any peak over 0.9.

@@ -155,10 +155,11 @@ fn blow_of(slip: Slip, node: Node, lead: Int, now: Int) -> Blow {
   Blow { time: max(samples(slip.time) + lead, now), strength: 0.022 * node.loudness * share.sqrt() }
 }
 
-// The two clocks drift apart whenever either stalls, so this sets the lead afresh if it's far out.
+// The two clocks drift apart whenever either stalls, so this sets the lead afresh after a silence.
+// Doing so in the middle of a groan would spoil its spacing, so there it has to be far out first.
 fn Synth.keep_in_step(edit self, time: F64) {
   wait = samples(time) + @lead - @now
-  if wait < 0 or wait > samples(1.6 * delay) { @lead += samples(delay) - wait }
+  if @is_silent() or wait < 0 or wait > samples(1.6 * delay) { @lead += samples(delay) - wait }
 }
 
 fn samples(seconds: F64) -> Int { (seconds * sample_rate).round().to_int_clamped() }
