@@ -171,3 +171,14 @@ test "a finger chooses any joint, where the picture is as small as on a phone" {
   set_time_limit(5m)
   press_each_joint(880, is_finger: true)
 }
+
+test "a pull that ends the typing of a seed doesn't pull on some other joint of the new coaster" {
+  set_time_limit(120s)
+  tab = open_park()
+  tab.type("Seed", "42")
+  tab.point_at(handles, 1100.0, 400.0)
+  tab.pointer_down()
+  wait(100ms)
+  tab.point_at(handles, 1150.0, 400.0)
+  expect tab.address() == "/?seed=42" and tab.count(css(".rope")) == 0
+}
