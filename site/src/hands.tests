@@ -1,5 +1,7 @@
 import test_tabs { css, wait }
-import ./helpers { chosen, ground, handles, number, open_park, pull_chosen, ring, train_x }
+import ./helpers {
+  chosen, ground, handles, number, open_park, pull_chosen, ring, slip_count, train_x,
+}
 import ./rules/trestle { Trestle }
 
 with test_tabs
@@ -181,4 +183,26 @@ test "a pull that ends the typing of a seed doesn't pull on some other joint of 
   wait(100ms)
   tab.point_at(handles, 1150.0, 400.0)
   expect tab.address() == "/?seed=42" and tab.count(css(".rope")) == 0
+}
+
+test "whatever held the old coaster has no hold on a new one, until it takes hold again" {
+  set_time_limit(120s)
+  tab = open_park()
+  tab.click("Build another")
+  (x, y) = each((120.0, 360.0), (1100.0, 420.0))
+  is_finger = each(false, true)
+  if is_finger {
+    tab.finger_down(handles, x, y)
+  } else {
+    tab.point_at(handles, x, y)
+    tab.pointer_down()
+  }
+
+  tab.back()
+  if is_finger { tab.finger_move(handles, 700.0, y) } else { tab.point_at(handles, 700.0, y) }
+  wait(500ms)
+  expect slip_count(tab) == 0.0 and train_x(tab) == 4.0 and tab.count(css(".rope")) == 0
+  if is_finger { tab.finger_up() } else { tab.pointer_up() }
+  pull_chosen(tab, 180.0)
+  expect tab.texts(css(".rope")) == ["16.8 kN"]
 }
