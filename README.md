@@ -20,7 +20,8 @@ needs https or localhost, and starts just after your first click or key press.
   on the ground under one chooses it too.
 - **Change its voice** with the bolts, a soaking or another timber, or let the wind play it.
 - **Build another** from a seed. The seed is in the address, so a link shares the trestle. A new
-  coaster keeps your timber, weather and All bolts, and a reload resets them.
+  coaster keeps your timber, weather and All bolts, and a reload resets them. If you were holding
+  the old one, take hold again.
 - **With a keyboard,** tab to the train and use the arrows, with Shift to hurry. Or tab to the
   ringed joint, choose with the arrows, and hold Space to lean.
 

@@ -56,14 +56,25 @@ pub fn let_go(event: PointerEvent) {
   }
 }
 
+fn let_go_of_everything() {
+  @tow = none
+  @push = none
+  park.stop_leaning()
+}
+
 // A button or a key that's let go in another window is never reported.
 task let_go_on_leaving {
   loop {
     await Window.wait_for(["blur"])
-    @tow = none
-    @push = none
-    park.stop_leaning()
+    let_go_of_everything()
   }
+}
+
+// The train or the timber that was held has gone with the old coaster.
+task let_go_on_rebuilding {
+  restart on park.seed
+
+  let_go_of_everything()
 }
 
 table arrow(key: Str) -> Vector? {
