@@ -206,3 +206,16 @@ test "whatever held the old coaster has no hold on a new one, until it takes hol
   pull_chosen(tab, 180.0)
   expect tab.texts(css(".rope")) == ["16.8 kN"]
 }
+
+test "a press on a joint that has swayed far from its place still chooses that joint" {
+  set_time_limit(120s)
+  tab = open_park()
+  tab.type("Wind", "100")
+  tab.press_in(ring, "down")
+  pull_chosen(tab, 900.0)
+  wait(2s)
+  tab.pointer_up()
+  tab.point_at(handles, number(tab, ring, "cx") + 4.0, number(tab, ring, "cy"))
+  tab.pointer_down()
+  expect chosen(tab) == "Joint 9–7"
+}
