@@ -34,7 +34,7 @@ pub fn grab(event: PointerEvent) {
     park.tow(park.coaster.train.x)
   } else {
     @push = Push { pointer: event.id, start: meters }
-    park.choose(park.coaster.trestle.nearest(meters))
+    park.choose(park.coaster.joint_at(meters))
   }
 }
 

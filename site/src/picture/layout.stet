@@ -17,9 +17,7 @@ pub fn to_meters(point: Vector) -> Vector {
 }
 
 // Where a node is drawn, as the frame stands now.
-pub fn node(coaster: Coaster, id: Size) -> Vector {
-  from_meters(coaster.trestle.nodes[id].at + coaster.frame.offset(id))
-}
+pub fn node(coaster: Coaster, id: Size) -> Vector { from_meters(coaster.place(id)) }
 
 // Where the rails are drawn at x meters. They move with the bents on either side.
 pub fn rail(coaster: Coaster, x: F64) -> Vector {

@@ -61,6 +61,18 @@ pub fn Coaster.new(seed: Seed) -> Coaster {
 pub fn Coaster.seconds(self) -> F64 { F64(@steps) * step_seconds }
 pub fn Coaster.slip_count(self) -> Int { @joints.sum(joint => joint.slips) }
 
+// Where a joint is, as the frame stands now.
+pub fn Coaster.place(self, node: Size) -> Vector { @trestle.nodes[node].at + @frame.offset(node) }
+
+// The joint that a press at this point is meant for.
+pub fn Coaster.joint_at(self, point: Vector) -> Size {
+  claim every id in 0..@joints.size {
+    not ((@place(id) - point).length() < (@place(result) - point).length())
+  }
+
+  @trestle.nearest(point)
+}
+
 pub fn Coaster.tighten(edit self, node: Size, tightness: Percent) {
   claim @bolts[node].tightness == tightness
   claim every id, before in old @bolts { id == node or identical(@bolts[id], before) }
