@@ -73,8 +73,8 @@ limiter together. It looks 5 ms ahead, and turns both ears down before any peak 
 
 **Every joint that's counted can be chosen, and its bolt turned.** A press beside a car takes the
 train, so for a joint that's right under it, use the arrows or move the train.
-- Proved: no joint was built nearer to a point than the one that's found for it. Turning one bolt
-  sets that bolt and no other.
+- Proved: however the frame has swayed, no joint is nearer to a point than the one that's found for
+  it. Turning one bolt sets that bolt and no other.
 - Only tested: that a press chooses that joint, that the arrows reach every joint, and that This
   bolt is wired to the chosen joint.
 

@@ -70,7 +70,7 @@ pub fn Coaster.joint_at(self, point: Vector) -> Size {
     not ((@place(id) - point).length() < (@place(result) - point).length())
   }
 
-  @trestle.nearest(point)
+  point.nearest_of(List.filled_by(@joints.size, id => @place(id)))
 }
 
 pub fn Coaster.tighten(edit self, node: Size, tightness: Percent) {

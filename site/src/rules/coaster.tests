@@ -170,6 +170,6 @@ test "every joint that's counted can be pointed at, and reached by the arrows" (
   }
 
   for id in 0..coaster.joints.size {
-    expect reached.has(id) and coaster.trestle.nearest(coaster.trestle.nodes[id].at) == id
+    expect reached.has(id) and coaster.joint_at(coaster.place(id)) == id
   }
 }

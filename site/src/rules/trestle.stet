@@ -157,17 +157,13 @@ pub fn Trestle.post_head(self, id: Size) -> Size {
   if @nodes[id].tier == 0 { id + 1 } else { id }
 }
 
+// The node that was built nearest to a point, wherever it may have swayed to since.
 pub fn Trestle.nearest(self, point: Vector) -> Size {
   claim every node in @nodes {
     not ((node.at - point).length() < (@nodes[result].at - point).length())
   }
 
-  var nearest = @tops[0]
-  for id, node in @nodes {
-    if (node.at - point).length() < (@nodes[nearest].at - point).length() { nearest = id }
-  }
-
-  nearest
+  point.nearest_of(@nodes.map(node => node.at))
 }
 
 // The next node up, down or to one side. At an edge it's the same node.

@@ -5,6 +5,20 @@ pub Vector is vector
 pub fn Vector.dot(self, other: Vector) -> F64 { @x * other.x + @y * other.y }
 pub fn Vector.length(self) -> F64 { @dot(self).sqrt() }
 
+// Which of these places is nearest to it.
+pub fn Vector.nearest_of(self, places: [Vector]) -> Size {
+  require not places.is_empty()
+  claim result < places.size
+  claim every place in places { not ((place - self).length() < (places[result] - self).length()) }
+
+  var nearest = 0
+  for id, place in places {
+    if (place - self).length() < (places[nearest] - self).length() { nearest = id }
+  }
+
+  nearest
+}
+
 // A list of vectors that's kept as plain numbers, which a browser can change much faster.
 pub type Vectors { numbers: List<F64> }
 
