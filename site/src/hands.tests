@@ -219,3 +219,12 @@ test "a press on a joint that has swayed far from its place still chooses that j
   tab.pointer_down()
   expect chosen(tab) == "Joint 9–7"
 }
+
+test "in a narrow window, the arrows don't take the ring out of sight" {
+  set_time_limit(120s)
+  tab = open_park()
+  tab.resize(640, 800)
+  tab.focus(ring)
+  for _ in 0..22 { tab.press("right") }
+  expect chosen(tab) == "Joint 31–2" and tab.bounding_box(ring).x < 640.0
+}
