@@ -1,4 +1,4 @@
-import test_tabs { css, wait }
+import test_tabs { BrowserTab, css, wait }
 import ./helpers {
   chosen, ground, handles, number, open_park, pull_chosen, ring, slip_count, train_x,
 }
@@ -227,4 +227,25 @@ test "in a narrow window, the arrows don't take the ring out of sight" {
   tab.focus(ring)
   for _ in 0..22 { tab.press("right") }
   expect chosen(tab) == "Joint 31–2" and tab.bounding_box(ring).x < 640.0
+}
+
+fn is_in_sight(tab: BrowserTab, target: Str, width: Int) -> Bool {
+  box = tab.bounding_box(target)
+  0.0 <= box.x and box.x + box.width <= F64(width)
+}
+
+test "whatever the keys move stays in sight, to the far end and back, however narrow the window" {
+  set_time_limit(5m)
+  tab = open_park()
+  width = each(320, 640)
+  (target, presses, pause) = each((css("[aria-label=Train]"), 20, 700ms), (ring, 30, 0ms))
+  tab.resize(width, 800)
+  tab.focus(target)
+  for key in ["shift+right", "shift+left"] {
+    for _ in 0..presses {
+      tab.press(key)
+      wait(pause)
+      expect is_in_sight(tab, target, width)
+    }
+  }
 }
