@@ -29,8 +29,9 @@ button.primary { min-width: 10.5em; background: var(--amber); color: #2a1a08 }
 .marquee h1 { margin: 0; font-size: clamp(1.6rem, 3.1vw, 3.6rem); line-height: 1.1 }
 .marquee p { margin: 0; font-size: max(0.9rem, 1vw); color: #d5cbdc }
 
-/* On a narrow screen the picture stays large enough to touch, and scrolls sideways. */
-#viewport { overflow: auto hidden; scrollbar-width: thin }
+/* On a narrow screen the picture stays large enough to touch, and scrolls sideways. A key
+   scrolls before the train has moved, so the padding leaves room for the 4 m that it may go. */
+#viewport { overflow: auto hidden; scrollbar-width: thin; scroll-padding-inline: 90px }
 
 /* The backdrop, the canvas and the handles lie exactly on top of each other. */
 .stage {

@@ -39,6 +39,7 @@ fn outline(rails: Track) -> Text {
 
 view TrainHandle() {
   <g
+    id="train"
     class="handle"
     tabindex="0"
     role="slider"
@@ -58,6 +59,7 @@ view JointHandle() {
   place = layout.node(park.coaster, park.chosen)
 
   <circle
+    id="ring"
     class="handle ring"
     cx={place.x.round_to(1)}
     cy={place.y.round_to(1)}

@@ -90,6 +90,7 @@ pub fn press_on_train(event: KeyEvent) {
   event.prevent_default()
   @has_towed = true
   park.tow(park.coaster.train.x + (way.x + way.y) * (if event.shift { 4.0 } else { 0.5 }))
+  Window.scroll_into_view("train")
 }
 
 pub fn press_on_joint(event: KeyEvent) {
@@ -100,6 +101,7 @@ pub fn press_on_joint(event: KeyEvent) {
   } else if arrow(event.key) is some(way) {
     event.prevent_default()
     park.choose(park.coaster.trestle.neighbor(park.chosen, way))
+    Window.scroll_into_view("ring")
   }
 }
 
