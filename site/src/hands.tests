@@ -249,3 +249,9 @@ test "whatever the keys move stays in sight, to the far end and back, however na
     }
   }
 }
+
+test "Alt+Left is the browser's Back, and doesn't choose another joint" {
+  tab = open_park()
+  tab.press_in(ring, "alt+left")
+  expect chosen(tab) == "Joint 9–8"
+}
