@@ -255,3 +255,20 @@ test "Alt+Left is the browser's Back, and doesn't choose another joint" {
   tab.press_in(ring, "alt+left")
   expect chosen(tab) == "Joint 9–8"
 }
+
+test "a key that's pressed with Alt, Ctrl or Meta is left to the browser" {
+  set_time_limit(120s)
+  tab = open_park()
+  tab.focus(each(css("[aria-label=Train]"), ring))
+  for modifier in ["alt", "ctrl", "meta"] {
+    tab.key_down(modifier)
+    for key in ["left", "right", "up", "down", "space"] {
+      tab.key_down(key)
+      wait(200ms)
+      expect chosen(tab) == "Joint 9–8" and train_x(tab) == 4.0 and tab.count(css(".rope")) == 0
+      tab.key_up(key)
+    }
+
+    tab.key_up(modifier)
+  }
+}
