@@ -85,7 +85,11 @@ table arrow(key: Str) -> Vector? {
   else         => none
 }
 
+// These belong to the browser, where Alt+Left goes back to the coaster before.
+fn is_shortcut(event: KeyEvent) -> Bool { event.alt or event.ctrl or event.meta }
+
 pub fn press_on_train(event: KeyEvent) {
+  if is_shortcut(event) { return }
   way = arrow(event.key) else return
   event.prevent_default()
   @has_towed = true
@@ -94,6 +98,7 @@ pub fn press_on_train(event: KeyEvent) {
 }
 
 pub fn press_on_joint(event: KeyEvent) {
+  if is_shortcut(event) { return }
   if event.key == " " {
     event.prevent_default()
     @has_leaned = true

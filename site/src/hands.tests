@@ -259,6 +259,9 @@ test "Alt+Left is the browser's Back, and doesn't choose another joint" {
 test "a key that's pressed with Alt, Ctrl or Meta is left to the browser" {
   set_time_limit(120s)
   tab = open_park()
+
+  // These keys don't let a browser start its sound, and the test would wait for that.
+  tab.click("Mute")
   tab.focus(each(css("[aria-label=Train]"), ring))
   for modifier in ["alt", "ctrl", "meta"] {
     tab.key_down(modifier)
