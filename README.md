@@ -10,20 +10,36 @@ are bolted to it. Slow slips are ticks, and fast ones run together into a groan.
 It's written in Stet, whose pages are experimental. It has been tried only in Chromium. The sound
 needs https or localhost, and starts just after your first click or key press.
 
+## Open questions
+
+The spec leaves these open. Each says what the page does today.
+
+- **Should a stall put a groan back in step with its lights at once?** It waits for the next
+  silence, since a sudden shift would spoil the groan's spacing.
+- **Should a slow device keep time?** Below 20 frames a second the coaster runs in slow motion, and
+  a groan comes in bursts. Keeping time would take more work in each frame.
+- **Should Space lean slowly, or in other directions?** It's always one shove of 14 kN to the right.
+  For slow pressure, a keyboard has only the train and the wind.
+- **Should the train's weight make a footing slip?** A footing feels only the tilt of its post.
+- **Should Mute cut the sound at once?** It lets what's ringing die away, in about half a second.
+- **Should two fingers pull at once?** A second finger on the frame ends the first one's pull.
+
 ## Playing it
 
 - **Drag the train** along the rails, or press **Send the train** for a whole ride.
 - **Pull on any timber** to sway the frame. One finger can tow while another pulls. A footing stays
   in the ground, so a pull on one goes to the top of its post, while the footing stays chosen.
 - **Click a joint** to see its load, its grip and its beams, and to turn its own bolt. For a solo,
-  tighten all the bolts and then loosen one. The footings are tier 0, as in "Joint 9–0", and a press
-  on the ground under one chooses it too.
+  tighten all the bolts, loosen one and pull on it gently, though some joints are too firm to go
+  first. The footings are tier 0, as in "Joint 9–0", and a press on the ground under one chooses it
+  too.
 - **Change its voice** with the bolts, a soaking or another timber, or let the wind play it.
 - **Build another** from a seed. The seed is in the address, so a link shares the trestle. A new
   coaster keeps your timber, weather and All bolts, and a reload resets them. If you were holding
   the old one, take hold again.
 - **With a keyboard,** tab to the train and use the arrows, with Shift to hurry. Or tab to the
-  ringed joint, choose with the arrows, and hold Space to lean.
+  ringed joint, choose with the arrows, and hold Space to lean. In a narrow window, the picture
+  scrolls to follow the arrows.
 
 ## The rules that it keeps
 
@@ -47,7 +63,7 @@ what, rest on Stet's experimental model of a page.
 - Only tested: that the queue is kept and emptied, that a blow lands once and dies away, and that
   the faintest slip's blows are still above -72 dB. The built page is silent at rest. Through a
   ride, changes of timber, a soaking, muting and a rebuild, its samples match those of the rules run
-  by themselves.
+  by themselves. No proof says that a blow makes any sound.
 - Slips are still counted and lit while the sound is muted or starting.
 
 **A joint lights up as it sounds.** The light waits for as long as the page holds its sound back,
