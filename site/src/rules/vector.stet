@@ -9,7 +9,9 @@ pub fn Vector.length(self) -> F64 { @dot(self).sqrt() }
 pub fn Vector.nearest_of(self, places: [Vector]) -> Size {
   require not places.is_empty()
   claim result < places.size
-  claim every place in places { not ((place - self).length() < (places[result] - self).length()) }
+  claim every place in places {
+    not ((place - self).length() < (places[result] - self).length())
+  }
 
   var nearest = 0
   for id, place in places {
