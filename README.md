@@ -10,20 +10,6 @@ are bolted to it. Slow slips are ticks, and fast ones run together into a groan.
 It's written in Stet, whose pages are experimental. It has been tried only in Chromium. The sound
 needs https or localhost, and starts just after your first click or key press.
 
-## Open questions
-
-The spec leaves these open. Each says what the page does today.
-
-- **Should a stall put a groan back in step with its lights at once?** It waits for the next
-  silence, since a sudden shift would spoil the groan's spacing.
-- **Should a slow device keep time?** Below 20 frames a second the coaster runs in slow motion, and
-  a groan comes in bursts. Keeping time would take more work in each frame.
-- **Should Space lean slowly, or in other directions?** It's always one shove of 14 kN to the right.
-  For slow pressure, a keyboard has only the train and the wind.
-- **Should the train's weight make a footing slip?** A footing feels only the tilt of its post.
-- **Should Mute cut the sound at once?** It lets what's ringing die away, in about half a second.
-- **Should two fingers pull at once?** A second finger on the frame ends the first one's pull.
-
 ## Playing it
 
 - **Drag the train** along the rails, or press **Send the train** for a whole ride.
@@ -38,8 +24,26 @@ The spec leaves these open. Each says what the page does today.
   coaster keeps your timber, weather and All bolts, and a reload resets them. If you were holding
   the old one, take hold again.
 - **With a keyboard,** tab to the train and use the arrows, with Shift to hurry. Or tab to the
-  ringed joint, choose with the arrows, and hold Space to lean. In a narrow window, the picture
-  scrolls to follow the arrows.
+  ringed joint, and choose with the arrows. In a narrow window, the picture scrolls to follow them.
+- **Hold Space** on the ringed joint to lean slowly. The pull begins at nothing, to the right, and
+  draws away evenly until it reaches 14.1 kN after 10 s. Press Space with Shift down to shove that
+  hard at once. While Space is held, an arrow points the pull left, right, up or down, and chooses
+  no joint. Key repeat makes no difference. Losing the focus or rebuilding lets go, and then Space
+  has to be pressed afresh.
+
+## How it behaves
+
+- **It keeps real time down to 10 frames a second,** and slips keep their spacing. Under 10, it may
+  run in slow motion. Coming back to a hidden tab plays no backlog.
+- **Under 20 frames a second, the sound waits longer,** and the lights wait with it. Once the screen
+  speeds up, both go back to their usual wait after the next silence.
+- **A stall in the middle of a sound** may leave it out of step with its lights until the next
+  silence, since a hitch in a groan would be worse.
+- **Mute silences everything within 0.1 s,** echo included, by a short fade.
+- **The first hold keeps its pull.** Whatever took hold of the frame first, a pointer or Space,
+  keeps it until it lets go. Meanwhile another press on the frame, or Space, does nothing, and the
+  arrows choose no joint. Likewise, the first pointer on the train keeps the train.
+- **A footing feels only the tilt of its post,** and not the train's weight.
 
 ## The rules that it keeps
 
