@@ -1,4 +1,5 @@
 import icons { Icon }
+import ./hands
 import ./inspector { Inspector }
 import ./park
 import ./rules/coaster { Coaster }
@@ -29,7 +30,10 @@ view Page() {
     class="dark"
     on.pointerdown={if not event.touch { speaker.wake() }}
     on.pointerup={speaker.wake()}
-    on.keydown={speaker.wake()}
+    on.keydown={
+      speaker.wake()
+      hands.keep_still(event)
+    }
   >
     <header class="marquee">
       <h1>"The Groaning Coaster"</h1>

@@ -13,6 +13,7 @@ pub view Handles() {
     id="handles"
     viewBox="0 0 {layout.width} {layout.height}"
     on.pointerdown={hands.grab(event)}
+    on.mousedown={hands.keep_focus(event)}
     on.pointermove={hands.drag(event)}
     on.pointerup={hands.let_go(event)}
     on.pointercancel={hands.let_go(event)}

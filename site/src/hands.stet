@@ -9,9 +9,10 @@ pub const car_radius = 30.0
 // A pointer has the train, and took it this many meters from its middle.
 data Tow { pointer: Int, offset: F64 }
 
-// A pointer has the chosen joint, and was here when it took hold.
-data Push { pointer: Int, start: Vector }
+// What has the chosen joint: a pointer, which was at `start` when it took hold, or Space.
+type Push = pointer(id: Int, start: Vector) | space
 
+// Whatever takes hold first keeps its hold, until it lets go.
 var tow: Tow? = none
 var push: Push? = none
 
@@ -24,42 +25,60 @@ fn in_picture(event: PointerEvent) -> Vector {
 }
 
 pub fn grab(event: PointerEvent) {
+  claim if old @tow is not none { identical(@tow, old @tow) and park.tow never called }
+  claim if old @push is not none { identical(@push, old @push) and park.choose never called }
+
   if event.button != 0 { return }
 
   point = in_picture(event)
   meters = layout.to_meters(point)
   if layout.car_middles(park.coaster).any(car => (car - point).length() <= car_radius) {
+    if @tow is not none { return }
     @tow = Tow { pointer: event.id, offset: meters.x - park.coaster.train.x }
     @has_towed = true
     park.tow(park.coaster.train.x)
-  } else {
-    @push = Push { pointer: event.id, start: meters }
+  } else if @push is none {
+    @push = :pointer(event.id, meters)
     park.choose(park.coaster.joint_at(meters))
   }
 }
 
+// A press would take the focus from the ring, and so end the pull that Space has.
+pub fn keep_focus(event: PointerEvent) {
+  if @push is some(:space) { event.prevent_default() }
+}
+
+fn is_by(pointer: Int, held: Push?) -> Bool { held is some(:pointer(id, _)) and id == pointer }
+
 pub fn drag(event: PointerEvent) {
+  claim if old @tow?.pointer != event.id { park.tow never called }
+  claim if not is_by(event.id, old @push) { park.lean never called }
+
   meters = layout.to_meters(in_picture(event))
   if @tow is some(tow) and tow.pointer == event.id { park.tow(meters.x - tow.offset) }
-  if @push is some(push) and push.pointer == event.id {
+  if @push is some(:pointer(id, start)) and id == event.id {
     @has_leaned = true
-    park.lean(meters - push.start)
+    park.lean(meters - start)
   }
 }
 
 // The train is heavy and lags behind the pointer, so it carries on to where it was let go.
 pub fn let_go(event: PointerEvent) {
+  claim if old @tow?.pointer != event.id { identical(@tow, old @tow) }
+  claim if not is_by(event.id, old @push) { let_go_of_frame never called }
+
   if @tow?.pointer == event.id { @tow = none }
-  if @push?.pointer == event.id {
-    @push = none
-    park.stop_leaning()
-  }
+  if is_by(event.id, @push) { let_go_of_frame() }
+}
+
+fn let_go_of_frame() {
+  @push = none
+  park.stop_leaning()
 }
 
 fn let_go_of_everything() {
   @tow = none
-  @push = none
-  park.stop_leaning()
+  let_go_of_frame()
 }
 
 // A button or a key that's let go in another window is never reported.
@@ -98,19 +117,33 @@ pub fn press_on_train(event: KeyEvent) {
 }
 
 pub fn press_on_joint(event: KeyEvent) {
+  claim if old @push is not none {
+    identical(@push, old @push) and park.choose never called and park.lean never called
+  }
+
   if is_shortcut(event) { return }
   if event.key == " " {
     event.prevent_default()
+    if event.repeat or @push is not none { return }
+    @push = :space
     @has_leaned = true
     park.lean(Vector { x: 7.0 })
   } else if arrow(event.key) is some(way) {
     event.prevent_default()
+    if @push is not none { return }
     park.choose(park.coaster.trestle.neighbor(park.chosen, way))
     Window.scroll_into_view("ring")
   }
 }
 
+// Away from the ring, Space would scroll the picture out from under a pointer, and change its pull.
+pub fn keep_still(event: KeyEvent) {
+  if event.key == " " and @push is not none and not is_shortcut(event) { event.prevent_default() }
+}
+
 // Ends a lean that Space began, and leaves a pointer's alone.
 pub fn lift_key() {
-  if @push is none { park.stop_leaning() }
+  claim if old @push is some(:pointer(_, _)) { let_go_of_frame never called }
+
+  if @push is some(:space) { let_go_of_frame() }
 }

@@ -275,3 +275,101 @@ test "a key that's pressed with Alt, Ctrl or Meta is left to the browser" {
     tab.key_up(modifier)
   }
 }
+
+fn rope(tab: BrowserTab) -> List<Text> { tab.texts(css(".rope")) }
+
+// A reach of 7.5 m gives 28 kN × 7.5 / √(7.5² + 12²), which is 14.8 kN.
+fn pull_by_finger(tab: BrowserTab) {
+  (x, y) = (number(tab, ring, "cx"), number(tab, ring, "cy"))
+  tab.finger_down(handles, x, y)
+  tab.finger_move(handles, x + 150.0, y)
+}
+
+test "the first finger keeps the frame, whatever another finger or the keys do" {
+  set_time_limit(120s)
+  tab = open_park()
+  upright = number(tab, ring, "cx")
+  tab.focus(ring)
+  pull_by_finger(tab)
+  for step in 0..6 {
+    match step {
+      0 => tab.finger_down(handles, 1100.0, 420.0, finger: 2)
+      1 => tab.finger_move(handles, 1000.0, 380.0, finger: 2)
+      2 => tab.finger_up(finger: 2)
+      3 => tab.key_down("space")
+      4 => tab.key_up("space")
+      else => tab.press("down")
+    }
+
+    wait(100ms)
+    expect rope(tab) == ["14.8 kN"] and chosen(tab) == "Joint 9–8"
+  }
+
+  tab.finger_up()
+  wait(3s)
+  expect rope(tab).is_empty() and number(tab, ring, "cx").is_near(upright, 0.5)
+  tab.finger_down(handles, 1100.0, 420.0)
+  tab.finger_move(handles, 920.0, 420.0)
+  expect rope(tab) == ["16.8 kN"] and chosen(tab) != "Joint 9–8"
+}
+
+test "a finger or a Space that came second doesn't take over when the first lets go" {
+  set_time_limit(120s)
+  tab = open_park()
+  tab.focus(ring)
+  pull_by_finger(tab)
+  tab.finger_down(handles, 1100.0, 420.0, finger: 2)
+  tab.key_down("space")
+  tab.finger_up()
+  tab.finger_move(handles, 1000.0, 380.0, finger: 2)
+  tab.key_repeat("space")
+  expect rope(tab).is_empty() and chosen(tab) == "Joint 9–8"
+}
+
+test "Space doesn't scroll the picture out from under a pull, though the ring lacks the focus" {
+  set_time_limit(120s)
+  tab = open_park()
+  tab.resize(1400, 500)
+  tab.point_at(handles, 1100.0, 420.0)
+  tab.pointer_down()
+  tab.point_at(handles, 1250.0, 420.0)
+  if each(false, true) { tab.focus(css("#train")) }
+  tab.press("space")
+  wait(1s)
+  expect rope(tab) == ["14.8 kN"] and tab.bounding_box(handles).y == 0.0
+}
+
+test "Space keeps the frame through a click, a tap or a drag, and the train can be towed" {
+  set_time_limit(120s)
+  tab = open_park()
+  tab.focus(ring)
+  tab.key_down("space")
+  (x, y, towed_to) = each((1100.0, 420.0, 4.0), (120.0, 360.0, 6.0))
+  tab.finger_down(handles, x, y)
+  tab.finger_up()
+  tab.point_at(handles, x, y)
+  tab.pointer_down()
+  tab.point_at(handles, x + 40.0, y)
+  tab.pointer_up()
+  wait(2s)
+  expect rope(tab) == ["14.1 kN"] and chosen(tab) == "Joint 9–8" and train_x(tab) == towed_to
+  tab.key_up("space")
+  expect rope(tab).is_empty()
+}
+
+test "the first finger keeps the train, and a third can pull the frame" {
+  set_time_limit(120s)
+  tab = open_park()
+  tab.finger_down(handles, 120.0, 360.0)
+  tab.finger_move(handles, 140.0, 360.0)
+  tab.finger_down(handles, 165.0, 355.0, finger: 2)
+  tab.finger_move(handles, 65.0, 355.0, finger: 2)
+  wait(2s)
+  expect train_x(tab) == 5.0 and rope(tab).is_empty() and chosen(tab) == "Joint 9–8"
+  tab.finger_down(handles, 780.0, 300.0, finger: 3)
+  tab.finger_move(handles, 680.0, 300.0, finger: 3)
+  tab.finger_up(finger: 2)
+  tab.finger_move(handles, 160.0, 360.0)
+  wait(2s)
+  expect train_x(tab) == 6.0 and rope(tab) == ["10.8 kN"]
+}

@@ -61,10 +61,7 @@ pub fn toggle_ride() {
 
 pub fn tow(to: F64) { @coaster.train.tow(to) }
 
-pub fn choose(joint: Size) {
-  stop_leaning()
-  @chosen = joint
-}
+pub fn choose(joint: Size) { @chosen = joint }
 
 // A footing is fixed in the ground, so a pull on one goes to the top of its post.
 pub fn lean(reach: Vector) {
