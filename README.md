@@ -115,8 +115,11 @@ train, so for a joint that's right under it, use the arrows or move the train.
   samples, where 1 cm more is heard lower. That's tried on any wood, wetness and thickness, at
   lengths up to 6 m. No seed builds a longer beam.
 
-**Slow pressure gives separate ticks, and faster pressure gives a groan.** This is only tested, on
-one joint and on whole coasters.
+**Slow pressure gives separate ticks, and faster pressure gives a groan.**
+- Proved: Space's hand draws on with each step of the coaster for 10 s, and then stops. A key's
+  repeat never begins a pull or points one.
+- Only tested: the ticks and the groans themselves, on one joint, on whole coasters and by keyboard,
+  and the strength and direction that each key gives.
 
 **The tape's labels can be read however full it is,** since its dots pass behind them. This is only
 tested, by pictures of the built page at widths from 320 to 1400 pixels.

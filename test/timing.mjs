@@ -13,11 +13,12 @@ const devices = [
   { baseLatency: 0.012 },
 ];
 
-// This runs in the page. It taps Space on the ringed joint after each stall. For each tap, it gives
-// the milliseconds of the first frame with the joint lit, and of the first sample at the speaker.
+// This runs in the page. It shoves the ringed joint after each stall. For each tap, it gives the
+// milliseconds of the first frame with the joint lit, and of the first sample at the speaker.
 async function tapAndWatch(stalls) {
   const [ring, canvas] = [document.querySelector(".ring"), document.querySelector("#coaster")];
-  const space = (kind) => ring.dispatchEvent(new KeyboardEvent(kind, { key: " ", bubbles: true }));
+  const key = { key: " ", shiftKey: true, bubbles: true };
+  const space = (kind) => ring.dispatchEvent(new KeyboardEvent(kind, key));
   function isLit() {
     const [x, y] = [ring.cx, ring.cy].map((it) => (it.baseVal.value * canvas.width) / 1400);
     const [red, , blue] = canvas.getContext("2d").getImageData(x, y, 1, 1).data;

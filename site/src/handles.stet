@@ -6,6 +6,9 @@ import ./rules/track { Track }
 import ./rules/train
 import ./rules/vector { Vector }
 
+const ring_label = "Chosen joint. The arrows choose another. Hold Space to lean on it slowly, or "
+  + "Shift and Space to shove. While Space is held, the arrows point the pull."
+
 live rails = park.coaster.trestle.track
 
 pub view Handles() {
@@ -67,7 +70,7 @@ view JointHandle() {
     r="10"
     tabindex="0"
     role="application"
-    aria-label="Chosen joint. The arrows choose another, and Space leans on it."
+    aria-label={ring_label}
     on.keydown={hands.press_on_joint(event)}
     on.keyup={if event.key == " " { hands.lift_key() }}
     on.blur={hands.lift_key()}
@@ -77,12 +80,15 @@ view JointHandle() {
 view Rope() {
   lean = park.coaster.lean else return
   from = layout.node(park.coaster, lean.node)
-  to = layout.from_meters(park.coaster.trestle.nodes[lean.node].at + lean.reach)
+  to = layout.from_meters(park.coaster.trestle.nodes[lean.node].at + lean.hand())
+
+  // The rope may end outside the picture, as when it's pointed up from a hilltop.
+  (x, y) = (to.x.clamp(40.0, layout.width - 40.0), (to.y - 16.0).clamp(20.0, layout.height - 20.0))
 
   <g class="rope">
     <line x1={from.x} y1={from.y} x2={to.x} y2={to.y}/>
     <circle cx={to.x} cy={to.y} r="4"/>
-    <text x={to.x} y={to.y - 16.0}>"{(lean.force().length() / 1000.0).to_fixed(1)} kN"</text>
+    <text x={x} y={y}>"{(lean.force().length() / 1000.0).to_fixed(1)} kN"</text>
   </g>
 }
 

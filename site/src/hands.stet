@@ -1,10 +1,14 @@
 // What the pointer and the keys do to the coaster. One finger can tow while another leans.
 import ./park
 import ./picture/layout
+import ./rules/coaster { drawing_steps }
 import ./rules/vector { Vector }
 
 // The train can be picked up within this many units of the middle of a car.
 pub const car_radius = 30.0
+
+// Space draws the hand this many meters away.
+const key_reach = 7.0
 
 // A pointer has the train, and took it this many meters from its middle.
 data Tow { pointer: Int, offset: F64 }
@@ -15,6 +19,9 @@ type Push = pointer(id: Int, start: Vector) | space
 // Whatever takes hold first keeps its hold, until it lets go.
 var tow: Tow? = none
 var push: Push? = none
+
+// The latest arrow pointed a pull, so its repeats choose no joint, even if Space is let go first.
+var is_aiming = false
 
 // The picture points out each of these until it has been tried.
 pub var has_towed = false
@@ -121,18 +128,26 @@ pub fn press_on_joint(event: KeyEvent) {
     identical(@push, old @push) and park.choose never called and park.lean never called
   }
 
+  // Only Space's own pull can be pointed, and a repeat neither begins a pull nor points one.
+  claim if old @push is not some(:space) { park.aim never called }
+  claim if event.repeat { park.lean never called and park.aim never called }
+
   if is_shortcut(event) { return }
   if event.key == " " {
     event.prevent_default()
     if event.repeat or @push is not none { return }
     @push = :space
     @has_leaned = true
-    park.lean(Vector { x: 7.0 })
+    park.lean(Vector { x: key_reach }, drawn: if event.shift { drawing_steps } else { 0 })
   } else if arrow(event.key) is some(way) {
     event.prevent_default()
-    if @push is not none { return }
-    park.choose(park.coaster.trestle.neighbor(park.chosen, way))
-    Window.scroll_into_view("ring")
+    if not event.repeat { @is_aiming = @push is some(:space) }
+    if @is_aiming {
+      if not event.repeat { park.aim(way * key_reach) }
+    } else if @push is none {
+      park.choose(park.coaster.trestle.neighbor(park.chosen, way))
+      Window.scroll_into_view("ring")
+    }
   }
 }
 

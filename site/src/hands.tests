@@ -1,10 +1,18 @@
-import test_tabs { BrowserTab, css, wait }
+import test_tabs { BrowserTab, becomes_true, css, wait }
 import ./helpers {
   chosen, ground, handles, number, open_park, pull_chosen, ring, slip_count, train_x,
 }
 import ./rules/trestle { Trestle }
 
 with test_tabs
+
+// Presses Space with Shift down, and goes on holding Space.
+fn shove(tab: BrowserTab) {
+  tab.focus(ring)
+  tab.key_down("shift")
+  tab.key_down("space")
+  tab.key_up("shift")
+}
 
 test "the train follows a drag from where it was picked up, and ignores the pointer afterward" {
   set_time_limit(120s)
@@ -127,8 +135,7 @@ test "a pull on a footing, by pointer or Space, pulls the top of its post and le
     expect tab.texts(css(".rope")) == ["16.8 kN"]
   } else {
     tab.pointer_up()
-    tab.focus(ring)
-    tab.key_down("space")
+    shove(tab)
     expect tab.texts(css(".rope")) == ["14.1 kN"]
   }
 
@@ -342,8 +349,7 @@ test "Space doesn't scroll the picture out from under a pull, though the ring la
 test "Space keeps the frame through a click, a tap or a drag, and the train can be towed" {
   set_time_limit(120s)
   tab = open_park()
-  tab.focus(ring)
-  tab.key_down("space")
+  shove(tab)
   (x, y, towed_to) = each((1100.0, 420.0, 4.0), (120.0, 360.0, 6.0))
   tab.finger_down(handles, x, y)
   tab.finger_up()
@@ -372,4 +378,130 @@ test "the first finger keeps the train, and a third can pull the frame" {
   tab.finger_move(handles, 160.0, 360.0)
   wait(2s)
   expect train_x(tab) == 6.0 and rope(tab) == ["10.8 kN"]
+}
+
+// How far the rope reaches from the place where Joint 9–8 was built, in meters, with y up.
+fn rope_reach(tab: BrowserTab) -> (F64, F64) {
+  (trestle, line) = (Trestle(1927), css(".rope line"))
+  end = layout.to_meters(Vector { x: number(tab, line, "x2"), y: number(tab, line, "y2") })
+  reach = end - trestle.nodes[trestle.showpiece()].at
+  (reach.x.round_to(1), reach.y.round_to(1))
+}
+
+test "holding Space leans slowly, and gives only ticks" {
+  set_time_limit(5m)
+  tab = open_park()
+  tab.focus(ring)
+  tab.key_down("space")
+  expect rope(tab) == ["0.0 kN"]
+  always(
+    () => tab.texts(css(".voice"))[0] is "Silent" | "Ticking",
+    () => {
+      wait(5s)
+      expect rope(tab) == ["7.8 kN"] and rope_reach(tab) == (3.5, 0.0)
+      tab.key_repeat("space")
+      for pause in [5s, 2s] {
+        wait(pause)
+        expect rope(tab) == ["14.1 kN"] and rope_reach(tab) == (7.0, 0.0)
+      }
+    },
+  )
+
+  expect slip_count(tab) == 86.0
+}
+
+test "Space with Shift down is a shove, which groans" {
+  set_time_limit(5m)
+  tab = open_park()
+  shove(tab)
+  expect rope(tab) == ["14.1 kN"]
+  expect becomes_true(1s, () => tab.is_visible("Groaning"))
+  wait(10s)
+
+  // This is what Space gave when it was always a shove.
+  expect rope(tab) == ["14.1 kN"] and tab.texts(css("#tally")) == ["425 slips at 29 of 150 joints"]
+}
+
+test "an arrow points Space's pull as it grows, and the next pull begins afresh" {
+  set_time_limit(5m)
+  tab = open_park()
+  tab.focus(ring)
+  tab.key_down("space")
+  wait(5s)
+  for (key, x, y) in [
+    ("up", 0.0, 3.5), ("right", 3.5, 0.0), ("down", 0.0, -3.5), ("left", -3.5, 0.0),
+  ] {
+    tab.press(key)
+    expect rope(tab) == ["7.8 kN"] and rope_reach(tab) == (x, y)
+  }
+
+  wait(5s)
+  expect rope(tab) == ["14.1 kN"] and rope_reach(tab) == (-7.0, 0.0) and chosen(tab) == "Joint 9–8"
+  tab.key_up("space")
+  tab.press("down")
+  expect chosen(tab) == "Joint 9–7"
+  tab.key_down("space")
+  expect rope(tab) == ["0.0 kN"]
+  wait(1s)
+  expect rope(tab) == ["1.6 kN"] and rope_reach(tab).0 > 0.5
+}
+
+test "a held arrow goes on choosing joints, but its repeats neither point a pull nor outlast one" {
+  set_time_limit(120s)
+  tab = open_park()
+  tab.focus(ring)
+  tab.key_down("down")
+  tab.key_repeat("down")
+  expect chosen(tab) == "Joint 9–6"
+  shove(tab)
+  tab.key_repeat("down")
+  expect chosen(tab) == "Joint 9–6" and rope_reach(tab).0 == 7.0
+  tab.key_up("down")
+  tab.key_down("left")
+  tab.key_up("space")
+  tab.key_repeat("left")
+  expect chosen(tab) == "Joint 9–6"
+}
+
+test "after losing the focus or rebuilding, Space has to be pressed afresh" {
+  set_time_limit(120s)
+  tab = open_park()
+  tab.click("Build another")
+  tab.focus(ring)
+  tab.key_down("space")
+  wait(500ms)
+  match each("focus", "tab", "rebuild") {
+    "focus" => tab.focus(css("#train"))
+    "tab" => {
+      tab.hide()
+      tab.show()
+    }
+    else => tab.back()
+  }
+
+  tab.focus(ring)
+  tab.key_repeat("space")
+  expect rope(tab).is_empty()
+  tab.key_up("space")
+  tab.key_down("space")
+  expect rope(tab) == ["0.0 kN"]
+}
+
+test "the ring's spoken label gives its keys" {
+  label = open_park().attribute(ring, "aria-label") else panic("the ring has a label")
+  for words in ["arrows choose", "Hold Space", "Shift and Space", "arrows point"] {
+    expect label.contains(words)
+  }
+}
+
+test "the rope's reading stays in the picture, though its end doesn't" {
+  set_time_limit(120s)
+  tab = open_park()
+  (key, presses) = each(("up", 0), ("down", 7), ("left", 8), ("right", 23))
+  tab.focus(ring)
+  for _ in 0..presses { tab.press(key) }
+  shove(tab)
+  tab.press(key)
+  box = tab.bounding_box(css(".rope text"))
+  expect is_in_sight(tab, css(".rope text"), 1400) and 0.0 <= box.y <= 470.0 - box.height
 }

@@ -1,7 +1,7 @@
 // The coaster that's on the page, and everything that can be done to it.
 import router
 import ./rules/bolt
-import ./rules/coaster { Coaster, Lean }
+import ./rules/coaster { Coaster, Drawn, Lean, drawing_steps }
 import ./rules/lamps { Lamps }
 import ./rules/timber { Percent, Wood }
 import ./rules/trestle { Seed, read_seed }
@@ -64,8 +64,13 @@ pub fn tow(to: F64) { @coaster.train.tow(to) }
 pub fn choose(joint: Size) { @chosen = joint }
 
 // A footing is fixed in the ground, so a pull on one goes to the top of its post.
-pub fn lean(reach: Vector) {
-  @coaster.lean = Lean { node: @coaster.trestle.post_head(@chosen), reach }
+pub fn lean(reach: Vector, drawn: Drawn = drawing_steps) {
+  @coaster.lean = Lean { node: @coaster.trestle.post_head(@chosen), reach, drawn }
+}
+
+// Points the pull another way, as far as it has been drawn.
+pub fn aim(reach: Vector) {
+  if edit @coaster.lean is some(held) { held.reach = reach }
 }
 
 pub fn stop_leaning() { @coaster.lean = none }

@@ -20,11 +20,22 @@ const prying_stiffness = 75_000.0
 
 const hardest_lean = 28_000.0
 
-// Someone has hold of a node, and has drawn their hand this many meters away from it.
-pub data Lean { node: Size, reach: Vector }
+// A slow lean takes this many steps to draw away. It grows with each of them, and not with each
+// frame, so it's as smooth on a slow screen as on a fast one.
+pub const drawing_steps = 10_000
+pub type Drawn = Int where 0 <= it <= drawing_steps
 
-// The force grows with the reach, and levels off at what the frame can take.
-pub fn Lean.force(self) -> Vector { @reach * (hardest_lean / @reach.length().hypot(12.0)) }
+// Someone has hold of a node, and draws their hand away until it's `reach` meters from it.
+pub data Lean { node: Size, reach: Vector, drawn: Drawn = drawing_steps }
+
+// How far from the node the hand is now.
+pub fn Lean.hand(self) -> Vector { @reach * (F64(@drawn) / F64(drawing_steps)) }
+
+// The force grows with that distance, and levels off at what the frame can take.
+pub fn Lean.force(self) -> Vector {
+  hand = @hand()
+  hand * (hardest_lean / hand.length().hypot(12.0))
+}
 
 pub type Coaster {
   pub readonly trestle: Trestle,
@@ -108,7 +119,13 @@ fn Coaster.step(edit self) -> List<Slip> {
   // Each grip follows that joint's own bolt, and the wetness of the wood.
   claim every id, before in old @bolts { @bolts[id].has_bedded_in(before, @lumber.wetness) }
 
+  // A hand draws away by one step in each, for 10 s, and then stays where it is.
+  claim if old @lean is some(before) {
+    identical(@lean, some(Lean { ..before, drawn: min(before.drawn + 1, 10_000) }))
+  }
+
   spec joints_before = @joints
+  if edit @lean is some(lean) and lean.drawn < drawing_steps { lean.drawn += 1 }
   @train.step(@trestle.track, step_seconds)
   @move_frame()
   var slips = List<Slip>()

@@ -173,3 +173,12 @@ test "every joint that's counted can be pointed at, and reached by the arrows" (
     expect reached.has(id) and coaster.joint_at(coaster.place(id)) == id
   }
 }
+
+test "a slow lean slips at the same moments, however its time is cut into frames" {
+  var whole = Coaster(1927)
+  whole.lean = Lean { node: whole.trestle.showpiece(), reach: Vector { x: 7.0 }, drawn: 0 }
+  var cut = copy whole, slips = List<Slip>()
+  for _ in 0..120 { slips.append(cut.advance(100)) }
+  expect slips == whole.advance(12_000) and slips.size == 86
+  expect slips.all(slip => slip.gap > 0.1)
+}
