@@ -70,6 +70,11 @@ what, rest on Stet's experimental model of a page.
   by themselves. No proof says that a blow makes any sound.
 - Slips are still counted and lit while the sound is muted or starting.
 
+**From 0.1 s after Mute until Unmute, nothing reaches the speaker.**
+- Proved: no slip is queued unless the sound can be heard, and a silent limiter stays silent.
+- Only tested: that the beams and their echo fade evenly over 30 ms, and that every sample after
+  that is 0. An audio device's own latency comes on top.
+
 **A joint lights up as it sounds.** The light waits for as long as the page holds its sound back,
 and the browser says that sound takes.
 - Proved: the lamps get each frame's slips once, and run behind the coaster by the speaker's lag. A

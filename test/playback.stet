@@ -91,6 +91,16 @@ fn with_echo(sound: [F32], at: Size, response: [F32]) -> F64 {
   total
 }
 
+// How much of the sound gets through, this many milliseconds into a step.
+fn volume(step: Step, milliseconds: F64) -> F64 {
+  faded = min(milliseconds / 30.0, 1.0)
+  match step {
+    :mute => 1.0 - faded
+    :unmute => faded
+    else => 1.0
+  }
+}
+
 fn main() -> u8 {
   (heard, beams) = (record_page(), play_rules())
   responses = [echo.response(0), echo.response(1)]
@@ -100,7 +110,8 @@ fn main() -> u8 {
 
     // Working out the echo is slow, so this tries a sample every 2 ms, in each ear by turns.
     for at in 64 * pause * i..min(64 * pause * (i + 1), beams.size - held_back) by 127 {
-      expected = with_echo(beams, at, responses[at % 2])
+      milliseconds = F64(at / 2 - 32 * pause * i) / 32.0
+      expected = with_echo(beams, at, responses[at % 2]) * volume(step, milliseconds)
       loudest = max(loudest, expected.abs())
       worst = max(worst, (heard[at + held_back] - expected).abs())
     }

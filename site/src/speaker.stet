@@ -14,8 +14,12 @@ import ./rules/trestle { Seed, Trestle }
 // A painted frame takes about this many seconds to reach the eye.
 const screen_latency = 0.03
 
+// Mute fades the sound out over this many seconds, since a sudden cut would click.
+const fade_time = 0.03
+
 // A browser allows sound only after a click or a key press, so this is made at the first one.
 var audio: AudioContext? = none
+var volume: GainNode? = none
 var is_playing = false
 var unsent = List<Slip>()
 
@@ -46,6 +50,17 @@ action resume(context: AudioContext) {
 pub fn toggle_mute() {
   wake()
   @is_muted = not @is_muted
+  if @volume is some(node) {
+    fade(node, if @is_muted { 0.0 } else { 1.0 })
+  }
+}
+
+// It sets off from wherever an earlier fade has got to.
+fn fade(node: GainNode, to: F64) {
+  (now, from) = (node.context.current_time, node.gain.value)
+  node.gain.cancel_scheduled_values(now)
+  node.gain.set_value_at_time(from, now)
+  node.gain.linear_ramp_to_value_at_time(to, now + fade_time)
 }
 
 pub fn play(slips: [Slip]) {
@@ -121,7 +136,7 @@ fn send_unsent(edit player: Kept<Synth>, seed: Seed, lumber: Lumber) {
   })
 }
 
-// The echo adds to the beams' own sound, so the two go through the limiter together.
+// The echo adds to the beams' own sound, so the two go through Mute and the limiter together.
 fn connect(beams: AudioNode, outlet: AudioNode, context: AudioContext) {
   response = AudioBuffer(length: echo.size, number_of_channels: 2, sample_rate: sample_rate)
   for ear in 0..2 {
@@ -129,8 +144,11 @@ fn connect(beams: AudioNode, outlet: AudioNode, context: AudioContext) {
   }
 
   fairground = ConvolverNode(context, buffer: response, disable_normalization: true)
-  beams.connect(outlet)
+  mixed = GainNode(context, gain: if @is_muted { 0.0 } else { 1.0 })
+  beams.connect(mixed)
   beams.connect(fairground)
-  fairground.connect(outlet)
+  fairground.connect(mixed)
+  mixed.connect(outlet)
   outlet.connect(context.destination)
+  @volume = mixed
 }
