@@ -34,9 +34,12 @@ needs https or localhost, and starts just after your first click or key press.
 ## How it behaves
 
 - **It keeps real time down to 10 frames a second,** and slips keep their spacing. Under 10, it may
-  run in slow motion. Coming back to a hidden tab plays no backlog.
-- **Under 20 frames a second, the sound waits longer,** and the lights wait with it. Once the screen
-  speeds up, both go back to their usual wait after the next silence.
+  run in slow motion, and does once frames take over 120 ms. Coming back to a hidden tab plays no
+  backlog.
+- **Under 20 frames a second, the sound waits 150 ms in place of 50,** and the lights wait with it.
+  A screen that slows in the middle of a groan, even for one frame of 67 to 120 ms, leaves one hole
+  in it of up to 100 ms. Once the screen has sped up for five frames, both go back to 50 ms when
+  the tape next says Silent.
 - **A stall in the middle of a sound** may leave it out of step with its lights until the next
   silence, since a hitch in a groan would be worse.
 - **Mute silences everything within 0.1 s,** echo included, by a short fade.
@@ -75,19 +78,30 @@ what, rest on Stet's experimental model of a page.
 - Only tested: that the beams and their echo fade evenly over 30 ms, and that every sample after
   that is 0. An audio device's own latency comes on top.
 
+**At 10 frames a second or more, the coaster keeps real time.**
+- Proved: it takes a step for every millisecond of a frame of up to 100 ms, and at most 120 steps
+  for any frame. Frames of 50 ms or less never lengthen the wait, and it's never shortened in the
+  middle of a sound. A sound that's under way keeps its spacing, so long as the wait stays the same
+  and its slips come neither too late nor far too early.
+- Only tested: measuring the frames, and telling a silence from the lamps. With a frame every
+  100 ms, and with uneven ones, the built page's ride has a fast screen's length, slips and
+  loudness, and no gaps.
+
 **A joint lights up as it sounds.** The light waits for as long as the page holds its sound back,
 and the browser says that sound takes.
 - Proved: the lamps get each frame's slips once, and run behind the coaster by the speaker's lag. A
   lamp is at full glow when a slip at its joint falls due, and nothing else makes it brighter. The
   synthesizer sets a slip that breaks a silence to sound in the 50 ms that the light allows for it,
-  and the first slip of any other batch within 80 ms.
+  and the first slip of any other batch within 80 ms. On a slow screen, those are 150 ms from when
+  it happened, unless it's older than that already, and 240 ms.
 - Only tested: that the right joint is painted, that its lamp goes out, and that the lag is right.
   With a frame every millisecond, the built page's light and sound begin within 3 ms of each other,
-  for three made-up audio devices, and after the screen or the sound has stalled in a silence. On a
-  real screen, the light waits for the next frame.
+  for three made-up audio devices, and after the screen or the sound has stalled in a silence or the
+  screen has sped up again. With a frame every 100 ms they begin within a frame, since the light
+  waits for the next one.
 - Neither: how closely they line up on a real device, where the light allows 30 ms for the screen.
   A stall in the middle of a sound may leave it about 50 ms early or late, until the next silence.
-  Below 20 frames a second, the coaster slows down, and the lights fall further behind.
+  In slow motion, the lights fall further behind.
 
 **The sound at the speaker never goes over full scale.** The beams and their echo go through a
 limiter together. It looks 5 ms ahead, and turns both ears down before any peak over 0.9.
@@ -135,12 +149,13 @@ and aren't an engineer's. The sound was tuned from its spectrograms, and not by 
 ## The code
 
 - site/src/rules/ has the physics and the synthesizer, with their claims. Begin with joint.stet, and
-  then coaster.stet and synth.stet.
+  then coaster.stet and synth.stet. pace.stet keeps time with the screen.
 - site/src/picture/ paints the scene.
 - In site/src/, park.stet has the state, hands.stet the gestures and speaker.stet the browser's
   audio. The other files are views, and app.stet has the claims about which code may call what.
 - The scripts in test/ listen to the built page in Chromium, and look at its tape. Those on
-  loudness, timing and playback stop its clocks, so the machine's speed can't change their results.
+  loudness, timing, muting and playback stop its clocks, so the machine's speed can't change their
+  results.
 
 To check it all, run `stet prove --thorough`, and then `stet test --thorough --scripts`.
 

@@ -1,25 +1,58 @@
 #!/usr/bin/env node
-// Records a whole ride at the built page's speaker, with the clocks stopped between frames, so that
-// its loudness doesn't depend on the machine's speed.
+// Records a whole ride at the built page's speaker, on a fast screen and on slow ones. The clocks
+// are stopped between frames, so what's heard doesn't depend on the machine's speed.
 import { expect, withTab } from "./support/chromium.mjs";
 
 const usualRms = 0.0745;
 
-// This runs in the page.
+// This runs in the page. It gives the mean square of each 20 ms of sound.
 async function measure() {
   const [left, right] = await clocks.finish();
-  const energy = (ear) => ear.reduce((sum, sample) => sum + sample * sample, 0);
-  return Math.sqrt((energy(left) + energy(right)) / (2 * left.length));
+  return Array.from({ length: Math.floor(left.length / 640) }, (_, i) => {
+    const samples = [left, right].flatMap((ear) => [...ear.subarray(640 * i, 640 * (i + 1))]);
+    return samples.reduce((sum, sample) => sum + sample * sample, 0) / samples.length;
+  });
 }
 
-await withTab(async (tab) => {
-  await tab.openWithStoppedClocks({ seconds: 40 });
-  await tab.click("Send the train");
-  do await tab.pass(96);
-  while (await tab.shows("Pull the brake"));
+const rmsOf = (powers) => Math.sqrt(powers.reduce((sum, it) => sum + it) / powers.length);
 
-  const rms = await tab.run(measure);
-  const decibels = 20 * Math.log10(rms / usualRms);
-  const what = `a ride's RMS, ${rms.toFixed(5)}, is within 0.5 dB of ${usualRms}`;
-  expect(what, Math.abs(decibels) <= 0.5);
+await withTab(async (tab) => {
+  // The frames take these milliseconds by turns.
+  async function ride(frames) {
+    await tab.openWithStoppedClocks({ seconds: 40 });
+    await tab.click("Send the train");
+    let turn = 0;
+    do {
+      const frame = frames[turn++ % frames.length];
+      await tab.run((frame) => clocks.setPace({ frame, buffer: frame }), frame);
+      await tab.pass(frame === 16 ? 96 : frame);
+    } while (await tab.shows("Pull the brake"));
+
+    const { now } = await tab.run(() => clocks.read());
+    const tally = await tab.run(() => document.querySelector("#tally").innerText);
+    const given = `with frames of ${frames} ms`;
+    expect(`${given}, the ride takes ${now} ms`, Math.abs(now - 16000) < 300);
+    expect(`it has given ${tally} by then`, tally === "1,716 slips at 48 of 150 joints");
+    return tab.run(measure);
+  }
+
+  function expectAsLoud(powers, rms) {
+    const decibels = 20 * Math.log10(rmsOf(powers) / rms);
+    const what = `its RMS, ${rmsOf(powers).toFixed(5)}, is within 0.5 dB of ${rms.toFixed(5)}`;
+    expect(what, Math.abs(decibels) <= 0.5);
+  }
+
+  const fast = await ride([16]);
+  expectAsLoud(fast, usualRms);
+
+  for (const frames of [[100], [116, 32, 84, 100, 48, 68]]) {
+    const slow = await ride(frames);
+    expectAsLoud(slow, rmsOf(fast));
+
+    // It's heard 80 to 100 ms later. A gap is 3 dB or more quieter than the fast screen is then.
+    const least = (i) => Math.min(...fast.slice(i - 6, i - 3));
+    const loud = [...slow.keys()].filter((i) => i > 6 && least(i) > 0.001);
+    const gaps = loud.filter((i) => slow[i] < least(i) / 2).length;
+    expect(`of ${loud.length} loud moments, ${gaps} are gaps`, loud.length > 100 && gaps === 0);
+  }
 });

@@ -1,5 +1,5 @@
 import test_tabs { BrowserTab, becomes_true, css, wait }
-import ./helpers { open_park, slip_count }
+import ./helpers { open_park, slip_count, train_x }
 
 with test_tabs
 
@@ -60,4 +60,22 @@ test "random fiddling breaks nothing" {
   tab = open_park()
   tab.set_frame_rate(2)
   tab.run_random_steps(40)
+}
+
+test "a slow screen keeps time, and a hidden tab comes back with no backlog" {
+  set_time_limit(120s)
+  tab = open_park()
+  tab.set_frame_rate(each(10, 15, 20))
+  wait(1s)
+  tab.click("Send the train")
+  wait(1s)
+
+  // The chain draws it 2.4 m up the first slope in that second, which is 2.2 m along.
+  x = train_x(tab)
+  expect x.is_near(6.2, 0.11)
+  tab.hide()
+  wait(10s)
+  tab.show()
+  wait(100ms)
+  expect 0.0 < train_x(tab) - x < 0.55
 }

@@ -3,6 +3,7 @@ import router
 import ./rules/bolt
 import ./rules/coaster { Coaster, Drawn, Lean, drawing_steps }
 import ./rules/lamps { Lamps }
+import ./rules/pace { Screen }
 import ./rules/timber { Percent, Wood }
 import ./rules/trestle { Seed, read_seed }
 import ./rules/vector { Vector }
@@ -15,6 +16,7 @@ pub live seed: Seed = read_seed(router.query("seed") else "") else first_seed
 
 pub var coaster = Coaster(@seed)
 pub var lamps = Lamps(@coaster.joints.size)
+pub var screen = Screen()
 
 // The joint that was last taken hold of.
 pub var chosen: Size = @coaster.trestle.showpiece()
@@ -28,14 +30,17 @@ task run {
   var last_frame = await Window.next_frame()
   loop {
     now = await Window.next_frame()
-
-    // A hidden tab gets no frames, so a long gap counts as a short one.
-    advance((now.floor() - last_frame.floor()).to_int_clamped(0, 50))
+    advance((now.floor() - last_frame.floor()).to_int_clamped(0, Size.largest()))
     last_frame = now
   }
 }
 
-fn advance(milliseconds: Size) {
+fn advance(gap: Size) {
+  // The coaster lives through just the time that the screen counts for this frame.
+  claim before Coaster.advance(_, milliseconds) {
+    Screen.count_frame(gap: gap) returned milliseconds
+  }
+
   // The speaker and the lamps both get the very slips that were counted.
   claim after Coaster.advance returned counted {
     speaker.play(counted) called and Lamps.advance(slips: counted) called
@@ -50,6 +55,7 @@ fn advance(milliseconds: Size) {
       and identical(now, seconds - lag)
   }
 
+  milliseconds = @screen.count_frame(gap, @lamps.are_out())
   slips = @coaster.advance(milliseconds)
   speaker.play(slips)
   @lamps.advance(slips, @coaster.seconds() - speaker.lag())

@@ -6,6 +6,7 @@ import ./park
 import ./rules/echo
 import ./rules/joint { Slip }
 import ./rules/limiter { Limiter }
+import ./rules/pace { Pace }
 import ./rules/resonator { sample_rate }
 import ./rules/synth { Synth }
 import ./rules/timber { Lumber }
@@ -92,7 +93,7 @@ pub fn forget_unsent() { @unsent.clear() }
 pub fn lag() -> F64 {
   context = @audio else return 0.0
   device = if context.supports("outputLatency") { context.output_latency } else { 0.0 }
-  synth.delay + limiter.delay + context.base_latency + device - screen_latency
+  park.screen.pace.delay + limiter.delay + context.base_latency + device - screen_latency
 }
 
 task synthesize {
@@ -116,23 +117,26 @@ task synthesize {
   @is_playing = true
   loop {
     await until not @unsent.is_empty()
-    await send_unsent(edit player, park.coaster.trestle.seed, park.coaster.lumber)
+    (seed, lumber) = (park.coaster.trestle.seed, park.coaster.lumber)
+    await send_unsent(edit player, seed, lumber, park.screen.pace, park.coaster.seconds())
   }
 }
 
-fn send_unsent(edit player: Kept<Synth>, seed: Seed, lumber: Lumber) {
+fn send_unsent(edit player: Kept<Synth>, seed: Seed, lumber: Lumber, pace: Pace, reached: F64) {
   claim take_unsent.calls.size == 1 and Kept.run.calls.size == 1
 
   slips = take_unsent()
   await player.run((edit it) => {
-    // The synthesizer plays these slips once, in this coaster's voice.
+    // The synthesizer plays these slips once, in this coaster's voice, and at its screen's pace.
     claim Synth.play.calls.size == 1
     claim before Synth.play(_, played) {
       identical(played, slips) and Synth.follow(seed: seed, lumber: lumber) called
     }
 
+    claim Synth.play(pace: pace, reached: reached) called
+
     it.follow(seed, lumber)
-    it.play(slips)
+    it.play(slips, pace, reached)
   })
 }
 

@@ -111,6 +111,9 @@ pub fn Lamps.advance(edit self, slips: [Slip], now: F64) {
 // How bright a joint is, from 0 to 1.
 pub fn Lamps.glow(self, joint: Size) -> F64 { @lamps[joint].glow(@now) }
 
+// Every slip has sounded, and its lamp has gone out. No beam rings for as long as a lamp glows.
+pub fn Lamps.are_out(self) -> Bool { @waiting.is_empty() and @voice() == :silent }
+
 // The most hurried voice among the joints that are lit.
 pub fn Lamps.voice(self) -> Voice {
   var hurried = Voice.silent

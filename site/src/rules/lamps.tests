@@ -13,13 +13,13 @@ fn slips_at(node: Size, times: [F64]) -> List<Slip> {
 test "a joint lights when its slip is heard, and no sooner, and then fades" {
   var lamps = Lamps(3)
   lamps.advance(slips_at(1, [2.0]), 1.95)
-  expect lamps.glow(1) == 0.0 and lamps.voice() == :silent
+  expect lamps.glow(1) == 0.0 and lamps.voice() == :silent and not lamps.are_out()
   lamps.advance([], 2.0)
   expect [lamps.glow(0), lamps.glow(1), lamps.glow(2)] == [0.0, 1.0, 0.0]
   lamps.advance([], 2.25)
-  expect lamps.glow(1) == 0.25 and lamps.fresh.is_empty()
+  expect lamps.glow(1) == 0.25 and lamps.fresh.is_empty() and not lamps.are_out()
   lamps.advance([], 2.5)
-  expect lamps.glow(1) == 0.0 and lamps.voice() == :silent
+  expect lamps.glow(1) == 0.0 and lamps.voice() == :silent and lamps.are_out()
 }
 
 test "no lamp is lit while the first sound is still on its way" {

@@ -1,12 +1,10 @@
 // Turns slips into sound. It has no oscillator and no noise: a groan is just slips in a hurry.
 import ./joint { Slip }
+import ./pace { Pace }
 import ./resonator { Blow, Resonator, sample_rate }
 import ./timber { Lumber }
 import ./track
 import ./trestle { Node, Seed, Trestle }
-
-// Slips come a frame's worth at a time. Playing them this many seconds late keeps their spacing.
-pub const delay = 0.05
 
 const loudest_sample = 0.9
 
@@ -21,6 +19,8 @@ pub type Synth {
   // The next sample to make, and how far that clock is ahead of the coaster's.
   now: Int = 0,
   lead: Int = 0,
+  // The pace that the lead was set for.
+  pace: Pace = :quick,
   peak: F64 = 0.0,
 }
   claim are_tuned(@resonators, @trestle, @lumber)
@@ -82,23 +82,39 @@ fn tune(edit resonators: [Resonator], trestle: Trestle, lumber: Lumber) {
   }
 }
 
-pub fn Synth.play(edit self, slips: [Slip]) {
+// On a slow screen, it needs to know the time that the coaster has `reached`.
+pub fn Synth.play(edit self, slips: [Slip], pace: Pace = :quick, reached: F64 = 0.0) {
   // A slip gives one blow to each beam that's attached to its joint, and leaves the rest alone.
-  claim identical(self, Synth { ..old self, resonators: @resonators, lead: @lead })
+  claim identical(self, Synth { ..old self, resonators: @resonators, lead: @lead, pace: @pace })
   claim every id, before in old @resonators {
     identical(@resonators[id].blows, before.blows + @blows_from(slips, id))
       and (@blows_from(slips, id).size > 0 or identical(@resonators[id], before))
   }
 
-  // However the clocks have drifted, the first of these slips sounds within 80 ms.
-  claim if slips.first() is some(first) { 0 <= samples(first.time) + @lead - @now <= 80 * 32 }
+  // However the clocks have drifted, the first of these slips sounds within 80 ms, or within 240 on
+  // a slow screen.
+  spec longest = if pace == :quick { 80 * 32 } else { 240 * 32 }
+  claim if slips.first() is some(first) { 0 <= samples(first.time) + @lead - @now <= longest }
 
-  // A creak that breaks a silence waits just the 50 ms that its lamp allows for.
-  claim if old @is_silent() and slips.first() is some(first) {
-    samples(first.time) + @lead - @now == 50 * 32
+  // A creak that breaks a silence waits just the 50 ms that its lamp allows for. On a slow screen
+  // that's 150 ms from when it happened, unless it's older than that already.
+  claim if (old @is_silent() or old @pace != pace) and slips.first() is some(first) {
+    if pace == :quick {
+      samples(first.time) + @lead - @now == 50 * 32
+    } else if 0 <= samples(reached) - samples(first.time) <= 150 * 32 {
+      samples(reached) + @lead - @now == 150 * 32
+    }
   }
 
-  if slips.first() is some(first) { @keep_in_step(first.time) }
+  // A sound that's under way keeps its spacing, so long as its slips come in time at the same pace.
+  claim if slips.first() is some(first) {
+    @pace == pace
+      and if not old @is_silent() and old @pace == pace {
+        @lead == old @lead or not (0 <= samples(first.time) + old @lead - @now <= longest)
+      }
+  }
+
+  if slips.first() is some(first) { @keep_in_step(first.time, pace, reached) }
   spec at_first = @resonators
   for done, slip in slips {
     invariant every id, before in at_first {
@@ -157,9 +173,19 @@ fn blow_of(slip: Slip, node: Node, lead: Int, now: Int) -> Blow {
 
 // The two clocks drift apart whenever either stalls, so this sets the lead afresh after a silence.
 // Doing so in the middle of a groan would spoil its spacing, so there it has to be far out first.
-fn Synth.keep_in_step(edit self, time: F64) {
+fn Synth.keep_in_step(edit self, time: F64, pace: Pace, reached: F64) {
   wait = samples(time) + @lead - @now
-  if @is_silent() or wait < 0 or wait > samples(1.6 * delay) { @lead += samples(delay) - wait }
+  if @is_silent() or pace != @pace or wait < 0 or wait > samples(1.6 * pace.delay) {
+    @lead += fresh_wait(time, pace, reached) - wait
+    @pace = pace
+  }
+}
+
+// A slip may have spent much of a slow frame waiting already. If that didn't count, separate ticks
+// would fall on the frames' beat.
+fn fresh_wait(time: F64, pace: Pace, reached: F64) -> Int {
+  whole = samples(pace.delay)
+  if pace == :quick { whole } else { whole - (samples(reached) - samples(time)).clamp(0, whole) }
 }
 
 fn samples(seconds: F64) -> Int { (seconds * sample_rate).round().to_int_clamped() }

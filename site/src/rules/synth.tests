@@ -54,7 +54,7 @@ test "the faintest slip at any joint rings each of its beams, above -72 dB" {
     expect node.beams.size <= 16
     for beam in node.beams {
       var block = List.filled(64 * 20, F32(0.0))
-      synth.resonators[beam].add_to(edit block, samples(delay))
+      synth.resonators[beam].add_to(edit block, samples(Pace.quick.delay))
       expect loudest(block) > 0.00025
     }
   }
@@ -108,4 +108,33 @@ test "the hardest shove at the loosest coaster doesn't clip" {
   }
 
   expect 0.5 < peak <= 0.9
+}
+
+test "on a slow screen each slip sounds 150 ms after it happened, in a groan or after a silence" {
+  var synth = Synth(Trestle(1927), Lumber {}), frame = 0
+  (gaps, times) = each(
+    ([100], [0.01, 0.09, 0.11, 0.29, 1.07, 2.01]),
+    ([51], [0.05, 0.06, 0.11, 1.0, 2.04]),
+    ([117, 16, 83, 120], [0.001, 0.12, 0.14, 0.22, 0.33, 1.5]),
+  )
+  var reached = 0
+  while reached < 2100 {
+    (from, gap) = (reached, gaps[frame % gaps.size])
+    _ = record(edit synth, gap)
+    reached += gap
+    frame += 1
+    due = times.filter(time => F64(from) <= 1000.0 * time < F64(reached))
+    synth.play(due.map(time => slip_at(40, time)), :slow, F64(reached) / 1000.0)
+    blows = synth.resonators[synth.trestle.nodes[40].beams[0]].blows
+    expect blows[blows.size - due.size..].map(blow => blow.time)
+      == due.map(time => samples(time + 0.15))
+  }
+}
+
+test "a sound that's under way takes up a slow screen's wait, as its lights do" {
+  var synth = Synth(Trestle(1927), Lumber {})
+  synth.play([slip_at(40, 5.0)])
+  _ = record(edit synth, 70)
+  synth.play([slip_at(40, 5.06)], :slow, 5.07)
+  expect synth.resonators[synth.trestle.nodes[40].beams[0]].blows[0].time == 32 * (60 + 150)
 }
