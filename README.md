@@ -121,8 +121,8 @@ train, so for a joint that's right under it, use the arrows or move the train.
 - Proved: while the frame is held, no press or key takes it or chooses a joint, and no other
   pointer moves the pull or ends it. Nor does Space end a pointer's. While a pointer has the train,
   no other takes it, tows it or lets go of it.
-- Only tested: that a first press does take hold, and that a second leaves the focus and the
-  scrolling alone.
+- Only tested: that each event reaches the right one of those rules, that a first press does take
+  hold, and that a second leaves the focus and the scrolling alone.
 
 **Of two beams in the same wood and thickness, the longer always rings lower.**
 - Proved: the longer has the lower pitch, for every wood, wetness and thickness, and any two lengths

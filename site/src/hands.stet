@@ -32,22 +32,32 @@ fn in_picture(event: PointerEvent) -> Vector {
 }
 
 pub fn grab(event: PointerEvent) {
-  claim if old @tow is not none { identical(@tow, old @tow) and park.tow never called }
-  claim if old @push is not none { identical(@push, old @push) and park.choose never called }
-
   if event.button != 0 { return }
 
   point = in_picture(event)
   meters = layout.to_meters(point)
   if layout.car_middles(park.coaster).any(car => (car - point).length() <= car_radius) {
-    if @tow is not none { return }
-    @tow = Tow { pointer: event.id, offset: meters.x - park.coaster.train.x }
-    @has_towed = true
-    park.tow(park.coaster.train.x)
-  } else if @push is none {
-    @push = :pointer(event.id, meters)
-    park.choose(park.coaster.joint_at(meters))
+    take_train(event.id, meters)
+  } else {
+    take_frame(event.id, meters)
   }
+}
+
+fn take_train(pointer: Int, meters: Vector) {
+  claim if old @tow is not none { identical(@tow, old @tow) and park.tow never called }
+
+  if @tow is not none { return }
+  @tow = Tow { pointer, offset: meters.x - park.coaster.train.x }
+  @has_towed = true
+  park.tow(park.coaster.train.x)
+}
+
+fn take_frame(pointer: Int, meters: Vector) {
+  claim if old @push is not none { identical(@push, old @push) and park.choose never called }
+
+  if @push is not none { return }
+  @push = :pointer(pointer, meters)
+  park.choose(park.coaster.joint_at(meters))
 }
 
 // A press would take the focus from the ring, and so end the pull that Space has.
@@ -124,30 +134,37 @@ pub fn press_on_train(event: KeyEvent) {
 }
 
 pub fn press_on_joint(event: KeyEvent) {
-  claim if old @push is not none {
-    identical(@push, old @push) and park.choose never called and park.lean never called
-  }
-
-  // Only Space's own pull can be pointed, and a repeat neither begins a pull nor points one.
-  claim if old @push is not some(:space) { park.aim never called }
-  claim if event.repeat { park.lean never called and park.aim never called }
-
   if is_shortcut(event) { return }
   if event.key == " " {
     event.prevent_default()
-    if event.repeat or @push is not none { return }
-    @push = :space
-    @has_leaned = true
-    park.lean(Vector { x: key_reach }, drawn: if event.shift { drawing_steps } else { 0 })
+    press_space(event)
   } else if arrow(event.key) is some(way) {
     event.prevent_default()
-    if not event.repeat { @is_aiming = @push is some(:space) }
-    if @is_aiming {
-      if not event.repeat { park.aim(way * key_reach) }
-    } else if @push is none {
-      park.choose(park.coaster.trestle.neighbor(park.chosen, way))
-      Window.scroll_into_view("ring")
-    }
+    press_arrow(event, way)
+  }
+}
+
+fn press_space(event: KeyEvent) {
+  claim if event.repeat or old @push is not none {
+    identical(@push, old @push) and park.lean never called
+  }
+
+  if event.repeat or @push is not none { return }
+  @push = :space
+  @has_leaned = true
+  park.lean(Vector { x: key_reach }, drawn: if event.shift { drawing_steps } else { 0 })
+}
+
+fn press_arrow(event: KeyEvent, way: Vector) {
+  claim if old @push is not none { identical(@push, old @push) and park.choose never called }
+  claim if event.repeat or old @push is not some(:space) { park.aim never called }
+
+  held = @push
+  if not event.repeat { @is_aiming = held is some(:space) }
+  if held is some(:space) and not event.repeat { park.aim(way * key_reach) }
+  if held is none and not @is_aiming {
+    park.choose(park.coaster.trestle.neighbor(park.chosen, way))
+    Window.scroll_into_view("ring")
   }
 }
 

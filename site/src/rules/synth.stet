@@ -174,6 +174,15 @@ fn blow_of(slip: Slip, node: Node, lead: Int, now: Int) -> Blow {
 // The two clocks drift apart whenever either stalls, so this sets the lead afresh after a silence.
 // Doing so in the middle of a groan would spoil its spacing, so there it has to be far out first.
 fn Synth.keep_in_step(edit self, time: F64, pace: Pace, reached: F64) {
+  claim identical(self, Synth { ..old self, lead: @lead, pace })
+  spec before = samples(time) + old @lead - old @now
+  spec longest = if pace == :quick { 80 * 32 } else { 240 * 32 }
+  claim if not old @is_silent() and old @pace == pace and 0 <= before <= longest {
+    @lead == old @lead
+  } else {
+    samples(time) + @lead - @now == fresh_wait(time, pace, reached)
+  }
+
   wait = samples(time) + @lead - @now
   if @is_silent() or pace != @pace or wait < 0 or wait > samples(1.6 * pace.delay) {
     @lead += fresh_wait(time, pace, reached) - wait
@@ -184,7 +193,12 @@ fn Synth.keep_in_step(edit self, time: F64, pace: Pace, reached: F64) {
 // A slip may have spent much of a slow frame waiting already. If that didn't count, separate ticks
 // would fall on the frames' beat.
 fn fresh_wait(time: F64, pace: Pace, reached: F64) -> Int {
+  claim if pace == :quick { result == 50 * 32 } else { 0 <= result <= 150 * 32 }
+  spec age = samples(reached) - samples(time)
+  claim if pace == :slow and 0 <= age <= 150 * 32 { result == 150 * 32 - age }
+
   whole = samples(pace.delay)
+  prove whole == if pace == :quick { 50 * 32 } else { 150 * 32 }
   if pace == :quick { whole } else { whole - (samples(reached) - samples(time)).clamp(0, whole) }
 }
 
