@@ -39,7 +39,8 @@ needs https or localhost, and starts just after your first click or key press.
 - **Under 20 frames a second, the sound waits 150 ms in place of 50,** and the lights wait with it.
   A screen that slows in the middle of a groan, even for one frame of 67 to 120 ms, leaves one hole
   in it of up to 100 ms. Once the screen has sped up for five frames, both go back to 50 ms when
-  the tape next says Silent.
+  the tape next says Silent. Those 50 ms begin as a frame ends, so at 20 frames a second or more, a
+  creak may be out of place by up to a frame.
 - **A stall in the middle of a sound** may leave it out of step with its lights until the next
   silence, since a hitch in a groan would be worse.
 - **Mute silences everything within 0.1 s,** echo included, by a short fade.
@@ -100,8 +101,8 @@ and the browser says that sound takes.
   screen has sped up again. With a frame every 100 ms they begin within a frame, since the light
   waits for the next one.
 - Neither: how closely they line up on a real device, where the light allows 30 ms for the screen.
-  A stall in the middle of a sound may leave it about 50 ms early or late, until the next silence.
-  In slow motion, the lights fall further behind.
+  A stall in the middle of a sound may leave it about 50 ms early or late, or more on a slow screen,
+  until the next silence. In slow motion, the lights fall further behind.
 
 **The sound at the speaker never goes over full scale.** The beams and their echo go through a
 limiter together. It looks 5 ms ahead, and turns both ears down before any peak over 0.9.

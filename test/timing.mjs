@@ -68,7 +68,7 @@ await withTab(async (tab) => {
 
       // A shove's first slip takes 9 ms to come, and the limiter holds its sound for 5.
       const least = frame === 1 ? 64 : 164;
-      expect(`it's played ${waited} ms after the shove`, least <= waited && waited <= least + 3);
+      expect(`it plays ${waited} ms after the shove`, least <= waited && waited <= least + 3);
     }
   }
 
