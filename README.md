@@ -31,6 +31,40 @@ needs https or localhost, and starts just after your first click or key press.
   no joint. Key repeat makes no difference. Losing the focus or rebuilding lets go, and then Space
   has to be pressed afresh.
 
+## Takes
+
+**Record** begins a take at once, even in mid-groan or mid-ride, and shows the running time.
+- A take holds the coaster as it stood, and all that's then done to it: pulls, tows, rides, bolts,
+  Soak, Wind and Timber.
+- It ends at Stop, on a rebuild, or after 60 s of the coaster's time, and play carries on. The page
+  then shows its seed, length and number of slips.
+- There's one take. A new one replaces it, unless nothing slipped: then the page says so, and keeps
+  the old one. A take outlasts a rebuild, but not a reload.
+- Replay and Save sound are disabled without a take, and while recording. Record is disabled during
+  a replay.
+
+**Replay** lets go of any hold, and puts the coaster back as the take found it: seed and address,
+train, sway, bolts, dials and counts. That jump makes no slip of its own.
+- It then performs the take again, and shows how far it has got. The rope, train and dials move by
+  themselves, and the joints really slip and light up.
+- It chooses no joint, except as a change of seed does. Its pulls and turns go to the joints that
+  they first went to.
+- Mute, and choosing a joint with the arrows, leave it running.
+- Turning a dial or changing Timber lets it play on in the new voice. The take's own later turns
+  still happen, and the take itself never changes.
+- Pressing the frame or the train, Space on the ring, the train's keys or button, and rebuilding
+  each end it, and then act as usual. A replay never counts as the first hold.
+- However it ends, by Stop too, its pull lets go, and the coaster carries on from there.
+
+**Save sound** downloads a WAV file that's named for the take's seed, such as
+groaning-coaster-1927.wav. It's 16-bit stereo at 32,000 samples a second, and as long as the take
+plus 2 s to ring out.
+- It has the take's own slips and no others, each within 10 ms of its moment, in the voice that it
+  had then. It has the speaker's echo and loudness, and is never clipped.
+- Mute, a slow screen, a stall and whatever has been played since make no difference to it.
+- Saving makes no sound. The page shows that it's busy, and stays playable. If saving fails, it says
+  so and keeps the take.
+
 ## How it behaves
 
 - **It keeps real time down to 10 frames a second,** and slips keep their spacing. Under 10, it may
