@@ -1,7 +1,6 @@
 // The coaster that's on the page, and everything that can be done to it.
 import router
-import ./rules/bolt
-import ./rules/coaster { Coaster, Drawn, Lean, drawing_steps }
+import ./rules/coaster { Coaster, Drawn, Lean, Move, drawing_steps }
 import ./rules/lamps { Lamps }
 import ./rules/pace { Screen }
 import ./rules/timber { Percent, Wood }
@@ -20,9 +19,6 @@ pub var screen = Screen()
 
 // The joint that was last taken hold of.
 pub var chosen: Size = @coaster.trestle.showpiece()
-
-// How tight the bolts were when they were last all turned together.
-pub var tightness: Percent = bolt.usual_tightness
 
 pub live is_riding = @coaster.train.drive is :riding(_)
 
@@ -61,36 +57,29 @@ fn advance(gap: Size) {
   @lamps.advance(slips, @coaster.seconds() - speaker.lag())
 }
 
+fn make(move: Move) { @coaster.make(move) }
+
 pub fn toggle_ride() {
-  if @is_riding { @coaster.train.brake() } else { @coaster.train.dispatch() }
+  make(if @is_riding { :brake } else { :dispatch })
 }
 
-pub fn tow(to: F64) { @coaster.train.tow(to) }
+pub fn tow(to: F64) { make(:tow(to)) }
 
 pub fn choose(joint: Size) { @chosen = joint }
 
 // A footing is fixed in the ground, so a pull on one goes to the top of its post.
 pub fn lean(reach: Vector, drawn: Drawn = drawing_steps) {
-  @coaster.lean = Lean { node: @coaster.trestle.post_head(@chosen), reach, drawn }
+  make(:lean(Lean { node: @coaster.trestle.post_head(@chosen), reach, drawn }))
 }
 
-// Points the pull another way, as far as it has been drawn.
-pub fn aim(reach: Vector) {
-  if edit @coaster.lean is some(held) { held.reach = reach }
-}
+pub fn aim(reach: Vector) { make(:aim(reach)) }
+pub fn stop_leaning() { make(:let_go) }
 
-pub fn stop_leaning() { @coaster.lean = none }
-
-pub fn tighten_chosen(percent: Percent) { @coaster.tighten(@chosen, percent) }
-
-pub fn tighten_all(percent: Percent) {
-  @tightness = percent
-  @coaster.tighten_all(percent)
-}
-
-pub fn soak(wetness: Percent) { @coaster.lumber.wetness = wetness }
-pub fn blow(strength: Percent) { @coaster.wind = strength }
-pub fn use_wood(wood: Wood) { @coaster.lumber.wood = wood }
+pub fn tighten_chosen(percent: Percent) { make(:tighten(@chosen, percent)) }
+pub fn tighten_all(percent: Percent) { make(:tighten_all(percent)) }
+pub fn soak(wetness: Percent) { make(:soak(wetness)) }
+pub fn blow(strength: Percent) { make(:blow(strength)) }
+pub fn use_wood(wood: Wood) { make(:use_wood(wood)) }
 
 // A new coaster keeps the timber, the weather and the tightness of all the bolts.
 task follow_seed {
@@ -100,7 +89,7 @@ task follow_seed {
   var next = Coaster(@seed)
   next.lumber = @coaster.lumber
   next.wind = @coaster.wind
-  next.tighten_all(@tightness)
+  next.tighten_all(@coaster.tightness)
   @lamps = Lamps(next.joints.size)
   @chosen = next.trestle.showpiece()
   @coaster = next

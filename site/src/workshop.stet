@@ -11,7 +11,7 @@ pub view Workshop() {
     <Dial
       label="All bolts"
       unit="tight"
-      percent={park.tightness}
+      percent={park.coaster.tightness}
       on.turn={park.tighten_all(value)}
     />
     <small>"Loose joints chatter. Tight ones hold, then crack."</small>

@@ -2,7 +2,7 @@
 import ./bolt { Bolt }
 import ./frame { Frame }
 import ./joint { Joint, Slip, Strain }
-import ./timber { Lumber, Percent }
+import ./timber { Lumber, Percent, Wood }
 import ./train { Train }
 import ./trestle { Seed, Trestle }
 import ./vector { Vector }
@@ -37,6 +37,21 @@ pub fn Lean.force(self) -> Vector {
   hand * (hardest_lean / hand.length().hypot(12.0))
 }
 
+// All that can be done to a coaster.
+pub type Move =
+  | dispatch
+  | brake
+  | tow(to: F64)
+  | lean(Lean)
+  // Points the pull another way, as far as it has been drawn.
+  | aim(reach: Vector)
+  | let_go
+  | tighten(node: Size, tightness: Percent)
+  | tighten_all(Percent)
+  | soak(Percent)
+  | blow(Percent)
+  | use_wood(Wood)
+
 pub type Coaster {
   pub readonly trestle: Trestle,
   pub readonly frame: Frame,
@@ -48,6 +63,8 @@ pub type Coaster {
   pub lumber: Lumber = Lumber {},
   pub lean: Lean? = none,
   pub wind: Percent = 0,
+  // How tight the bolts were when they were last all turned together.
+  pub readonly tightness: Percent = bolt.usual_tightness,
   steps: Int = 0,
 }
   claim @joints.size == @bolts.size == @crept.size == @trestle.nodes.size
@@ -94,7 +111,24 @@ pub fn Coaster.tighten(edit self, node: Size, tightness: Percent) {
 pub fn Coaster.tighten_all(edit self, tightness: Percent) {
   claim every bolt in @bolts { bolt.tightness == tightness }
 
+  @tightness = tightness
   for edit bolt in @bolts { bolt.tightness = tightness }
+}
+
+pub fn Coaster.make(edit self, move: Move) {
+  match move {
+    :dispatch => @train.dispatch()
+    :brake => @train.brake()
+    :tow(to) => @train.tow(to)
+    :lean(lean) => @lean = lean
+    :aim(reach) => if edit @lean is some(held) { held.reach = reach }
+    :let_go => @lean = none
+    :tighten(node, tightness) => @tighten(node, tightness)
+    :tighten_all(tightness) => @tighten_all(tightness)
+    :soak(wetness) => @lumber.wetness = wetness
+    :blow(strength) => @wind = strength
+    :use_wood(wood) => @lumber.wood = wood
+  }
 }
 
 // Lets time pass, and gives the slips that happened.

@@ -99,7 +99,7 @@ test "tight bolts and swollen wood slip less, and loose bolts more" {
   expect counts[0] > counts[1] > counts[2] > counts[3] > 0
 }
 
-type Move =
+type Gesture =
   | tow(u8)
   | ride
   | lean(u8, i8, i8)
@@ -110,11 +110,11 @@ type Move =
 
 test "whatever is done to it, the frame stands and the counts add up" (
   seed: Seed,
-  moves: [Move; 6],
+  gestures: [Gesture; 6],
 ) {
   var coaster = Coaster(seed), heard = 0
-  for move in moves {
-    match move {
+  for gesture in gestures {
+    match gesture {
       :tow(x) => coaster.train.tow(F64(x))
       :ride => coaster.train.dispatch()
       :lean(node, x, y) => {
