@@ -77,6 +77,23 @@ button.primary { min-width: 10.5em; background: var(--amber); color: #2a1a08 }
   box-shadow: 0 0 6px 3px orange;
 }
 
+.recorder {
+  display: flex;
+  flex-wrap: wrap;
+  align-items: center;
+  gap: 0.5rem 1rem;
+  padding: 0 1.25rem 0.75rem;
+  font-variant-numeric: tabular-nums;
+}
+.keys { display: flex; gap: 0.5rem }
+.keys button { min-width: 6.5em }
+.record svg { color: #f2603c; fill: currentColor }
+.running { display: flex; align-items: center; gap: 0.75rem; white-space: nowrap }
+.running progress { width: 9rem; min-width: 0; accent-color: var(--amber) }
+.notes { display: flex; flex-wrap: wrap; gap: 0 1rem }
+.notes p { margin: 0; color: var(--faint) }
+.notes .notice { color: var(--amber) }
+
 .bench { display: grid; grid-template-columns: 4fr 6fr 5fr; gap: 1rem; padding: 0 1.25rem 1rem }
 .bench section {
   display: flex;
@@ -174,6 +191,7 @@ button.primary { min-width: 10.5em; background: var(--amber); color: #2a1a08 }
 @media (max-width: 1100px) {
   .marquee { position: static; padding: 1rem 1rem 0; background: #10142b; text-align: left }
   .platform { margin-top: 0; padding-inline: 0.75rem }
+  .recorder { padding-inline: 0.75rem }
   .bench { grid-template-columns: 1fr 1fr; padding-inline: 0.75rem }
   .bench section:nth-child(2) { order: -1; grid-column: 1 / -1 }
 }
@@ -182,6 +200,8 @@ button.primary { min-width: 10.5em; background: var(--amber); color: #2a1a08 }
 }
 @media (max-width: 720px) {
   .platform .primary { flex: 1 }
+  .keys, .running { width: 100% }
+  .keys button, .running progress { flex: 1 }
   .legend { width: 100%; justify-content: center }
   .bench { grid-template-columns: 1fr }
   .bench .beams { height: auto }

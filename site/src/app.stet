@@ -2,7 +2,9 @@ import icons { Icon }
 import ./hands
 import ./inspector { Inspector }
 import ./park
+import ./recorder { Recorder }
 import ./rules/coaster { Coaster }
+import ./rules/deck { Deck }
 import ./rules/joint { Joint }
 import ./rules/resonator { Resonator }
 import ./rules/synth { Synth }
@@ -16,7 +18,8 @@ claim never uses Joint.bear except [Coaster.step]
 
 // From there, there's just one way to a beam, and each function on it claims what it hands on.
 claim never uses Coaster.step except [Coaster.advance]
-claim never uses Coaster.advance except [park.advance]
+claim never uses Coaster.advance except [Deck.advance]
+claim never uses Deck.advance except [park.advance]
 claim never uses speaker.play except [park.advance]
 claim never uses speaker.add_unsent except [speaker.play]
 claim never uses speaker.take_unsent except [speaker.send_unsent]
@@ -51,6 +54,7 @@ view Page() {
     </header>
     <Stage/>
     <Platform/>
+    <Recorder/>
     <div class="bench">
       <Workshop/>
       <Tape/>

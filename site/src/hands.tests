@@ -1,18 +1,10 @@
 import test_tabs { BrowserTab, becomes_true, css, wait }
 import ./helpers {
-  chosen, ground, handles, number, open_park, pull_chosen, ring, slip_count, train_x,
+  chosen, ground, handles, number, open_park, pull_chosen, ring, rope, shove, slip_count, train_x,
 }
 import ./rules/trestle { Trestle }
 
 with test_tabs
-
-// Presses Space with Shift down, and goes on holding Space.
-fn shove(tab: BrowserTab) {
-  tab.focus(ring)
-  tab.key_down("shift")
-  tab.key_down("space")
-  tab.key_up("shift")
-}
 
 test "the train follows a drag from where it was picked up, and ignores the pointer afterward" {
   set_time_limit(120s)
@@ -282,8 +274,6 @@ test "a key that's pressed with Alt, Ctrl or Meta is left to the browser" {
     tab.key_up(modifier)
   }
 }
-
-fn rope(tab: BrowserTab) -> List<Text> { tab.texts(css(".rope")) }
 
 // A reach of 7.5 m gives 28 kN × 7.5 / √(7.5² + 12²), which is 14.8 kN.
 fn pull_by_finger(tab: BrowserTab) {

@@ -31,6 +31,16 @@ pub fn pull_chosen(tab: BrowserTab, pixels: F64) {
   tab.point_at(handles, x + pixels, y)
 }
 
+// Presses Space with Shift down, and goes on holding Space.
+pub fn shove(tab: BrowserTab) {
+  tab.focus(ring)
+  tab.key_down("shift")
+  tab.key_down("space")
+  tab.key_up("shift")
+}
+
+pub fn rope(tab: BrowserTab) -> List<Text> { tab.texts(css(".rope")) }
+
 // The number that an element's text begins with.
 pub fn figure(tab: BrowserTab, selector: Str) -> F64 {
   (first, _) = tab.texts(css(selector))[0].cut(' ')

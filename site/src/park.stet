@@ -1,6 +1,7 @@
 // The coaster that's on the page, and everything that can be done to it.
 import router
 import ./rules/coaster { Coaster, Drawn, Lean, Move, drawing_steps }
+import ./rules/deck { Deck }
 import ./rules/lamps { Lamps }
 import ./rules/pace { Screen }
 import ./rules/timber { Percent, Wood }
@@ -13,7 +14,8 @@ const first_seed: Seed = 1927
 // The seed lives in the address, so a coaster can be shared, and Back returns to the one before.
 pub live seed: Seed = read_seed(router.query("seed") else "") else first_seed
 
-pub var coaster = Coaster(@seed)
+pub var deck = Deck(@seed)
+pub live coaster = @deck.coaster
 pub var lamps = Lamps(@coaster.joints.size)
 pub var screen = Screen()
 
@@ -33,17 +35,17 @@ task run {
 
 fn advance(gap: Size) {
   // The coaster lives through just the time that the screen counts for this frame.
-  claim before Coaster.advance(_, milliseconds) {
+  claim before Deck.advance(_, milliseconds) {
     Screen.count_frame(gap: gap) returned milliseconds
   }
 
   // The speaker and the lamps both get the very slips that were counted.
-  claim after Coaster.advance returned counted {
+  claim after Deck.advance returned counted {
     speaker.play(counted) called and Lamps.advance(slips: counted) called
   }
 
   // Each gets them once, and the lamps run behind the coaster by the speaker's lag.
-  claim Coaster.advance.calls.size == 1
+  claim Deck.advance.calls.size == 1
   claim speaker.play.calls.size == 1 and Lamps.advance.calls.size == 1
   claim before Lamps.advance(_, _, now) {
     last Coaster.seconds returned seconds
@@ -52,12 +54,12 @@ fn advance(gap: Size) {
   }
 
   milliseconds = @screen.count_frame(gap, @lamps.are_out())
-  slips = @coaster.advance(milliseconds)
+  slips = @deck.advance(milliseconds)
   speaker.play(slips)
   @lamps.advance(slips, @coaster.seconds() - speaker.lag())
 }
 
-fn make(move: Move) { @coaster.make(move) }
+fn make(move: Move) { @deck.make(move) }
 
 pub fn toggle_ride() {
   make(if @is_riding { :brake } else { :dispatch })
@@ -81,18 +83,17 @@ pub fn soak(wetness: Percent) { make(:soak(wetness)) }
 pub fn blow(strength: Percent) { make(:blow(strength)) }
 pub fn use_wood(wood: Wood) { make(:use_wood(wood)) }
 
-// A new coaster keeps the timber, the weather and the tightness of all the bolts.
+pub fn toggle_recording() {
+  if @deck.mode is :recording(_) { @deck.stop() } else { @deck.record() }
+}
+
 task follow_seed {
   restart on @seed
 
   if @seed == @coaster.trestle.seed { return }
-  var next = Coaster(@seed)
-  next.lumber = @coaster.lumber
-  next.wind = @coaster.wind
-  next.tighten_all(@coaster.tightness)
-  @lamps = Lamps(next.joints.size)
-  @chosen = next.trestle.showpiece()
-  @coaster = next
+  @deck.rebuild(@seed)
+  @lamps = Lamps(@coaster.joints.size)
+  @chosen = @coaster.trestle.showpiece()
   speaker.forget_unsent()
 }
 

@@ -1,0 +1,44 @@
+// The strip that records a take.
+import icons { Icon }
+import ./hands
+import ./park
+import ./rules/takes { Take }
+
+pub view Recorder() {
+  live is_recording = park.deck.mode is :recording(_)
+
+  <section class="recorder" aria-label="Recorder">
+    <div class="keys" on.mousedown={hands.keep_focus(event)}>
+      <button class="record" on.click={park.toggle_recording()}>
+        <Icon name={if @is_recording { icons.square } else { icons.circle }}/>
+        if @is_recording { "Stop" } else { "Record" }
+      </button>
+    </div>
+    match park.deck.mode {
+      :idle => {}
+      :recording(draft) => <Running verb="Recording" done={draft.length()} whole={takes.longest}/>
+    }
+    <div class="notes" role="status">
+      if park.deck.was_silent {
+        <p class="notice">"Nothing slipped, so that wasn't kept."</p>
+      }
+      <p id="take">
+        if park.deck.kept is some(kept) { {summary(kept)} } else { "No take yet." }
+      </p>
+    </div>
+  </section>
+}
+
+view Running(verb: Str, done: Size, whole: Size) {
+  <div class="running">
+    <span role="timer">"{verb} {seconds(done)} of {seconds(whole)} s"</span>
+    <progress aria-label={verb} value={done} max={whole}></progress>
+  </div>
+}
+
+fn seconds(milliseconds: Size) -> Text { (F64(milliseconds) / 1000.0).to_fixed(1) }
+
+fn summary(kept: Take) -> Text {
+  slips = kept.slip_count.with_noun("slip", "slips")
+  "Take: seed {kept.start.trestle.seed}, {seconds(kept.length())} s, {slips}"
+}
