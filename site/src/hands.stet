@@ -56,6 +56,7 @@ fn take_frame(pointer: Int, meters: Vector) {
   claim if old @push is not none { identical(@push, old @push) and park.choose never called }
 
   if @push is not none { return }
+  park.end_replay()
   @push = :pointer(pointer, meters)
   park.choose(park.coaster.joint_at(meters))
 }
@@ -93,9 +94,10 @@ fn let_go_of_frame() {
   park.stop_leaning()
 }
 
-fn let_go_of_everything() {
+// A replay's pull is no hold, and is left alone.
+pub fn let_go_of_everything() {
   @tow = none
-  let_go_of_frame()
+  if @push is not none { let_go_of_frame() }
 }
 
 // A button or a key that's let go in another window is never reported.

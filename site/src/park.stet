@@ -87,13 +87,29 @@ pub fn toggle_recording() {
   if @deck.mode is :recording(_) { @deck.stop() } else { @deck.record() }
 }
 
+// The address follows the take, without scrolling the page away from Stop.
+pub fn replay() {
+  seed_before = @coaster.trestle.seed
+  @deck.replay()
+  start_afresh(seed_before)
+  if @coaster.trestle.seed != @seed { router.step("?seed={@coaster.trestle.seed}") }
+}
+
+pub fn end_replay() { @deck.end_replay() }
+
 task follow_seed {
   restart on @seed
 
-  if @seed == @coaster.trestle.seed { return }
+  seed_before = @coaster.trestle.seed
+  if @seed == seed_before { return }
   @deck.rebuild(@seed)
+  start_afresh(seed_before)
+}
+
+// Another coaster has taken the place of the one before, and its clock tells another time.
+fn start_afresh(seed_before: Seed) {
   @lamps = Lamps(@coaster.joints.size)
-  @chosen = @coaster.trestle.showpiece()
+  if @coaster.trestle.seed != seed_before { @chosen = @coaster.trestle.showpiece() }
   speaker.forget_unsent()
 }
 

@@ -1,22 +1,34 @@
-// The strip that records a take.
+// The strip that records a take, and plays it again.
 import icons { Icon }
 import ./hands
 import ./park
 import ./rules/takes { Take }
+import ./speaker
 
 pub view Recorder() {
   live is_recording = park.deck.mode is :recording(_)
+  live is_replaying = park.deck.mode is :replaying(_)
 
   <section class="recorder" aria-label="Recorder">
     <div class="keys" on.mousedown={hands.keep_focus(event)}>
-      <button class="record" on.click={park.toggle_recording()}>
+      <button class="record" disabled={@is_replaying} on.click={park.toggle_recording()}>
         <Icon name={if @is_recording { icons.square } else { icons.circle }}/>
         if @is_recording { "Stop" } else { "Record" }
+      </button>
+      <button
+        disabled={not park.deck.is_ready()}
+        on.click={if @is_replaying { park.end_replay() } else { replay() }}
+      >
+        <Icon name={if @is_replaying { icons.square } else { icons.play }}/>
+        if @is_replaying { "Stop" } else { "Replay" }
       </button>
     </div>
     match park.deck.mode {
       :idle => {}
       :recording(draft) => <Running verb="Recording" done={draft.length()} whole={takes.longest}/>
+      :replaying(done) => if park.deck.kept is some(kept) {
+        <Running verb="Replaying" done={done} whole={kept.length()}/>
+      }
     }
     <div class="notes" role="status">
       if park.deck.was_silent {
@@ -27,6 +39,13 @@ pub view Recorder() {
       </p>
     </div>
   </section>
+}
+
+// A screen reader may click a button with no pointer or key, so this starts the sound too.
+fn replay() {
+  speaker.wake()
+  hands.let_go_of_everything()
+  park.replay()
 }
 
 view Running(verb: Str, done: Size, whole: Size) {

@@ -1,5 +1,7 @@
 import test_tabs { BrowserTab, css, wait }
-import ./helpers { open_park, ring, rope, shove, slip_count }
+import ./helpers {
+  chosen, handles, number, open_park, pull_chosen, ring, rope, shove, slip_count, train_x,
+}
 
 with test_tabs
 
@@ -12,7 +14,7 @@ fn record_silence(tab: BrowserTab) {
   tab.click("Record")
   expect not tab.is_visible(nothing_slipped)
   wait(3s)
-  expect running(tab) == ["Recording 3.0 of 60.0 s"]
+  expect running(tab) == ["Recording 3.0 of 60.0 s"] and tab.is_disabled("Replay")
   tab.click("Stop")
   expect tab.is_visible(nothing_slipped) and running(tab).is_empty()
 }
@@ -21,7 +23,7 @@ test "a silent take is never kept, and another outlasts a rebuild but not a relo
   set_time_limit(5m)
   tab = open_park()
   record_silence(tab)
-  expect kept(tab) == "No take yet."
+  expect kept(tab) == "No take yet." and tab.is_disabled("Replay")
 
   tab.click("Record")
   shove(tab)
@@ -57,4 +59,162 @@ test "a hidden tab adds no more than a frame to a take" {
   tab.show()
   wait(1s)
   expect running(tab) == ["Recording 2.0 of 60.0 s"]
+}
+
+fn tally(tab: BrowserTab) -> Text { tab.texts(css("#tally"))[0] }
+fn timber(tab: BrowserTab) -> Text { tab.texts(css("[aria-pressed=true]"))[0] }
+
+fn dials(tab: BrowserTab) -> List<Text> {
+  ["All bolts", "Soak", "Wind", "This bolt"].map(label => tab.value(label))
+}
+
+test "a ride is replayed from the left stop, and plays on in Oak with the same slips" {
+  set_time_limit(10m)
+  tab = open_park()
+  tab.set_frame_rate(10)
+  wait(1s)
+  tab.click("Record")
+  tab.click("Send the train")
+  wait(25s)
+  tab.click("Stop")
+  expect kept(tab) == "Take: seed 1927, 25.0 s, 1,722 slips" and train_x(tab) > 61.0
+
+  tab.click("Replay")
+  expect train_x(tab) == 4.0 and slip_count(tab) == 0.0 and tab.is_disabled("Record")
+  wait(2s)
+  expect running(tab) == ["Replaying 2.0 of 25.0 s"] and tab.is_visible("140.5 Hz")
+  tab.click("Oak")
+  expect tab.is_visible("109.9 Hz")
+  wait(23s)
+  expect tally(tab) == "1,722 slips at 48 of 150 joints" and running(tab).is_empty()
+  tab.click("Replay")
+  expect timber(tab) == "Pine"
+}
+
+test "a replay goes back to its own seed and dials, with its train rolling and its pull held" {
+  set_time_limit(10m)
+  tab = open_park()
+  tab.set_frame_rate(10)
+  tab.type("All bolts", "0")
+  tab.type("Wind", "100")
+  tab.click("Send the train")
+  wait(8s)
+  tab.press_in(ring, "down")
+  shove(tab)
+  tab.click("Record")
+  at_record = (tally(tab), train_x(tab))
+  wait(500ms)
+  tab.type("This bolt", "90")
+  tab.type("Soak", "40")
+  pull_chosen(tab, 180.0)
+  wait(1s)
+  tab.press_in("Stop", "enter")
+  (at_stop, pulled) = (tally(tab), number(tab, css(".rope line"), "x1"))
+  expect rope(tab) == ["16.8 kN"]
+  tab.pointer_up()
+
+  tab.type("Seed", "7")
+  tab.press("enter")
+  tab.click("Oak")
+  tab.type("All bolts", "50")
+  tab.type("Wind", "0")
+  tab.click("Replay")
+  expect tab.address() == "/?seed=1927" and tab.value("Seed") == "1927"
+  expect (tally(tab), train_x(tab)) == at_record and tab.is_visible("Pull the brake")
+  expect timber(tab) == "Pine" and dials(tab) == ["0", "0", "100", "0"]
+  wait(400ms)
+  expect rope(tab) == ["14.1 kN"] and chosen(tab) == "Joint 9–8"
+  wait(1s)
+  expect rope(tab) == ["16.8 kN"] and dials(tab) == ["0", "40", "100", "0"]
+  wait(100ms)
+  expect tally(tab) == at_stop and rope(tab).is_empty() and running(tab).is_empty()
+  tab.press_in(ring, "down")
+  expect tab.value("This bolt") == "90" and number(tab, ring, "cx") == pulled.round_to(1)
+}
+
+// Records Space's slow lean for this long, and begins to replay it.
+fn replay_lean(tab: BrowserTab, time: Duration) {
+  tab.click("Record")
+  tab.focus(ring)
+  tab.key_down("space")
+  wait(time)
+  tab.key_up("space")
+  tab.click("Stop")
+  tab.click("Replay")
+}
+
+test "Mute, the arrows and leaving the tab leave a replay running, and a new pull ends it" {
+  set_time_limit(10m)
+  tab = open_park()
+  tab.set_frame_rate(10)
+  replay_lean(tab, 8s)
+  wait(5s)
+  expect rope(tab) == ["7.8 kN"]
+  count = slip_count(tab)
+  tab.click("Mute")
+  tab.press_in(ring, "down")
+  tab.hide()
+  tab.show()
+  wait(2s)
+  expect chosen(tab) == "Joint 9–7" and rope(tab) == ["10.6 kN"] and slip_count(tab) > count
+  expect number(tab, css(".rope line"), "y1") < number(tab, ring, "cy") - 15.0
+
+  tab.point_at(handles, 1100.0, 420.0)
+  tab.pointer_down()
+  expect rope(tab).is_empty() and running(tab).is_empty()
+  tab.point_at(handles, 1250.0, 420.0)
+  expect rope(tab) == ["14.8 kN"]
+}
+
+fn replay_shove(tab: BrowserTab) {
+  shove(tab)
+  tab.click("Record")
+  wait(1s)
+  tab.click("Stop")
+  tab.click("Replay")
+  wait(200ms)
+  expect rope(tab) == ["14.1 kN"] and running(tab) == ["Replaying 0.2 of 1.0 s"]
+}
+
+test "each of these ends a replay, lets go of its pull, and then acts as usual" {
+  set_time_limit(10m)
+  tab = open_park()
+  replay_shove(tab)
+  tab.key_up("space")
+  how = each("Stop", "Send the train", "Build another", "train", "arrow", "Space")
+  match how {
+    "train" => {
+      tab.point_at(handles, 120.0, 360.0)
+      tab.pointer_down()
+    }
+    "arrow" => tab.press_in(css("#train"), "right")
+    "Space" => tab.key_down("space")
+    else => tab.click(how)
+  }
+
+  expect running(tab).is_empty() and rope(tab).size == (if how == "Space" { 1 } else { 0 })
+  if how == "train" { tab.point_at(handles, 200.0, 360.0) }
+  wait(1s)
+  expect (train_x(tab) > 4.0) == (how is "Send the train" | "train" | "arrow")
+  expect (slip_count(tab) == 0.0) == (how == "Build another")
+  if how == "Space" { expect rope(tab) == ["1.6 kN"] }
+}
+
+test "a replay lets go of every hold, and what had one can't disturb it" {
+  set_time_limit(120s)
+  tab = open_park()
+  replay_shove(tab)
+  tab.key_repeat("space")
+  tab.key_up("space")
+  expect rope(tab) == ["14.1 kN"] and not running(tab).is_empty()
+
+  tab.finger_down(handles, 120.0, 360.0)
+  tab.finger_down(handles, 780.0, 300.0, finger: 2)
+  joint = chosen(tab)
+  tab.press_in("Replay", "enter")
+  tab.finger_move(handles, 200.0, 360.0)
+  tab.finger_move(handles, 680.0, 300.0, finger: 2)
+  tab.finger_up(finger: 2)
+  wait(500ms)
+  expect rope(tab) == ["14.1 kN"] and train_x(tab) == 4.0 and chosen(tab) == joint
 }

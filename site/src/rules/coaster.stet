@@ -52,6 +52,11 @@ pub type Move =
   | blow(Percent)
   | use_wood(Wood)
 
+// Whether it turns a dial or changes the timber, as against moving the train or the frame.
+pub fn Move.is_turn(self) -> Bool {
+  self is :tighten(_, _) | :tighten_all(_) | :soak(_) | :blow(_) | :use_wood(_)
+}
+
 pub type Coaster {
   pub readonly trestle: Trestle,
   pub readonly frame: Frame,
