@@ -115,6 +115,22 @@ pub fn Synth.play(edit self, slips: [Slip], pace: Pace = :quick, reached: F64 = 
   }
 
   if slips.first() is some(first) { @keep_in_step(first.time, pace, reached) }
+  @strike_all(slips)
+}
+
+// For a file, which has no clock to keep in step with. Its first sample is the coaster's `start`.
+pub fn Synth.play_on_time(edit self, slips: [Slip], start: F64) {
+  @lead = -samples(start)
+  @strike_all(slips)
+}
+
+fn Synth.strike_all(edit self, slips: [Slip]) {
+  claim identical(self, Synth { ..old self, resonators: @resonators })
+  claim every id, before in old @resonators {
+    identical(@resonators[id].blows, before.blows + @blows_from(slips, id))
+      and (@blows_from(slips, id).size > 0 or identical(@resonators[id], before))
+  }
+
   spec at_first = @resonators
   for done, slip in slips {
     invariant every id, before in at_first {
