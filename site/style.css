@@ -87,6 +87,7 @@ button.primary { min-width: 10.5em; background: var(--amber); color: #2a1a08 }
 }
 .keys { display: flex; gap: 0.5rem }
 .keys button { min-width: 6.5em }
+.keys .save { min-width: 9em }
 .record svg { color: #f2603c; fill: currentColor }
 .running { display: flex; align-items: center; gap: 0.75rem; white-space: nowrap }
 .running progress { width: 9rem; min-width: 0; accent-color: var(--amber) }

@@ -6,6 +6,7 @@ import ./recorder { Recorder }
 import ./rules/coaster { Coaster }
 import ./rules/deck { Deck }
 import ./rules/joint { Joint }
+import ./rules/mixdown
 import ./rules/resonator { Resonator }
 import ./rules/synth { Synth }
 import ./speaker
@@ -16,15 +17,17 @@ import ./workshop { Workshop }
 // Only a coaster's step can make a joint slip, so the claims on that step cover every slip.
 claim never uses Joint.bear except [Coaster.step]
 
-// From there, there's just one way to a beam, and each function on it claims what it hands on.
+// From there, one way leads to the speaker's beams and one to a file's. Each function on them claims
+// what it hands on.
 claim never uses Coaster.step except [Coaster.advance]
-claim never uses Coaster.advance except [Deck.advance]
+claim never uses Coaster.advance except [Deck.advance, mixdown.wav]
 claim never uses Deck.advance except [park.advance]
 claim never uses speaker.play except [park.advance]
 claim never uses speaker.add_unsent except [speaker.play]
 claim never uses speaker.take_unsent except [speaker.send_unsent]
 claim never uses Synth.play except [speaker.send_unsent]
-claim never uses Resonator.strike except [Synth.play]
+claim never uses Synth.play_on_time except [mixdown.wav]
+claim never uses Resonator.strike except [Synth.play, Synth.play_on_time]
 claim before Synth.play(_, played) { speaker.take_unsent returned played }
 
 // Only these choose a joint, change a pull or tow the train, so the claims on holds cover them all.

@@ -1,8 +1,9 @@
-// The strip that records a take, and plays it again.
+// The strip that records a take, plays it again and saves its sound.
 import icons { Icon }
 import ./hands
 import ./park
 import ./rules/takes { Take }
+import ./saver
 import ./speaker
 
 pub view Recorder() {
@@ -22,6 +23,15 @@ pub view Recorder() {
         <Icon name={if @is_replaying { icons.square } else { icons.play }}/>
         if @is_replaying { "Stop" } else { "Replay" }
       </button>
+      <button
+        class="save"
+        disabled={not park.deck.is_ready()}
+        aria-busy={saver.save.running}
+        on.click={if park.deck.kept is some(kept) { saver.save(kept) }}
+      >
+        <Icon name={icons.download}/>
+        if saver.save.running { "Saving…" } else { "Save sound" }
+      </button>
     </div>
     match park.deck.mode {
       :idle => {}
@@ -33,6 +43,9 @@ pub view Recorder() {
     <div class="notes" role="status">
       if park.deck.was_silent {
         <p class="notice">"Nothing slipped, so that wasn't kept."</p>
+      }
+      if saver.has_failed {
+        <p class="notice">"The sound couldn't be saved. Try again."</p>
       }
       <p id="take">
         if park.deck.kept is some(kept) { {summary(kept)} } else { "No take yet." }

@@ -10,11 +10,15 @@ const nothing_slipped = "Nothing slipped, so that wasn't kept."
 fn kept(tab: BrowserTab) -> Text { tab.texts(css("#take"))[0] }
 fn running(tab: BrowserTab) -> List<Text> { tab.texts(css("[role=timer]")) }
 
+fn has_no_playback(tab: BrowserTab) -> Bool {
+  tab.is_disabled("Replay") and tab.is_disabled("Save sound")
+}
+
 fn record_silence(tab: BrowserTab) {
   tab.click("Record")
   expect not tab.is_visible(nothing_slipped)
   wait(3s)
-  expect running(tab) == ["Recording 3.0 of 60.0 s"] and tab.is_disabled("Replay")
+  expect running(tab) == ["Recording 3.0 of 60.0 s"] and has_no_playback(tab)
   tab.click("Stop")
   expect tab.is_visible(nothing_slipped) and running(tab).is_empty()
 }
@@ -23,7 +27,7 @@ test "a silent take is never kept, and another outlasts a rebuild but not a relo
   set_time_limit(5m)
   tab = open_park()
   record_silence(tab)
-  expect kept(tab) == "No take yet." and tab.is_disabled("Replay")
+  expect kept(tab) == "No take yet." and has_no_playback(tab)
 
   tab.click("Record")
   shove(tab)
@@ -217,4 +221,19 @@ test "a replay lets go of every hold, and what had one can't disturb it" {
   tab.finger_up(finger: 2)
   wait(500ms)
   expect rope(tab) == ["14.1 kN"] and train_x(tab) == 4.0 and chosen(tab) == joint
+}
+
+test "saving keeps the focus and the replay, and makes one file of the take as it was" {
+  set_time_limit(5m)
+  tab = open_park()
+  replay_shove(tab)
+  tab.press_in("Save sound", "enter")
+  expect tab.is_focused("Saving…") and rope(tab) == ["14.1 kN"] and not running(tab).is_empty()
+  tab.press("enter")
+  tab.click("Build another")
+  tab.click("Record")
+  wait(500ms)
+  expect tab.downloads().map(file => (file.name, file.body.size))
+    == [("groaning-coaster-1927.wav", 44 + 4 * 32_000 * 3)]
+  expect has_no_playback(tab)
 }

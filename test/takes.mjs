@@ -1,0 +1,140 @@
+#!/usr/bin/env node
+// Records, replays and saves takes in the built page, and listens to its speaker and its files.
+import { expect, soon, withTab } from "./support/chromium.mjs";
+
+// These run in the page. Each file that's offered is kept in `files`, in place of being saved.
+function catchDownloads() {
+  window.files = [];
+  HTMLAnchorElement.prototype.click = function () {
+    files.push({ name: this.download, blob: blobs.get(this.href) });
+  };
+
+  const blobs = new Map();
+  URL.createObjectURL = (blob) => {
+    blobs.set(`blob:${blobs.size}`, blob);
+    return `blob:${blobs.size - 1}`;
+  };
+}
+
+async function lastFile() {
+  const { name, blob } = files.at(-1);
+  const url = await new Promise((resolve) => {
+    const reader = Object.assign(new FileReader(), { onload: () => resolve(reader.result) });
+    reader.readAsDataURL(blob);
+  });
+  return { name, base64: url.split(",")[1] };
+}
+
+async function heardPowers() {
+  const [left, right] = await clocks.finish();
+  return Array.from({ length: Math.floor(left.length / 3200) }, (_, i) => {
+    const samples = [left, right].flatMap((ear) => [...ear.subarray(3200 * i, 3200 * (i + 1))]);
+    return samples.reduce((sum, sample) => sum + sample * sample, 0) / samples.length;
+  });
+}
+
+function build(seed) {
+  const field = document.querySelector("#seed");
+  field.value = seed;
+  for (const kind of ["input", "change"]) field.dispatchEvent(new Event(kind, { bubbles: true }));
+}
+
+const rmsOf = (powers) => Math.sqrt(powers.reduce((sum, it) => sum + it) / powers.length);
+
+function expectAsLoudAsARide(what, powers) {
+  const rms = rmsOf(powers);
+  const decibels = 20 * Math.log10(rms / 0.0745);
+  expect(`${what} has an RMS of ${rms.toFixed(5)}`, Math.abs(decibels) <= 0.5);
+}
+
+await withTab(async (tab) => {
+  const text = (selector) => tab.run((it) => document.querySelector(it).innerText, selector);
+  const pace = (frame) => tab.run((frame) => clocks.setPace({ frame, buffer: frame }), frame);
+
+  async function open(seconds) {
+    await tab.openWithStoppedClocks({ frame: 100, buffer: 100, seconds });
+    await tab.run(catchDownloads);
+  }
+
+  async function save(meanwhile = () => {}) {
+    await tab.click("Save sound");
+    expect("the page shows that it's busy", await tab.shows("Saving…"));
+    await meanwhile();
+    await soon("the file is made", () => tab.shows("Save sound"), 300);
+    const { name, base64 } = await tab.run(lastFile);
+    const bytes = Buffer.from(base64, "base64");
+    const length = (bytes.length - 44) / 2;
+    return { name, bytes, samples: Array.from({ length }, (_, i) => bytes.readInt16LE(44 + 2 * i)) };
+  }
+
+  // A ride is recorded while muted, on a slow screen.
+  await open(70);
+  await tab.click("Mute");
+  await tab.click("Record");
+  await tab.click("Send the train");
+  await tab.pass(25000);
+  await tab.click("Stop");
+  await tab.click("Unmute");
+  const ride = await save(() => tab.pass(1000));
+  expect(`it's named ${ride.name}`, ride.name === "groaning-coaster-1927.wav");
+  expect(`it has ${ride.samples.length / 2} samples in each ear`, ride.samples.length === 1728000);
+  const powers = ride.samples.slice(0, 64 * 16000).map((sample) => (sample / 32767) ** 2);
+  expectAsLoudAsARide("the saved ride", powers);
+
+  // The same take is saved during another ride, and then replayed.
+  await tab.run(build, 7);
+  await tab.click("Oak");
+  await tab.click("Mute");
+  await tab.click("Send the train");
+  const again = await save(() => tab.pass(2000));
+  expect("it saves the same again", again.name === ride.name && again.bytes.equals(ride.bytes));
+  expect("the other ride goes on", await tab.shows("Pull the brake"));
+  await tab.click("Replay");
+  await tab.click("Unmute");
+  await tab.pass(16200);
+
+  const heard = await tab.run(heardPowers);
+  expect("saving made no sound", heard.slice(0, 280).every((power) => power === 0));
+  expectAsLoudAsARide("the replay", heard.slice(281));
+
+  // The speaker is 150 ms behind the file.
+  const tenths = heard.slice(282, 440).map((power, i) => {
+    const saved = rmsOf(powers.slice(64 * (100 * i + 50), 64 * (100 * i + 150)));
+    return Math.abs(Math.sqrt(power) - saved);
+  });
+  const worst = Math.max(...tenths);
+  expect(`in each tenth of a second, the file is as loud as that, to ${worst}`, worst < 0.0005);
+
+  // A quick screen that stalls records the same ride.
+  await open(30);
+  await tab.click("Record");
+  await tab.click("Send the train");
+  await pace(40);
+  await tab.pass(5000);
+  await tab.run(() => clocks.stallScreen(1000));
+  await tab.pass(40);
+  await pace(50);
+  await tab.pass(1950);
+  await tab.click("Stop");
+  const short = (await save()).samples;
+  const isSame = ride.samples.slice(0, 64 * 6990).every((it, i) => Math.abs(it - short[i]) <= 1);
+  expect("Mute, a slow screen and a stall make no difference to the file", isSame);
+
+  // The worker can't be loaded, and then the download can't begin.
+  for (const name of ["Worker", "URL.createObjectURL"]) {
+    await open(2);
+    await tab.click("Record");
+    await tab.click("Send the train");
+    await tab.pass(1500);
+    await tab.click("Stop");
+    const kept = await text("#take");
+    await tab.run(`() => { window.real = ${name}; ${name} = function () { throw Error("No.") } }`);
+    await tab.click("Save sound");
+    await soon(`it says that saving failed, without ${name}`, () => tab.shows("couldn't be saved"));
+    expect("the take is kept", (await text("#take")) === kept);
+    await tab.run(`() => { ${name} = real }`);
+    const { samples } = await save();
+    const isSaved = samples.length === 64 * 3500 && !(await tab.shows("couldn't be saved"));
+    expect("it's saved at the next try", isSaved);
+  }
+});
