@@ -3,8 +3,9 @@
 import math { pi }
 
 // The sound is taken a block at a time. With the echo that follows it, a block fills one transform.
-const block_size = 32_768
-const transform_size = 2 * block_size
+const levels = 16
+const transform_size = 1 << levels
+const block_size = transform_size / 2
 
 // What's heard while `sound` plays, in a place where a single click is heard as `response`.
 pub fn convolve(sound: [F32], response: [F32]) -> List<F32> {
@@ -19,8 +20,13 @@ pub fn convolve(sound: [F32], response: [F32]) -> List<F32> {
   var heard = List.filled(sound.size, F32(0.0))
   for from in 0..sound.size by block_size {
     var wave = spectrum(sound[from..min(from + block_size, sound.size)], turns)
-    for i in 0..transform_size { wave.multiply(i, filter.real[i], filter.imaginary[i]) }
-    wave.transform_back(turns)
+    for i in 0..transform_size {
+      (real, imaginary) = (wave.real[i], wave.imaginary[i])
+      wave.real[i] = real * filter.real[i] - imaginary * filter.imaginary[i]
+      wave.imaginary[i] = real * filter.imaginary[i] + imaginary * filter.real[i]
+    }
+
+    transform_back(edit wave.real, edit wave.imaginary, turns.real, turns.imaginary)
     for i in 0..min(transform_size, sound.size - from) {
       heard[from + i] += F32(wave.real[i] / F64(transform_size))
     }
@@ -32,55 +38,48 @@ pub fn convolve(sound: [F32], response: [F32]) -> List<F32> {
 // A list of complex numbers. As `turns`, it has even steps around half of the unit circle.
 type Wave { real: List<F64>, imaginary: List<F64> }
 
-// The pitches come out in a shuffled order, which is the one that `transform_back` takes.
 fn spectrum(samples: [F32], turns: Wave) -> Wave {
   zeros = List.filled(transform_size, 0.0)
   var wave = Wave { real: zeros, imaginary: zeros }
   for i, sample in samples { wave.real[i] = F64(sample) }
-
-  var half = block_size
-  while half >= 1 {
-    stride = block_size / half
-    for start in 0..transform_size by 2 * half {
-      for i in 0..half {
-        wave.cross(start + i, start + half + i)
-        wave.multiply(start + half + i, turns.real[i * stride], -turns.imaginary[i * stride])
-      }
-    }
-
-    half /= 2
-  }
-
+  transform(edit wave.real, edit wave.imaginary, turns.real, turns.imaginary)
   wave
 }
 
-// Undoes each step of `spectrum`, but leaves the samples `transform_size` times too large.
-fn Wave.transform_back(edit self, turns: Wave) {
-  var half = 1
-  while half <= block_size {
-    stride = block_size / half
+// The pitches come out in a shuffled order, which is the one that `transform_back` takes. Both work
+// on plain slices, which a browser can change much faster than a Wave's lists.
+fn transform(edit real: [F64], edit imaginary: [F64], cosines: [F64], sines: [F64]) {
+  for level in reverse 0..levels {
+    (half, stride) = (1 << level, block_size >> level)
     for start in 0..transform_size by 2 * half {
       for i in 0..half {
-        @multiply(start + half + i, turns.real[i * stride], turns.imaginary[i * stride])
-        @cross(start + i, start + half + i)
+        (low, high) = (start + i, start + half + i)
+        (cos, sin) = (cosines[i * stride], sines[i * stride])
+        (x, y) = (real[low] - real[high], imaginary[low] - imaginary[high])
+        real[low] += real[high]
+        imaginary[low] += imaginary[high]
+        real[high] = x * cos + y * sin
+        imaginary[high] = y * cos - x * sin
       }
     }
-
-    half *= 2
   }
 }
 
-// Replaces two numbers with their sum and their difference.
-fn Wave.cross(edit self, first: Size, second: Size) {
-  (real, imaginary) = (@real[second], @imaginary[second])
-  @real[second] = @real[first] - real
-  @imaginary[second] = @imaginary[first] - imaginary
-  @real[first] += real
-  @imaginary[first] += imaginary
-}
-
-fn Wave.multiply(edit self, i: Size, real: F64, imaginary: F64) {
-  product = @real[i] * real - @imaginary[i] * imaginary
-  @imaginary[i] = @real[i] * imaginary + @imaginary[i] * real
-  @real[i] = product
+// Undoes each step of `transform`, but leaves the samples `transform_size` times too large.
+fn transform_back(edit real: [F64], edit imaginary: [F64], cosines: [F64], sines: [F64]) {
+  for level in 0..levels {
+    (half, stride) = (1 << level, block_size >> level)
+    for start in 0..transform_size by 2 * half {
+      for i in 0..half {
+        (low, high) = (start + i, start + half + i)
+        (cos, sin) = (cosines[i * stride], sines[i * stride])
+        x = real[high] * cos - imaginary[high] * sin
+        y = real[high] * sin + imaginary[high] * cos
+        real[high] = real[low] - x
+        imaginary[high] = imaginary[low] - y
+        real[low] += x
+        imaginary[low] += y
+      }
+    }
+  }
 }
