@@ -85,13 +85,13 @@ button.primary { min-width: 10.5em; background: var(--amber); color: #2a1a08 }
   padding: 0 1.25rem 0.75rem;
   font-variant-numeric: tabular-nums;
 }
-.keys { display: flex; gap: 0.5rem }
+.keys { display: flex; flex-wrap: wrap; gap: 0.5rem }
 .keys button { min-width: 6.5em }
 .keys .save { min-width: 9em }
 .record svg { color: #f2603c; fill: currentColor }
 .running { display: flex; align-items: center; gap: 0.75rem; white-space: nowrap }
 .running progress { width: 9rem; min-width: 0; accent-color: var(--amber) }
-.notes { display: flex; flex-wrap: wrap; gap: 0 1rem }
+.readout, .notes { display: flex; flex-wrap: wrap; gap: 0 1rem }
 .notes p { margin: 0; color: var(--faint) }
 .notes .notice { color: var(--amber) }
 
@@ -193,6 +193,8 @@ button.primary { min-width: 10.5em; background: var(--amber); color: #2a1a08 }
   .marquee { position: static; padding: 1rem 1rem 0; background: #10142b; text-align: left }
   .platform { margin-top: 0; padding-inline: 0.75rem }
   .recorder { padding-inline: 0.75rem }
+  /* There's always room for two lines, so the dials stay put as a take or a replay ends. */
+  .readout { flex: 1 18rem; flex-direction: column; justify-content: center; min-height: 2lh }
   .bench { grid-template-columns: 1fr 1fr; padding-inline: 0.75rem }
   .bench section:nth-child(2) { order: -1; grid-column: 1 / -1 }
 }
@@ -201,8 +203,9 @@ button.primary { min-width: 10.5em; background: var(--amber); color: #2a1a08 }
 }
 @media (max-width: 720px) {
   .platform .primary { flex: 1 }
-  .keys, .running { width: 100% }
+  .keys { width: 100% }
   .keys button, .running progress { flex: 1 }
+  .keys button { min-height: 44px }
   .legend { width: 100%; justify-content: center }
   .bench { grid-template-columns: 1fr }
   .bench .beams { height: auto }

@@ -27,6 +27,8 @@ var is_aiming = false
 pub var has_towed = false
 pub var has_leaned = false
 
+pub fn is_holding() -> Bool { @tow is not none or @push is not none }
+
 fn in_picture(event: PointerEvent) -> Vector {
   Vector { x: event.x, y: event.y } * (layout.width / event.width)
 }

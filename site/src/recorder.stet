@@ -12,44 +12,46 @@ pub view Recorder() {
 
   <section class="recorder" aria-label="Recorder">
     <div class="keys" on.mousedown={hands.keep_focus(event)}>
-      <button class="record" disabled={@is_replaying} on.click={park.toggle_recording()}>
+      <Key class="record" is_disabled={@is_replaying} on.press={park.toggle_recording()}>
         <Icon name={if @is_recording { icons.square } else { icons.circle }}/>
         if @is_recording { "Stop" } else { "Record" }
-      </button>
-      <button
-        disabled={not park.deck.is_ready()}
-        on.click={if @is_replaying { park.end_replay() } else { replay() }}
+      </Key>
+      <Key
+        is_disabled={not park.deck.is_ready()}
+        on.press={if @is_replaying { park.end_replay() } else { replay() }}
       >
         <Icon name={if @is_replaying { icons.square } else { icons.play }}/>
         if @is_replaying { "Stop" } else { "Replay" }
-      </button>
-      <button
+      </Key>
+      <Key
         class="save"
-        disabled={not park.deck.is_ready()}
+        is_disabled={not park.deck.is_ready()}
         aria-busy={saver.save.running}
-        on.click={if park.deck.kept is some(kept) { saver.save(kept) }}
+        on.press={if park.deck.kept is some(kept) { saver.save(kept) }}
       >
         <Icon name={icons.download}/>
         if saver.save.running { "Saving…" } else { "Save sound" }
-      </button>
+      </Key>
     </div>
-    match park.deck.mode {
-      :idle => {}
-      :recording(draft) => <Running verb="Recording" done={draft.length()} whole={takes.longest}/>
-      :replaying(done) => if park.deck.kept is some(kept) {
-        <Running verb="Replaying" done={done} whole={kept.length()}/>
+    <div class="readout">
+      match park.deck.mode {
+        :idle => {}
+        :recording(draft) => <Running verb="Recording" done={draft.length()} whole={takes.longest}/>
+        :replaying(done) => if park.deck.kept is some(kept) {
+          <Running verb="Replaying" done={done} whole={kept.length()}/>
+        }
       }
-    }
-    <div class="notes" role="status">
-      if park.deck.was_silent {
-        <p class="notice">"Nothing slipped, so that wasn't kept."</p>
-      }
-      if saver.has_failed {
-        <p class="notice">"The sound couldn't be saved. Try again."</p>
-      }
-      <p id="take">
-        if park.deck.kept is some(kept) { {summary(kept)} } else { "No take yet." }
-      </p>
+      <div class="notes" role="status">
+        if park.deck.was_silent {
+          <p class="notice">"Nothing slipped, so that wasn't kept."</p>
+        }
+        if saver.has_failed {
+          <p class="notice">"The sound couldn't be saved. Try again."</p>
+        }
+        <p id="take">
+          if park.deck.kept is some(kept) { {summary(kept)} } else { "No take yet." }
+        </p>
+      </div>
     </div>
   </section>
 }
@@ -59,6 +61,25 @@ fn replay() {
   speaker.wake()
   hands.let_go_of_everything()
   park.replay()
+}
+
+// A browser may give no click for a second finger. So while the coaster is held, a touch presses
+// this button at once, and any click that would follow is prevented. So are Enter's repeats,
+// which would replace a good take with a scrap of one.
+view Key(is_disabled: Bool, on.press, children: view(), ...button) {
+  <button
+    disabled={is_disabled}
+    on.click={on.press()}
+    on.keydown.enter={if event.repeat { event.prevent_default() }}
+    on.touchstart={
+      if not hands.is_holding() { return }
+      event.prevent_default()
+      if not is_disabled { on.press() }
+    }
+    ...
+  >
+    children()
+  </button>
 }
 
 view Running(verb: Str, done: Size, whole: Size) {

@@ -237,3 +237,84 @@ test "saving keeps the focus and the replay, and makes one file of the take as i
     == [("groaning-coaster-1927.wav", 44 + 4 * 32_000 * 3)]
   expect has_no_playback(tab)
 }
+
+fn expect_to_fit(tab: BrowserTab) {
+  expect not tab.overflows_horizontally(css("html"))
+  expect not tab.overflows_horizontally(css(".recorder"))
+  expect not tab.overflows_horizontally(css(".recorder button"))
+}
+
+test "at 320 pixels, all of it can be read and pressed without scrolling sideways" {
+  set_time_limit(5m)
+  tab = open_park("/?seed=999999")
+  tab.resize(320, 740)
+  expect ["Record", "Replay", "Save sound"].all(label => tab.bounding_box(label).height >= 44.0)
+  tab.tap("Record")
+  shove(tab)
+  wait(1s)
+  expect_to_fit(tab)
+  tab.key_up("space")
+  tab.tap("Build another")
+  height = tab.bounding_box(css(".recorder")).height
+  for label in ["Record", "Stop", "Replay", "Save sound"] {
+    tab.tap(label)
+    expect tab.bounding_box(css(".recorder")).height.is_near(height, 0.1)
+    expect tab.is_visible(nothing_slipped) == (label == "Stop")
+    expect_to_fit(tab)
+  }
+
+  expect tab.address() == "/?seed=999999"
+}
+
+test "a second finger presses each button once, while the first keeps its pull" {
+  set_time_limit(5m)
+  tab = open_park()
+  tab.finger_down(handles, 780.0, 300.0)
+  tab.finger_move(handles, 680.0, 300.0)
+  for label in ["Record", "Stop", "Save sound", "Replay"] {
+    tab.finger_down(label, 20.0, 10.0, finger: 2)
+    tab.finger_up(finger: 2)
+    wait(500ms)
+    expect rope(tab) == (if label == "Replay" { [] } else { ["10.8 kN"] })
+  }
+
+  expect kept(tab).starts_with("Take: seed 1927, 0.5 s") and tab.downloads().size == 1
+}
+
+test "while Space holds, a tap presses a button once, and a disabled one not at all" {
+  set_time_limit(120s)
+  tab = open_park()
+  shove(tab)
+  x = tab.bounding_box("Replay").x - tab.bounding_box(css(".keys")).x + 20.0
+  tab.finger_down(css(".keys"), x, 10.0)
+  tab.finger_up()
+  tab.tap("Record")
+  wait(500ms)
+  expect running(tab) == ["Recording 0.5 of 60.0 s"] and rope(tab) == ["14.1 kN"]
+}
+
+test "Enter that's held down presses Record once" {
+  set_time_limit(120s)
+  tab = open_park()
+  tab.focus("Record")
+  tab.key_down("enter")
+  wait(500ms)
+  tab.key_repeat("enter")
+  expect running(tab) == ["Recording 0.5 of 60.0 s"] and tab.is_focused("Stop")
+}
+
+test "Back returns to the seed that a replay left, and ends the replay" {
+  set_time_limit(5m)
+  tab = open_park()
+  replay_shove(tab)
+  tab.key_up("space")
+  for seed in ["7", "8"] {
+    tab.type("Seed", seed)
+    tab.press("enter")
+    tab.press_in("Replay", "enter")
+    expect tab.address() == "/?seed=1927" and tab.is_focused("Stop")
+  }
+
+  tab.back()
+  expect tab.value("Seed") == "8" and running(tab).is_empty() and rope(tab).is_empty()
+}
