@@ -2,29 +2,7 @@
 // Records, replays and saves takes in the built page, and listens to its speaker and its files.
 import { expect, soon, withTab } from "./support/chromium.mjs";
 
-// These run in the page. Each file that's offered is kept in `files`, in place of being saved.
-function catchDownloads() {
-  window.files = [];
-  HTMLAnchorElement.prototype.click = function () {
-    files.push({ name: this.download, blob: blobs.get(this.href) });
-  };
-
-  const blobs = new Map();
-  URL.createObjectURL = (blob) => {
-    blobs.set(`blob:${blobs.size}`, blob);
-    return `blob:${blobs.size - 1}`;
-  };
-}
-
-async function lastFile() {
-  const { name, blob } = files.at(-1);
-  const url = await new Promise((resolve) => {
-    const reader = Object.assign(new FileReader(), { onload: () => resolve(reader.result) });
-    reader.readAsDataURL(blob);
-  });
-  return { name, base64: url.split(",")[1] };
-}
-
+// These two run in the page.
 async function heardPowers() {
   const [left, right] = await clocks.finish();
   return Array.from({ length: Math.floor(left.length / 3200) }, (_, i) => {
@@ -48,12 +26,11 @@ function expectAsLoudAsARide(what, powers) {
 }
 
 await withTab(async (tab) => {
-  const text = (selector) => tab.run((it) => document.querySelector(it).innerText, selector);
   const pace = (frame) => tab.run((frame) => clocks.setPace({ frame, buffer: frame }), frame);
 
   async function open(seconds) {
     await tab.openWithStoppedClocks({ frame: 100, buffer: 100, seconds });
-    await tab.run(catchDownloads);
+    await tab.catchDownloads();
   }
 
   async function save(meanwhile = () => {}) {
@@ -61,10 +38,7 @@ await withTab(async (tab) => {
     expect("the page shows that it's busy", await tab.shows("Saving…"));
     await meanwhile();
     await soon("the file is made", () => tab.shows("Save sound"), 300);
-    const { name, base64 } = await tab.run(lastFile);
-    const bytes = Buffer.from(base64, "base64");
-    const length = (bytes.length - 44) / 2;
-    return { name, bytes, samples: Array.from({ length }, (_, i) => bytes.readInt16LE(44 + 2 * i)) };
+    return tab.lastDownload();
   }
 
   // A ride is recorded while muted, on a slow screen.
@@ -127,11 +101,11 @@ await withTab(async (tab) => {
     await tab.click("Send the train");
     await tab.pass(1500);
     await tab.click("Stop");
-    const kept = await text("#take");
+    const kept = await tab.text("#take");
     await tab.run(`() => { window.real = ${name}; ${name} = function () { throw Error("No.") } }`);
     await tab.click("Save sound");
     await soon(`it says that saving failed, without ${name}`, () => tab.shows("couldn't be saved"));
-    expect("the take is kept", (await text("#take")) === kept);
+    expect("the take is kept", (await tab.text("#take")) === kept);
     await tab.run(`() => { ${name} = real }`);
     const { samples } = await save();
     const isSaved = samples.length === 64 * 3500 && !(await tab.shows("couldn't be saved"));

@@ -146,6 +146,10 @@ class Tab {
     return this.run((words) => document.body?.innerText.includes(words), words);
   }
 
+  text(selector) {
+    return this.run((selector) => document.querySelector(selector).innerText, selector);
+  }
+
   click(label) {
     return this.run((label) => {
       const buttons = [...document.querySelectorAll("button")];
@@ -187,6 +191,30 @@ class Tab {
       ear.port.postMessage("");
     }));
     return { peak: Number(peak), rms: Number(rms), seconds: Number(seconds) };
+  }
+
+  // From now on, the file that the page offers is kept for `lastDownload`, and not saved.
+  catchDownloads() {
+    return this.run(() => {
+      let blob;
+      URL.createObjectURL = (given) => ((blob = given), "blob:file");
+      HTMLAnchorElement.prototype.click = function () {
+        window.offered = { name: this.download, blob };
+      };
+    });
+  }
+
+  // A WAV file's `name`, its `bytes`, and its left and right `samples`.
+  async lastDownload() {
+    const [name, url] = await this.run(() => new Promise((resolve) => {
+      const reader = new FileReader();
+      reader.onload = () => resolve([offered.name, reader.result]);
+      reader.readAsDataURL(offered.blob);
+    }));
+    const bytes = Buffer.from(url.split(",")[1], "base64");
+    const length = (bytes.length - 44) / 2;
+    const samples = Array.from({ length }, (_, i) => bytes.readInt16LE(44 + 2 * i));
+    return { name, bytes, samples };
   }
 
   async listenFor(milliseconds) {
