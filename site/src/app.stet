@@ -17,8 +17,8 @@ import ./workshop { Workshop }
 // Only a coaster's step can make a joint slip, so the claims on that step cover every slip.
 claim never uses Joint.bear except [Coaster.step]
 
-// From there, one way leads to the speaker's beams and one to a file's. Each function on them claims
-// what it hands on.
+// From there, one way leads to the speaker's beams and one to a file's. Each function on them
+// claims what it hands on.
 claim never uses Coaster.step except [Coaster.advance]
 claim never uses Coaster.advance except [Deck.advance, mixdown.wav]
 claim never uses Deck.advance except [park.advance]
@@ -36,6 +36,9 @@ claim never uses park.lean except [hands.drag, hands.press_space]
 claim never uses park.aim except [hands.press_arrow]
 claim never uses park.stop_leaning except [hands.let_go_of_frame]
 claim never uses park.tow except [hands.take_train, hands.drag, hands.press_on_train]
+
+// A replay begins only once every hold has been let go.
+claim before park.replay() { hands.let_go_of_everything called }
 
 view Page() {
   // A mouse may start the sound as it presses, but a finger only as it lifts.

@@ -57,6 +57,9 @@ fn take_train(pointer: Int, meters: Vector) {
 fn take_frame(pointer: Int, meters: Vector) {
   claim if old @push is not none { identical(@push, old @push) and park.choose never called }
 
+  // A replay is never the first hold.
+  claim if old @push is none { is_by(pointer, @push) and park.end_replay called }
+
   if @push is not none { return }
   park.end_replay()
   @push = :pointer(pointer, meters)
@@ -98,6 +101,9 @@ fn let_go_of_frame() {
 
 // A replay's pull is no hold, and is left alone.
 pub fn let_go_of_everything() {
+  claim not is_holding()
+  claim if old @push is none { park.stop_leaning never called }
+
   @tow = none
   if @push is not none { let_go_of_frame() }
 }

@@ -35,9 +35,7 @@ task run {
 
 fn advance(gap: Size) {
   // The coaster lives through just the time that the screen counts for this frame.
-  claim before Deck.advance(_, milliseconds) {
-    Screen.count_frame(gap: gap) returned milliseconds
-  }
+  claim before Deck.advance(_, milliseconds) { Screen.count_frame(gap: gap) returned milliseconds }
 
   // The speaker and the lamps both get the very slips that were counted.
   claim after Deck.advance returned counted {

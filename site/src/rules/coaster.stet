@@ -121,6 +121,9 @@ pub fn Coaster.tighten_all(edit self, tightness: Percent) {
 }
 
 pub fn Coaster.make(edit self, move: Move) {
+  // Only time makes a joint slip.
+  claim identical(@joints, old @joints)
+
   match move {
     :dispatch => @train.dispatch()
     :brake => @train.brake()

@@ -15,6 +15,9 @@ pub fn file_name(kept: Take) -> Text { "groaning-coaster-{kept.start.trestle.see
 
 // As at the speaker, the beams and their echo go through the limiter together.
 pub fn wav(kept: Take) -> List<u8> {
+  // After its header, it has two bytes for each ear, 32 times in each millisecond and for 2 s more.
+  claim result.size == 44 + 2 * 2 * 32 * (kept.length() + 2000)
+
   var sound = ring_beams(kept)
   add_echo(edit sound)
   var limiter = Limiter()
@@ -24,10 +27,22 @@ pub fn wav(kept: Take) -> List<u8> {
 
 // Performs the take on a coaster of its own.
 fn ring_beams(kept: Take) -> List<F32> {
+  claim result.size == 64 * (kept.length() + 2000)
+
+  // Each millisecond's slips are played once, and they're the take's own.
+  claim Synth.play_on_time.calls.size == kept.length()
+  claim before Synth.play_on_time(_, played, _) { last Take.perform returned played }
+  claim before Take.perform(_, done, coaster) {
+    done == Synth.play_on_time.calls.size and identical(coaster, kept.coaster_after(done))
+  }
+
   var coaster = copy kept.start
   var synth = Synth(coaster.trestle, coaster.lumber)
   var sound = List.filled(samples_a_millisecond * (kept.length() + ring_out), F32(0.0))
   for done in 0..kept.length() + ring_out {
+    invariant Synth.play_on_time.calls.size == min(done, kept.length())
+    invariant if done <= kept.length() { identical(coaster, kept.coaster_after(done)) }
+
     if done < kept.length() {
       slips = kept.perform(done, edit coaster)
 
@@ -50,6 +65,9 @@ fn add_echo(edit sound: [F32]) {
 }
 
 fn encode(sound: [F32]) -> List<u8> {
+  proved require every sample in sound { -1.0 <= sample <= 1.0 }
+  claim result.size == 44 + 2 * sound.size
+
   var bytes = List<u8>()
   bytes.extend("RIFF")
   bytes.put_le32(u32(36 + 2 * sound.size))
@@ -69,5 +87,9 @@ fn encode(sound: [F32]) -> List<u8> {
 }
 
 fn level(sample: F32) -> Int {
+  // It fits in 16 bits, so no sample wraps round or has to be clipped.
+  proved require -1.0 <= sample <= 1.0
+  claim -32_767 <= result <= 32_767
+
   (F64(sample) * 32_767.0).round().to_int() else panic("the limiter gives only numbers")
 }

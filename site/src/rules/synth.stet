@@ -120,6 +120,12 @@ pub fn Synth.play(edit self, slips: [Slip], pace: Pace = :quick, reached: F64 = 
 
 // For a file, which has no clock to keep in step with. Its first sample is the coaster's `start`.
 pub fn Synth.play_on_time(edit self, slips: [Slip], start: F64) {
+  claim identical(self, Synth { ..old self, resonators: @resonators, lead: -samples(start) })
+  claim every id, before in old @resonators {
+    identical(@resonators[id].blows, before.blows + @blows_from(slips, id))
+      and (@blows_from(slips, id).size > 0 or identical(@resonators[id], before))
+  }
+
   @lead = -samples(start)
   @strike_all(slips)
 }
