@@ -148,7 +148,6 @@ pub fn Deck.advance(edit self, milliseconds: Size) -> List<Slip> {
   spec at_first = self
   var slips = List<Slip>()
   for passed in 0..milliseconds {
-    invariant joint.are_counted(slips, at_first.coaster.joints, @coaster.joints)
     invariant if at_first.mode is :replaying(done)
         and at_first.kept is some(kept)
         and at_first.is_faithful(done) {

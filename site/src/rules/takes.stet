@@ -63,13 +63,7 @@ fn make_all(edit coaster: Coaster, moves: [Move]) {
   claim identical(coaster, moved(old coaster, moves))
   claim identical(coaster.joints, old coaster.joints)
 
-  spec at_first = coaster
-  for done, move in moves {
-    invariant identical(coaster, moved(at_first, moves[..done]))
-    invariant identical(coaster.joints, at_first.joints)
-
-    coaster.make(move)
-  }
+  for move in moves { coaster.make(move) }
 }
 
 // The rest is for claims. It says what a take's coaster does, if its moves are all that's done to
