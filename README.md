@@ -33,6 +33,10 @@ needs https or localhost, and starts just after your first click or key press.
 
 ## Takes
 
+The buttons are under the picture. Record and Replay each turn into Stop while they run. Pressing
+Record, its Stop or Save sound leaves any hold alone: use a second finger, Enter while the mouse
+pulls, or the mouse while Space does.
+
 **Record** begins a take at once, even in mid-groan or mid-ride, and shows the running time.
 - A take holds the coaster as it stood, and all that's then done to it: pulls, tows, rides, bolts,
   Soak, Wind and Timber.
@@ -48,7 +52,7 @@ train, sway, bolts, dials and counts. That jump makes no slip of its own.
 - It then performs the take again, and shows how far it has got. The rope, train and dials move by
   themselves, and the joints really slip and light up.
 - It chooses no joint, except as a change of seed does. Its pulls and turns go to the joints that
-  they first went to.
+  they first went to. If it changes the seed, Back returns to the seed before.
 - Mute, and choosing a joint with the arrows, leave it running.
 - Turning a dial or changing Timber lets it play on in the new voice. The take's own later turns
   still happen, and the take itself never changes.
@@ -64,6 +68,8 @@ plus 2 s to ring out.
 - Mute, a slow screen, a stall and whatever has been played since make no difference to it.
 - Saving makes no sound. The page shows that it's busy, and stays playable. If saving fails, it says
   so and keeps the take.
+- The file is worked out by performing the take again. On a slow test machine that took 10 s for a
+  25 s ride, and about a minute for 60 s of the roughest shaking.
 
 ## How it behaves
 
@@ -99,14 +105,40 @@ what, rest on Stet's experimental model of a page.
 **Every creak comes from a counted slip at a particular joint.**
 - Proved: each joint's count rises by just its own slips. Each frame's slips are handed to the
   speaker once, which queues them once if it can be heard, and each batch that's taken from the
-  queue is played once. Nothing else strikes a beam. A slip gives one blow, of some strength, to
-  each beam that's attached to its joint, and none to any other. A silent synthesizer stays silent
-  until it's given a slip, and a silent limiter until it's given a sound.
+  queue is played once. A replay's slips are counted and handed on in the same way, and a take
+  stores no slip and no sound. Nothing else strikes a beam, except in making a file, which plays the
+  slips that its own coaster counts. A slip gives one blow, of some strength, to each beam that's
+  attached to its joint, and none to any other. A silent synthesizer stays silent until it's given a
+  slip, and a silent limiter until it's given a sound.
 - Only tested: that the queue is kept and emptied, that a blow lands once and dies away, and that
   the faintest slip's blows are still above -72 dB. The built page is silent at rest. Through a
   ride, changes of timber, a soaking, muting and a rebuild, its samples match those of the rules run
   by themselves. No proof says that a blow makes any sound.
 - Slips are still counted and lit while the sound is muted or starting.
+
+**Left alone, a replay gives exactly the take's slips,** at the same joints and moments.
+- Proved: a recording misses nothing that's done to the coaster, and its count is that of its slips.
+  A replay begins from the very coaster that the take found, whatever has been played since, and
+  gives the take's slips in order, however its time is cut into frames. A turn leaves it running,
+  any other move ends it, and its pull lets go as it ends. A take lasts for at most 60 s, and only
+  a newer one with a slip changes it.
+- Only tested: that each control makes the right move, that Mute, the arrows and leaving the tab
+  make none, that the address, the chosen joint and the lamps follow a replay, and all that the page
+  shows of it. The proof takes it that the same sums always give the same answers.
+
+**A saved file has the take's own slips, and is never clipped.**
+- Proved: it plays each of the take's slips once and no other, it's as long as the take plus 2 s,
+  and every sample fits in 16 bits. It's made from the take alone.
+- Only tested: each slip's moment and voice, the echo, the loudness, that no peak is cut flat, and
+  the file's header and name. In the built page, a ride's file is as loud as its replay in every
+  tenth of a second, and a failure to save is reported.
+
+**Recording and saving never change what's being played.**
+- Proved: beginning or ending a recording leaves the coaster as it is, and each move and each step
+  does just what it would have done anyway. The file is made from a copy, by code that can reach
+  nothing else.
+- Only tested: that pressing their buttons leaves a hold alone, and that the page can be played
+  while it saves.
 
 **From 0.1 s after Mute until Unmute, nothing reaches the speaker.**
 - Proved: no slip is queued unless the sound can be heard, and a silent limiter stays silent.
@@ -155,7 +187,7 @@ train, so for a joint that's right under it, use the arrows or move the train.
 **The first hold keeps its pull.**
 - Proved: while the frame is held, no press or key takes it or chooses a joint, and no other
   pointer moves the pull or ends it. Nor does Space end a pointer's. While a pointer has the train,
-  no other takes it, tows it or lets go of it.
+  no other takes it, tows it or lets go of it. A replay is no hold: a press on the frame ends it.
 - Only tested: that each event reaches the right one of those rules, that a first press does take
   hold, and that a second leaves the focus and the scrolling alone.
 
@@ -184,17 +216,21 @@ and aren't an engineer's. The sound was tuned from its spectrograms, and not by 
 ## The code
 
 - site/src/rules/ has the physics and the synthesizer, with their claims. Begin with joint.stet, and
-  then coaster.stet and synth.stet. pace.stet keeps time with the screen.
+  then coaster.stet and synth.stet. pace.stet keeps time with the screen. deck.stet records and
+  replays, and mixdown.stet makes a take's file.
 - site/src/picture/ paints the scene.
-- In site/src/, park.stet has the state, hands.stet the gestures and speaker.stet the browser's
-  audio. The other files are views, and app.stet has the claims about which code may call what.
+- In site/src/, park.stet has the state, hands.stet the gestures, speaker.stet the browser's audio
+  and saver.stet the download. The other files are views, and app.stet has the claims about which
+  code may call what.
 - The scripts in test/ listen to the built page in Chromium, and look at its tape. Those on
   loudness, timing, muting and playback stop its clocks, so the machine's speed can't change their
   results.
 
-To check it all, run `stet prove --thorough`, and then `stet test --thorough --scripts`.
+To check it all, run `stet prove --thorough`, and then `stet test --thorough --scripts`. The longest
+take needs a few minutes, so it's checked apart: `stet build`, and then
+`SITE=site/tmp/site slow/longest_take.mjs`.
 
 The page uses Stet's look, icons and data table. It leaves out extra/zoomable, where a drag pans the
 picture, since here a drag pushes on it. It leaves out the shortcuts widget, whose keys run one
-command each, since these are held and belong to whatever has the focus. Its hints and its one
-warning stay on the page, so it has no tooltips or toasts.
+command each, since these are held and belong to whatever has the focus. Its hints and its
+notices stay on the page, beside what they're about, so it has no tooltips or toasts.
