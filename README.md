@@ -122,9 +122,10 @@ what, rest on Stet's experimental model of a page.
   gives the take's slips in order, however its time is cut into frames. A turn leaves it running,
   any other move ends it, and its pull lets go as it ends. A take lasts for at most 60 s, and only
   a newer one with a slip changes it.
-- Only tested: that each control makes the right move, that Mute, the arrows and leaving the tab
-  make none, that the address, the chosen joint and the lamps follow a replay, and all that the page
-  shows of it. The proof takes it that the same sums always give the same answers.
+- Only tested: which moves count as turns, that each control makes the right move, that Mute, the
+  arrows and leaving the tab make none, that the address and the chosen joint follow a replay, that
+  it's heard, and what the page shows of it. The proof takes it that the same sums always give the
+  same answers.
 
 **A saved file has the take's own slips, and is never clipped.**
 - Proved: it plays each of the take's slips once and no other, it's as long as the take plus 2 s,

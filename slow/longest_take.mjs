@@ -54,5 +54,6 @@ await withTab(async (tab) => {
   await tab.click("Replay");
   await tab.pass(60000);
   const count = await tab.text("#tally strong");
-  expect(`its replay ends with ${count}`, kept.endsWith(` ${count}`) && (await tab.shows("Replay")));
+  const isOver = !(await tab.shows("Replaying"));
+  expect(`its replay ends with ${count}`, isOver && kept.endsWith(` ${count}`));
 });

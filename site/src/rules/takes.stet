@@ -66,8 +66,7 @@ fn make_all(edit coaster: Coaster, moves: [Move]) {
   for move in moves { coaster.make(move) }
 }
 
-// The rest is for claims. It says what a take's coaster does, if its moves are all that's done to
-// it.
+// The rest is for claims. It says what a take's coaster does, given its moves and nothing else.
 pub spec fn Take.coaster_after(self, done: Size) -> Coaster { performed(@start, @beats[..done]) }
 pub spec fn Take.slips_within(self, done: Size) -> [Slip] { slips_of(@start, @beats[..done]) }
 pub spec fn Take.ending(self) -> Coaster { moved(performed(@start, @beats), @latest) }
