@@ -15,10 +15,12 @@ needs https or localhost, and starts just after your first click or key press.
 - **Drag the train** along the rails, or press **Send the train** for a whole ride.
 - **Pull on any timber** to sway the frame. One finger can tow while another pulls. A footing stays
   in the ground, so a pull on one goes to the top of its post, while the footing stays chosen.
-- **Click a joint** to see its load, its grip and its beams, and to turn its own bolt. For a solo,
-  tighten all the bolts, loosen one and pull on it gently, though some joints are too firm to go
-  first. The footings are tier 0, as in "Joint 9–0", and a press on the ground under one chooses it
-  too.
+- **Click a joint** to see its load, its grip and its beams, and to turn its own bolt. The footings
+  are tier 0, as in "Joint 9–0", and a press on the ground under one chooses it too.
+- **Press Hear it,** in the joint's panel, for one tick of that joint by itself. All its beams ring
+  together, at the pitches in the table. It works on any joint, whatever else is going on, and
+  interrupts nothing. Enter on the ringed joint does the same, so the arrows and Enter can try one
+  joint after another. Holding Enter gives only one tick.
 - **Change its voice** with the bolts, a soaking or another timber, or let the wind play it.
 - **Build another** from a seed. The seed is in the address, so a link shares the trestle. A new
   coaster keeps your timber, weather and All bolts, and a reload resets them. If you were holding
@@ -39,7 +41,7 @@ pulls, or the mouse while Space does.
 
 **Record** begins a take at once, even in mid-groan or mid-ride, and shows the running time.
 - A take holds the coaster as it stood, and all that's then done to it: pulls, tows, rides, bolts,
-  Soak, Wind and Timber.
+  Soak, Wind, Timber and Hear it.
 - It ends at Stop, on a rebuild, or after 60 s of the coaster's time, and play carries on. The page
   then shows its seed, length and number of slips.
 - There's one take. A new one replaces it, unless nothing slipped: then the page says so, and keeps
@@ -51,9 +53,10 @@ pulls, or the mouse while Space does.
 train, sway, bolts, dials and counts. That jump makes no slip of its own.
 - It then performs the take again, and shows how far it has got. The rope, train and dials move by
   themselves, and the joints really slip and light up.
-- It chooses no joint, except as a change of seed does. Its pulls and turns go to the joints that
-  they first went to. If it changes the seed, Back returns to the seed before.
-- Mute, and choosing a joint with the arrows, leave it running.
+- It chooses no joint, except as a change of seed does. Its pulls, turns and presses of Hear it go
+  to the joints that they first went to. If it changes the seed, Back returns to the seed before.
+- Mute, and choosing a joint with the arrows, leave it running. So does Hear it, which adds its tick
+  to what's heard and counted, but not to the take.
 - Turning a dial or changing Timber lets it play on in the new voice. The take's own later turns
   still happen, and the take itself never changes.
 - Pressing the frame or the train, Space on the ring, the train's keys or button, and rebuilding
@@ -87,6 +90,11 @@ plus 2 s to ring out.
 - **The first hold keeps its pull.** Whatever took hold of the frame first, a pointer or Space,
   keeps it until it lets go. Meanwhile another press on the frame, or Space, does nothing, and the
   arrows choose no joint. Likewise, the first pointer on the train keeps the train.
+- **Hear it makes a real slip,** since every creak comes from one. It nudges that joint alone just
+  past its grip, so the tick is counted, lit, put on the tape and recorded like any other. It's the
+  joint's own slow tick, even in mid-groan, and so is louder on a tighter bolt. The nudge is over
+  too soon for Load to show it, and leaves the joint's load as it was. Presses that arrive in the
+  same frame sound 50 ms apart.
 - **A footing feels only the tilt of its post,** and not the train's weight.
 
 ## The rules that it keeps
