@@ -14,12 +14,14 @@ import ./stage { Stage }
 import ./tape { Tape }
 import ./workshop { Workshop }
 
-// Only a coaster's step can make a joint slip, so the claims on that step cover every slip.
-claim never uses Joint.bear except [Coaster.step]
+// Only a coaster's step or a nudge can make a joint slip, so the claims on those cover every slip.
+claim never uses Joint.bear except [Coaster.step, Joint.nudge]
+claim never uses Joint.nudge except [Coaster.give_nudge]
 
 // From there, one way leads to the speaker's beams and one to a file's. Each function on them
 // claims what it hands on.
 claim never uses Coaster.step except [Coaster.advance]
+claim never uses Coaster.give_nudge except [Coaster.advance]
 claim never uses Coaster.advance except [Deck.advance, mixdown.wav]
 claim never uses Deck.advance except [park.advance]
 claim never uses speaker.play except [park.advance]

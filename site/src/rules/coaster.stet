@@ -25,6 +25,9 @@ const hardest_lean = 28_000.0
 pub const drawing_steps = 10_000
 pub type Drawn = Int where 0 <= it <= drawing_steps
 
+// Nudges that wait together are given this many steps apart, or they'd be heard as one tick.
+const nudge_spacing = 50
+
 // Someone has hold of a node, and draws their hand away until it's `reach` meters from it.
 pub data Lean { node: Size, reach: Vector, drawn: Drawn = drawing_steps }
 
@@ -51,10 +54,12 @@ pub type Move =
   | soak(Percent)
   | blow(Percent)
   | use_wood(Wood)
+  // Has one joint slip once, by itself.
+  | nudge(node: Size)
 
-// Whether it turns a dial or changes the timber, as against moving the train or the frame.
-pub fn Move.is_turn(self) -> Bool {
-  self is :tighten(_, _) | :tighten_all(_) | :soak(_) | :blow(_) | :use_wood(_)
+// Whether it works the train or the frame, as against turning a dial, say, or nudging a joint.
+pub fn Move.takes_over(self) -> Bool {
+  self is :dispatch | :brake | :tow(_) | :lean(_) | :aim(_) | :let_go
 }
 
 pub type Coaster {
@@ -71,7 +76,11 @@ pub type Coaster {
   // How tight the bolts were when they were last all turned together.
   pub readonly tightness: Percent = bolt.usual_tightness,
   steps: Int = 0,
+  // The joints that are waiting to be nudged, and how many steps the first has yet to wait.
+  nudges: List<Size> = [],
+  nudge_wait: Size = 0,
 }
+  claim @nudge_wait < 50 and (@nudge_wait == 0 or not @nudges.is_empty())
   claim @joints.size == @bolts.size == @crept.size == @trestle.nodes.size
 
 // A coaster that has settled under its train, so it's silent until it's touched.
@@ -124,6 +133,13 @@ pub fn Coaster.make(edit self, move: Move) {
   // Only time makes a joint slip.
   claim identical(@joints, old @joints)
 
+  // A nudge takes its place in line, and touches nothing else. No other move adds one or drops one.
+  claim if move is :nudge(node) {
+    identical(self, Coaster { ..old self, nudges: @nudges }) and @nudges == old @nudges + [node]
+  } else {
+    @nudges == old @nudges
+  }
+
   match move {
     :dispatch => @train.dispatch()
     :brake => @train.brake()
@@ -136,6 +152,7 @@ pub fn Coaster.make(edit self, move: Move) {
     :soak(wetness) => @lumber.wetness = wetness
     :blow(strength) => @wind = strength
     :use_wood(wood) => @lumber.wood = wood
+    :nudge(node) => @nudges.push(node)
   }
 }
 
@@ -143,15 +160,55 @@ pub fn Coaster.make(edit self, move: Move) {
 pub fn Coaster.advance(edit self, milliseconds: Size) -> List<Slip> {
   claim joint.are_counted(result, old @joints, @joints)
   claim Coaster.step.calls.size == milliseconds
+  claim Coaster.give_nudge.calls.size == milliseconds
 
   var slips = List<Slip>()
-  for _ in 0..milliseconds { slips.append(@step()) }
+  for _ in 0..milliseconds {
+    if @give_nudge() is some(slip) { slips.push(slip) }
+    slips.append(@step())
+  }
 
   slips
 }
 
+fn Coaster.give_nudge(edit self) -> Slip? {
+  // A nudge waits only behind another, and then for 50 ms.
+  claim (result is none) == (old @nudges.is_empty() or old @nudge_wait > 0)
+  claim if old @nudge_wait > 0 { @nudge_wait == old @nudge_wait - 1 }
+
+  // It's given once, to its own joint, against that joint's own grip.
+  claim if result is some(slip) {
+    old @nudges == [slip.joint] + @nudges and slip.grip == @bolts[slip.joint].grip
+  } else {
+    @nudges == old @nudges
+  }
+
+  // It leaves no trace but that joint's count, so there's nothing to set off another slip.
+  claim identical(self, Coaster {
+    ..old self,
+    joints: @joints,
+    nudges: @nudges,
+    nudge_wait: @nudge_wait,
+  })
+
+  claim every id, before in old @joints {
+    @joints[id].is_recounted(before, if result?.joint == id { 1 } else { 0 })
+  }
+
+  if @nudges.is_empty() { return none }
+  if @nudge_wait > 0 {
+    @nudge_wait -= 1
+    return none
+  }
+
+  node = @nudges.remove(0)
+  if not @nudges.is_empty() { @nudge_wait = nudge_spacing - 1 }
+  @joints[node].nudge(node, @bolts[node].grip, @seconds())
+}
+
 fn Coaster.step(edit self) -> List<Slip> {
   claim joint.are_counted(result, old @joints, @joints)
+  claim @nudges == old @nudges and @nudge_wait == old @nudge_wait
 
   // A joint slips exactly when its own load exceeds its own bolt's grip, and its slip names both.
   claim every id, before in old @joints { @has_borne(id, before) }

@@ -182,3 +182,43 @@ test "a slow lean slips at the same moments, however its time is cut into frames
   expect slips == whole.advance(12_000) and slips.size == 86
   expect slips.all(slip => slip.gap > 0.1)
 }
+
+test "a nudge gives one slip at any joint at once, and no more though the bolts are then loosened" {
+  var coaster = Coaster(each(1, 1927))
+  coaster.tighten_all(each(0, 50, 100))
+  _ = coaster.advance(3000)
+  for id in 0..coaster.joints.size {
+    time = coaster.seconds()
+    coaster.make(:nudge(id))
+    expect coaster.advance(20).map(slip => (slip.joint, slip.time)) == [(id, time)]
+  }
+
+  coaster.tighten_all(0)
+  expect coaster.advance(3000).is_empty() and coaster.joints.all(joint => joint.slips == 1)
+}
+
+test "a nudge in a groan is a whole tick, and changes no other slip, nor the train or the frame" {
+  var coaster = Coaster(1927)
+  node = coaster.trestle.showpiece()
+  coaster.make(:dispatch)
+  coaster.make(:blow(100))
+  coaster.make(:lean(Lean { node, reach: Vector { x: 7.0 } }))
+  expect coaster.advance(150).count(slip => slip.joint == node) > 10
+  var alone = copy coaster
+  coaster.make(:nudge(node))
+  slips = coaster.advance(2000)
+  whole = coaster.trestle.nodes[node].coarseness * slips[0].grip
+  expect slips[0].joint == node and slips[0].release.is_near(whole, 1.0)
+  expect slips[1..] == alone.advance(2000)
+  expect coaster.train == alone.train and coaster.frame == alone.frame
+}
+
+test "nudges that arrive together are 50 ms apart, and one that comes after them doesn't wait" {
+  var coaster = Coaster(1927)
+  for node in [40, 40, 7] { coaster.make(:nudge(node)) }
+  var slips = coaster.advance(110)
+  coaster.make(:nudge(9))
+  slips.append(coaster.advance(500))
+  expect slips.map(slip => (slip.joint, (1000.0 * slip.time).round()))
+    == [(40, 0.0), (40, 50.0), (7, 100.0), (9, 110.0)]
+}

@@ -92,21 +92,28 @@ pub fn Deck.end_replay(edit self) {
 pub fn Deck.make(edit self, move: Move) {
   claim identical(@kept, old @kept)
 
-  // A turn leaves a replay running, and any other move ends it and then acts as usual.
-  claim if old @mode is :replaying(_) and not move.is_turn() {
+  // A turn or a nudge leaves a replay running, and any other move ends it and then acts as usual.
+  claim if old @mode is :replaying(_) and move.takes_over() {
     @mode is :idle and identical(@coaster, made(made(old @coaster, :let_go), move))
   } else {
     identical(@coaster, made(old @coaster, move))
   }
 
-  claim if old @mode is :replaying(_) and move.is_turn() { identical(@mode, old @mode) }
+  claim if old @mode is :replaying(_) and not move.takes_over() { identical(@mode, old @mode) }
   claim if old @mode is :recording(before) {
     @mode is :recording(draft)
       and identical(draft.start, before.start)
       and identical(draft.slips(), before.slips())
   }
 
-  if not move.is_turn() { @end_replay() }
+  // Asking to hear a joint never stops the train, or ends a pull, a replay or a recording.
+  claim if move is :nudge(_) {
+    identical(@coaster.train, old @coaster.train)
+      and identical(@coaster.lean, old @coaster.lean)
+      and (@mode is :idle) == (old @mode is :idle)
+  }
+
+  if move.takes_over() { @end_replay() }
   @coaster.make(move)
   if edit @mode is :recording(draft) { draft.add_move(move) }
 }

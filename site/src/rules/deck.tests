@@ -125,6 +125,7 @@ type Gesture =
   | soak(Percent)
   | blow(Percent)
   | use_wood(Wood)
+  | nudge(u8)
 
 // Each gesture is followed by some milliseconds.
 type Play = List<(Gesture, u8)> where it.size <= 6
@@ -148,6 +149,7 @@ fn play(edit deck: Deck, gestures: Play) -> List<Slip> {
       :soak(wetness) => :soak(wetness)
       :blow(strength) => :blow(strength)
       :use_wood(wood) => :use_wood(wood)
+      :nudge(node) => :nudge(Int(node) % joints)
     })
 
     slips.append(deck.advance(Int(pause)))
@@ -196,4 +198,20 @@ test "a turn leaves a replay running, and the take's own later turn still happen
   expect deck.mode == :replaying(100) and deck.coaster.lumber.wetness == 90
   _ = deck.advance(1)
   expect deck.coaster.lumber.wetness == 20 and deck.coaster.wind == 5
+}
+
+test "a nudge adds its slip to a replay, which runs on with the take's own, and isn't kept" {
+  var deck = Deck(1927)
+  deck.record()
+  deck.make(pull(deck))
+  recorded = play(edit deck, [(:ride, 100), (:nudge(7), 100), (:brake, 100)])
+  deck.stop()
+  deck.replay()
+  var slips = deck.advance(50)
+  added = slips.size
+  slips.append(play(edit deck, [(:nudge(9), 250)]))
+  expect slips.remove(added).joint == 9 and slips == recorded
+
+  deck.replay()
+  expect deck.advance(300) == recorded and recorded.any(slip => slip.joint == 7)
 }

@@ -80,6 +80,20 @@ pub fn Joint.bear(edit self, id: Size, strain: Strain) -> Slip? {
   Slip { joint: id, time, load, grip: strain.grip, release, gap }
 }
 
+// Pries at the joint until its load is just over its grip, so that it gives one slow tick. The slip
+// lets go of only what the nudge put on. Any load that was left behind could set off a later tick.
+pub fn Joint.nudge(edit self, id: Size, grip: F64, time: F64) -> Slip {
+  proved require bolt.is_grip(grip)
+  claim result.joint == id and result.grip == grip
+  claim @is_recounted(old self, 1)
+
+  var pried = Joint { slips: @slips, coarseness: @coarseness, force: grip, shed: 0.0 }
+  slip = pried.bear(id, Strain { force: grip + 1.0, grip, start: time, duration: sliding_time })
+  prove slip is not none
+  @slips = pried.slips
+  slip else panic("the load is over the grip")
+}
+
 // How far through the step the load passed the grip. Without this, slips would fall on whole steps,
 // and a groan's pitch would jump from note to note where it should glide.
 fn crossing(before: F64, after: F64, grip: F64) -> F64 {
@@ -95,6 +109,11 @@ fn jerk(share: F64) -> F64 {
   claim 0.001 <= result <= 1.0
 
   if share >= 1.0 { 1.0 } else if share > 0.001 { share } else { 0.001 }
+}
+
+// It's just as it was before, except that it has counted this many more slips.
+pub spec fn Joint.is_recounted(self, before: Joint, more: Int) -> Bool {
+  @slips == before.slips + more and identical(self, Joint { ..before, slips: @slips })
 }
 
 // Each slip is at one of these joints, and each joint's count has risen by just its own slips.

@@ -124,3 +124,15 @@ test "the roughest shaking comes up to the limiter's ceiling, and no peak is cut
     expect levels[i] < 0.85 or levels[i] != levels[i - 2] or levels[i] != levels[i - 4]
   }
 }
+
+test "a take of one nudge is kept, and its file has that tick at its moment" {
+  set_time_limit(120s)
+  var deck = Deck(1927)
+  deck.record()
+  _ = deck.advance(300)
+  deck.make(:nudge(40))
+  expect deck.advance(200).size == 1
+  sound = ring_beams(stop(edit deck))
+  expect sound.find_where(sample => sample != 0.0) == 64 * 300
+  expect sound.any(sample => sample > 0.05) and sound[64 * 800..].all(sample => sample == 0.0)
+}

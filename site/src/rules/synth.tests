@@ -138,3 +138,25 @@ test "a sound that's under way takes up a slow screen's wait, as its lights do" 
   synth.play([slip_at(40, 5.06)], :slow, 5.07)
   expect synth.resonators[synth.trestle.nodes[40].beams[0]].blows[0].time == 32 * (60 + 150)
 }
+
+test "a nudge at any joint rings just its own beams, and is plainly heard even on a slack bolt" {
+  set_time_limit(120s)
+  var coaster = Coaster(each(1, 1927))
+  (tightness, lumber, least) =
+    each((50, Lumber {}, 0.07), (0, Lumber { wood: :oak, wetness: 100 }, 0.03))
+  coaster.tighten_all(tightness)
+  coaster.lumber = lumber
+  _ = coaster.advance(3000)
+  at_rest = Synth(coaster.trestle, lumber)
+  for id, node in at_rest.trestle.nodes {
+    var synth = copy at_rest
+    coaster.make(:nudge(id))
+    synth.play(coaster.advance(1))
+    for beam, resonator in synth.resonators {
+      expect resonator.blows.map(blow => blow.time)
+        == (if node.beams.has(beam) { [32 * 50] } else { [] })
+    }
+
+    expect loudest(record(edit synth, 100)) > least
+  }
+}
