@@ -156,6 +156,10 @@ button.primary { min-width: 10.5em; background: var(--amber); color: #2a1a08 }
   border: 2px solid #8fe3ff;
   border-radius: 50%;
 }
+/* The button stays put as the joint's name and count change, and quick taps don't zoom the page. */
+.bench header:has(.hear) { align-items: center }
+.bench .chosen + p { margin-left: auto; text-align: right }
+.hear { flex: none; touch-action: manipulation }
 .gauge {
   display: grid;
   grid-template-columns: 6.4rem 1fr 6.2rem;
@@ -205,7 +209,8 @@ button.primary { min-width: 10.5em; background: var(--amber); color: #2a1a08 }
   .platform .primary { flex: 1 }
   .keys { width: 100% }
   .keys button, .running progress { flex: 1 }
-  .keys button { min-height: 44px }
+  .keys button, .hear { min-height: 44px }
+  .hear svg { display: none }
   .legend { width: 100%; justify-content: center }
   .bench { grid-template-columns: 1fr }
   .bench .beams { height: auto }

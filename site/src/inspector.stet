@@ -1,10 +1,14 @@
 // The chosen joint: its load against its grip, its bolt, and the beams that it rings.
+import browser
 import fields
+import icons { Icon }
 import extra/data_table { column }
 import ./dial { Dial }
+import ./hands
 import ./park
 import ./rules/timber { Lumber }
 import ./rules/trestle { Trestle }
+import ./speaker
 
 data BeamRow { id: Size, role: Text, thickness: Int, length: Int, pitch: F64 }
 BeamRow is fields.Fields
@@ -21,6 +25,7 @@ pub view Inspector() {
     <header>
       <h2 class="chosen">"Joint {@node.bent + 1}–{@node.tier}"</h2>
       <p><strong id="joint-slips">{@joint.slips.with_noun("slip", "slips")}</strong></p>
+      <HearIt/>
     </header>
     <div class="gauge">
       <p>"Load " <strong id="load">{kilonewtons(@joint.load())}</strong></p>
@@ -37,6 +42,40 @@ pub view Inspector() {
     />
     <Beams/>
   </section>
+}
+
+// A browser may give no click for a second finger, so that presses it as it lands. Space presses it
+// even during a pull, when the rest of the page would swallow that key.
+view HearIt() {
+  <button
+    class="hear"
+    on.click={hear()}
+    on.mousedown={if is_keyboard_in_use() { event.prevent_default() }}
+    on.keydown={
+      if event.key == "Enter" and event.repeat { event.prevent_default() }
+      if event.key == " " { event.stop_propagation() }
+    }
+    on.touchstart={
+      if not is_second_finger(event) and not hands.is_holding() { return }
+      event.prevent_default()
+      hear()
+    }
+  >
+    <Icon name={icons.ear}/>"Hear it"
+  </button>
+}
+
+fn is_second_finger(event: BasicEvent) -> Bool {
+  browser.event_of(event.handle)?.as<TouchEvent>() is some(touch) and touch.touches.size > 1
+}
+
+// Taking the focus from these could end Space's pull, stop a tow, or build a half-typed seed.
+fn is_keyboard_in_use() -> Bool { document.active_element?.matches(".handle, input") == true }
+
+// A screen reader may click a button with no pointer or key, so this starts the sound too.
+fn hear() {
+  speaker.wake()
+  park.nudge_chosen()
 }
 
 fn kilonewtons(newtons: F64) -> Text { "{(newtons / 1000.0).to_fixed(2)} kN" }

@@ -1,5 +1,7 @@
 import test_tabs { BrowserTab, becomes_true, css, wait }
-import ./helpers { chosen, figure, ground, handles, number, open_park, ring, slip_count }
+import ./helpers {
+  chosen, figure, ground, handles, number, open_park, ring, rope, slip_count, train_x,
+}
 
 with test_tabs
 
@@ -79,4 +81,138 @@ test "a click chooses a footing, which has its own beams and bolt" {
   expect figure(tab, "#grip").is_near(2.25 * grip, 0.02)
   tab.press_in(ring, "up")
   expect chosen(tab) == "Joint 9–1" and tab.value("This bolt") == "50"
+}
+
+fn tally(tab: BrowserTab) -> Text { tab.texts(css("#tally"))[0] }
+
+test "Hear it gives one counted slip, which lights its joint, and moves and turns nothing" {
+  set_time_limit(120s)
+  tab = open_park()
+
+  // A new coaster's loads are still settling, so it's compared with one that was left alone.
+  wait(2150ms)
+  left_alone = (number(tab, ring, "cx"), figure(tab, "#load"), figure(tab, "#grip"))
+  tab.reload()
+  wait(100ms)
+  tab.click("Hear it")
+  wait(150ms)
+  expect is_lit(tab) and tab.is_visible("Ticking")
+  wait(2s)
+  expect chosen(tab) == "Joint 9–8" and tab.texts(css("#joint-slips")) == ["1 slip"]
+  expect tally(tab) == "1 slip at 1 of 150 joints" and tab.is_visible("Silent")
+  expect train_x(tab) == 4.0 and tab.value("This bolt") == "50" and rope(tab).is_empty()
+  expect (number(tab, ring, "cx"), figure(tab, "#load"), figure(tab, "#grip")) == left_alone
+}
+
+test "five presses give a footing five slips, and the top of its post none" {
+  set_time_limit(120s)
+  tab = open_park()
+  for _ in 0..8 { tab.press_in(ring, "down") }
+  for _ in 0..5 {
+    tab.click("Hear it")
+    wait(200ms)
+  }
+
+  wait(2s)
+  expect chosen(tab) == "Joint 9–0" and tab.texts(css("#joint-slips")) == ["5 slips"]
+  expect tally(tab) == "5 slips at 1 of 150 joints"
+}
+
+test "a key that's held down presses Hear it once, with Shift or without" {
+  set_time_limit(120s)
+  (key, has_shift) = each(("enter", false), ("enter", true), ("space", false))
+  tab = open_park()
+  tab.focus("Hear it")
+  if has_shift { tab.key_down("shift") }
+  tab.key_down(key)
+  for _ in 0..5 {
+    wait(100ms)
+    tab.key_repeat(key)
+  }
+
+  tab.key_up(key)
+  wait(200ms)
+  expect slip_count(tab) == 1.0 and tab.is_focused("Hear it")
+}
+
+test "the train rides on through Hear it, and the ride has just one more slip" {
+  set_time_limit(10m)
+  tab = open_park()
+  tab.set_frame_rate(10)
+  wait(1s)
+  tab.click("Send the train")
+  wait(1s)
+  tab.click("Hear it")
+
+  // If the focus had stayed behind, Enter would now pull the brake.
+  expect tab.is_focused("Hear it")
+  wait(14s)
+  expect tab.is_visible("Pull the brake")
+  wait(2s)
+  expect tab.is_visible("Send the train") and train_x(tab) > 61.0
+  wait(8s)
+  expect tally(tab) == "1,723 slips at 48 of 150 joints"
+}
+
+test "a click or a tap on Hear it leaves the focus on the ring, the train or a half-typed seed" {
+  set_time_limit(120s)
+  tab = open_park()
+  for target in [ring, css("#train"), css("#seed")] {
+    if target == css("#seed") { tab.type(target, "19") } else { tab.focus(target) }
+    tab.click("Hear it")
+    tab.tap("Hear it")
+    wait(200ms)
+    expect tab.is_focused(target)
+  }
+
+  expect tally(tab) == "6 slips at 1 of 150 joints" and tab.address() == "/"
+}
+
+test "a click or a tap on Hear it leaves Space its pull" {
+  set_time_limit(120s)
+  tab = open_park()
+  tab.focus(ring)
+  tab.key_down("space")
+  tab.click("Hear it")
+  tab.tap("Hear it")
+  wait(200ms)
+  expect slip_count(tab) == 2.0
+  wait(4800ms)
+  expect rope(tab) == ["7.8 kN"]
+}
+
+test "while a finger pulls, a second finger or a key presses Hear it once" {
+  set_time_limit(120s)
+  tab = open_park()
+  tab.finger_down(handles, 780.0, 300.0)
+  tab.finger_move(handles, 778.0, 300.0)
+  tab.finger_down("Hear it", 20.0, 10.0, finger: 2)
+  tab.finger_up(finger: 2)
+  for key in ["enter", "space"] { tab.press_in("Hear it", key) }
+  wait(500ms)
+  expect rope(tab) == ["0.2 kN"] and tab.texts(css("#joint-slips")) == ["3 slips"]
+}
+
+test "a second finger presses Hear it while the first is on a dial" {
+  set_time_limit(120s)
+  tab = open_park()
+  tab.finger_down("Soak", 8.0, 12.0)
+  tab.finger_down("Hear it", 20.0, 10.0, finger: 2)
+  tab.finger_up(finger: 2)
+  wait(200ms)
+  expect slip_count(tab) == 1.0
+}
+
+test "at 320 pixels, Hear it is large enough to tap, and stays put beside a longer name and count" {
+  set_time_limit(120s)
+  tab = open_park()
+  tab.resize(320, 740)
+  before = tab.bounding_box("Hear it")
+  tab.press_in(ring, "right")
+  for _ in 0..10 { tab.tap("Hear it") }
+  wait(1s)
+  expect chosen(tab).starts_with("Joint 10–") and figure(tab, "#joint-slips") == 10.0
+  after = tab.bounding_box("Hear it")
+  expect before.height >= 44.0 and (after.x, after.width) == (before.x, before.width)
+  expect not tab.overflows_horizontally(css("header:has(.hear)"))
 }

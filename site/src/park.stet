@@ -75,6 +75,14 @@ pub fn lean(reach: Vector, drawn: Drawn = drawing_steps) {
 pub fn aim(reach: Vector) { make(:aim(reach)) }
 pub fn stop_leaning() { make(:let_go) }
 
+// Unlike a pull, this goes to a footing itself.
+pub fn nudge_chosen() {
+  claim make.calls.size == 1
+  claim before make(move) { move is :nudge(node) and node == old @chosen }
+
+  make(:nudge(@chosen))
+}
+
 pub fn tighten_chosen(percent: Percent) { make(:tighten(@chosen, percent)) }
 pub fn tighten_all(percent: Percent) { make(:tighten_all(percent)) }
 pub fn soak(wetness: Percent) { make(:soak(wetness)) }
