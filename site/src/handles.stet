@@ -6,8 +6,9 @@ import ./rules/track { Track }
 import ./rules/train
 import ./rules/vector { Vector }
 
-const ring_label = "Chosen joint. The arrows choose another. Hold Space to lean on it slowly, or "
-  + "Shift and Space to shove. While Space is held, the arrows point the pull."
+const ring_label = "Chosen joint. The arrows choose another. Press Enter to hear it by itself. "
+  + "Hold Space to lean on it slowly, or Shift and Space to shove. While Space is held, the arrows "
+  + "point the pull."
 
 live rails = park.coaster.trestle.track
 

@@ -148,6 +148,9 @@ pub fn press_on_joint(event: KeyEvent) {
   if event.key == " " {
     event.prevent_default()
     press_space(event)
+  } else if event.key == "Enter" {
+    event.prevent_default()
+    press_enter(event)
   } else if arrow(event.key) is some(way) {
     event.prevent_default()
     press_arrow(event, way)
@@ -163,6 +166,13 @@ fn press_space(event: KeyEvent) {
   @push = :space
   @has_leaned = true
   park.lean(Vector { x: key_reach }, drawn: if event.shift { drawing_steps } else { 0 })
+}
+
+fn press_enter(event: KeyEvent) {
+  claim park.nudge_chosen.calls.size == (if event.repeat { 0 } else { 1 })
+  claim identical(@push, old @push) and identical(@tow, old @tow)
+
+  if not event.repeat { park.nudge_chosen() }
 }
 
 fn press_arrow(event: KeyEvent, way: Vector) {

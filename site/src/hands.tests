@@ -264,7 +264,7 @@ test "a key that's pressed with Alt, Ctrl or Meta is left to the browser" {
   tab.focus(each(css("[aria-label=Train]"), ring))
   for modifier in ["alt", "ctrl", "meta"] {
     tab.key_down(modifier)
-    for key in ["left", "right", "up", "down", "space"] {
+    for key in ["left", "right", "up", "down", "space", "enter"] {
       tab.key_down(key)
       wait(200ms)
       expect chosen(tab) == "Joint 9–8" and train_x(tab) == 4.0 and tab.count(css(".rope")) == 0
@@ -273,6 +273,8 @@ test "a key that's pressed with Alt, Ctrl or Meta is left to the browser" {
 
     tab.key_up(modifier)
   }
+
+  expect slip_count(tab) == 0.0
 }
 
 // A reach of 7.5 m gives 28 kN × 7.5 / √(7.5² + 12²), which is 14.8 kN.
@@ -477,9 +479,40 @@ test "after losing the focus or rebuilding, Space has to be pressed afresh" {
   expect rope(tab) == ["0.0 kN"]
 }
 
+test "Enter on the ring gives one slip however long it's held, and the arrows go on to the next" {
+  set_time_limit(120s)
+  tab = open_park()
+  tab.press_in(ring, "down")
+  tab.key_down("enter")
+  for _ in 0..20 {
+    wait(100ms)
+    tab.key_repeat("enter")
+  }
+
+  expect chosen(tab) == "Joint 9–7" and tab.is_focused(ring) and rope(tab).is_empty()
+  expect tab.texts(css("#joint-slips")) == ["1 slip"] and slip_count(tab) == 1.0
+  tab.key_up("enter")
+  for key in ["down", "enter", "down", "enter"] { tab.press(key) }
+  wait(200ms)
+  expect tab.texts(css("#tally")) == ["3 slips at 3 of 150 joints"]
+}
+
+test "Enter leaves Space its pull, and adds just one slip to the lean's 86" {
+  set_time_limit(5m)
+  tab = open_park()
+  tab.focus(ring)
+  tab.key_down("space")
+  wait(1s)
+  tab.press("enter")
+  wait(4s)
+  expect rope(tab) == ["7.8 kN"]
+  wait(7s)
+  expect slip_count(tab) == 87.0
+}
+
 test "the ring's spoken label gives its keys" {
   label = open_park().attribute(ring, "aria-label") else panic("the ring has a label")
-  for words in ["arrows choose", "Hold Space", "Shift and Space", "arrows point"] {
+  for words in ["arrows choose", "Enter to hear", "Hold Space", "Shift and Space", "arrows point"] {
     expect label.contains(words)
   }
 }

@@ -170,6 +170,28 @@ test "Mute, the arrows and leaving the tab leave a replay running, and a new pul
   expect rope(tab) == ["14.8 kN"]
 }
 
+test "a take has the ticks of Hear it and Enter, and neither ends its recording or its replay" {
+  set_time_limit(120s)
+  tab = open_park()
+  tab.click("Record")
+  for key in ["down", "up"] {
+    tab.press_in(ring, key)
+    if key == "down" { tab.click("Hear it") } else { tab.press("enter") }
+    wait(500ms)
+  }
+
+  tab.click("Stop")
+  tab.click("Replay")
+  tab.press_in(ring, "right")
+  tab.press("enter")
+  wait(200ms)
+  tab.click("Hear it")
+  wait(600ms)
+  expect running(tab) == ["Replaying 0.8 of 1.0 s"] and tally(tab) == "4 slips at 3 of 150 joints"
+  wait(1s)
+  expect kept(tab) == "Take: seed 1927, 1.0 s, 2 slips" and slip_count(tab) == 4.0
+}
+
 fn replay_shove(tab: BrowserTab) {
   shove(tab)
   tab.click("Record")
