@@ -94,7 +94,10 @@ plus 2 s to ring out.
   past its grip, so the tick is counted, lit, put on the tape and recorded like any other. It's the
   joint's own slow tick, even in mid-groan, and so is louder on a tighter bolt. The nudge is over
   too soon for Load to show it, and leaves the joint's load as it was. Presses that arrive in the
-  same frame sound 50 ms apart.
+  same frame sound 50 ms apart, and one that's still waiting for its frame is lost in a rebuild or
+  as a replay begins.
+- **Hear it can be pressed during a hold,** by the mouse, a second finger, Enter or Space. A click
+  on it leaves the focus on the ring, the train, a dial or the seed, if that's where it was.
 - **A footing feels only the tilt of its post,** and not the train's weight.
 
 ## The rules that it keeps
@@ -104,9 +107,10 @@ what, rest on Stet's experimental model of a page.
 
 **A joint slips only when its load exceeds its grip.**
 - Proved: in every step of a coaster, each joint slips exactly when its own load is over its own
-  bolt's grip. No other code can make a slip. At any ordinary size of force, a slip lessens the
-  load. Each grip moves toward what its own bolt and the wetness give, and is never under 100 N. A
-  tighter bolt beds in to a harder grip.
+  bolt's grip. The only other slip is that of Hear it, whose nudge supplies a load of its own that's
+  over that joint's grip. At any ordinary size of force, a step's slip lessens the load. Each grip
+  moves toward what its own bolt and the wetness give, and is never under 100 N. A tighter bolt beds
+  in to a harder grip.
 - Only tested: working out the force along each joint's seam from the train, the hand and the wind,
   and how it creeps in. The proof takes that force as given.
 
@@ -124,12 +128,24 @@ what, rest on Stet's experimental model of a page.
   by themselves. No proof says that a blow makes any sound.
 - Slips are still counted and lit while the sound is muted or starting.
 
+**One press of Hear it gives one tick, from the chosen joint's beams and no others. It never ends a
+hold, or stops the train.**
+- Proved: a press asks for one nudge, at the chosen joint, and Enter's repeats on the ring ask for
+  none. A nudge gives one slip at its joint in the coaster's next millisecond, or 50 ms after the
+  one that it waited behind. That slip strikes its joint's beams and no others, as any slip does.
+  Apart from that joint's count, it changes no joint, bolt or dial, nor the frame, the train or a
+  pull. Asking for one ends no recording or replay, and Enter on the ring ends no hold.
+- Only tested: that each click, touch or held key makes just one press, that the button leaves a
+  hold and the focus alone, and that a ride or a lean has no other new slip. Also that the tick is
+  plainly audible at every joint of two seeds, and that at three joints of the built page it begins
+  within 0.3 s, has the table's notes and is silent within 2 s.
+
 **Left alone, a replay gives exactly the take's slips,** at the same joints and moments.
 - Proved: a recording misses nothing that's done to the coaster, and its count is that of its slips.
   A replay begins from the very coaster that the take found, whatever has been played since, and
-  gives the take's slips in order, however its time is cut into frames. A turn leaves it running,
-  any other move ends it, and its pull lets go as it ends. A take lasts for at most 60 s, and only
-  a newer one with a slip changes it.
+  gives the take's slips in order, however its time is cut into frames. A turn or a nudge leaves it
+  running, any other move ends it, and its pull lets go as it ends. A take lasts for at most 60 s,
+  and only a newer one with a slip changes it.
 - Only tested: which moves count as turns, that each control makes the right move, that Mute, the
   arrows and leaving the tab make none, that the address and the chosen joint follow a replay, that
   it's heard, and what the page shows of it. The proof takes it that the same sums always give the
@@ -232,8 +248,8 @@ and aren't an engineer's. The sound was tuned from its spectrograms, and not by 
   and saver.stet the download. The other files are views, and app.stet has the claims about which
   code may call what.
 - The scripts in test/ listen to the built page in Chromium, and look at its tape. Those on
-  loudness, timing, muting and playback stop its clocks, so the machine's speed can't change their
-  results.
+  loudness, timing, muting, playback and Hear it stop its clocks, so the machine's speed can't
+  change their results.
 
 To check it all, run `stet prove --thorough`, and then `stet test --thorough --scripts`. The longest
 take needs a few minutes, so it's checked apart: `stet build`, and then

@@ -39,6 +39,9 @@ claim never uses park.aim except [hands.press_arrow]
 claim never uses park.stop_leaning except [hands.let_go_of_frame]
 claim never uses park.tow except [hands.take_train, hands.drag, hands.press_on_train]
 
+// Only Hear it and Enter on the ring ask for a nudge.
+claim never uses park.nudge_chosen except [inspector.hear, hands.press_enter]
+
 // A replay begins only once every hold has been let go.
 claim before park.replay() { hands.let_go_of_everything called }
 

@@ -74,6 +74,8 @@ fn is_keyboard_in_use() -> Bool { document.active_element?.matches(".handle, inp
 
 // A screen reader may click a button with no pointer or key, so this starts the sound too.
 fn hear() {
+  claim park.nudge_chosen.calls.size == 1
+
   speaker.wake()
   park.nudge_chosen()
 }

@@ -134,6 +134,7 @@ pub fn Coaster.make(edit self, move: Move) {
   claim identical(@joints, old @joints)
 
   // A nudge takes its place in line, and touches nothing else. No other move adds one or drops one.
+  claim @nudge_wait == old @nudge_wait
   claim if move is :nudge(node) {
     identical(self, Coaster { ..old self, nudges: @nudges }) and @nudges == old @nudges + [node]
   } else {
@@ -175,6 +176,7 @@ fn Coaster.give_nudge(edit self) -> Slip? {
   // A nudge waits only behind another, and then for 50 ms.
   claim (result is none) == (old @nudges.is_empty() or old @nudge_wait > 0)
   claim if old @nudge_wait > 0 { @nudge_wait == old @nudge_wait - 1 }
+  claim if result is not none and not @nudges.is_empty() { @nudge_wait == 49 }
 
   // It's given once, to its own joint, against that joint's own grip.
   claim if result is some(slip) {
