@@ -102,133 +102,128 @@ plus 2 s to ring out.
 
 ## The rules that it keeps
 
-Each proof is about the calls that return. Those on the page's state, and on which code may call
-what, rest on Stet's experimental model of a page.
+"Proved" means that the compiler has shown it for every input. REVIEWS.md lists the known bugs. All
+the proofs share three limits:
+- **The controls are only tested.** The proofs don't show that a click, touch or key reaches the
+  coaster as the right action, once, and with nothing else. Nor do they cover the focus, scrolling
+  or what the page shows.
+- **What you hear is only tested.** The proofs follow a slip as far as the blow that it gives to a
+  beam. They don't say when that blow lands, or that it makes any sound.
+- They say nothing of code that crashes or hangs, and those about the page rest on Stet's
+  experimental model of one.
 
 **A joint slips only when its load exceeds its grip.**
-- Proved: in every step of a coaster, each joint slips exactly when its own load is over its own
-  bolt's grip. The only other slip is that of Hear it, whose nudge supplies a load of its own that's
-  over that joint's grip. At any ordinary size of force, a step's slip lessens the load. Each grip
-  moves toward what its own bolt and the wetness give, and is never under 100 N. A tighter bolt beds
-  in to a harder grip.
-- Only tested: working out the force along each joint's seam from the train, the hand and the wind,
-  and how it creeps in. The proof takes that force as given.
+- Proved: in each millisecond, a joint slips exactly when its own load is over its own bolt's grip.
+  The only other slip is that of Hear it, whose nudge brings its own load, just over the grip. Under
+  any ordinary force, a slip lessens the load that caused it. A grip moves toward what its bolt and
+  the wetness give, and is never under 100 N. A tighter bolt settles to a harder grip.
+- Only tested: working out the force on each joint from the train, the hand and the wind, and how it
+  creeps in.
 
-**Every creak comes from a counted slip at a particular joint.**
-- Proved: each joint's count rises by just its own slips. Each frame's slips are handed to the
-  speaker once, which queues them once if it can be heard, and each batch that's taken from the
-  queue is played once. A replay's slips are counted and handed on in the same way, and a take
-  stores no slip and no sound. Nothing else strikes a beam, except in making a file, which plays the
-  slips that its own coaster counts. A slip gives one blow, of some strength, to each beam that's
-  attached to its joint, and none to any other. A silent synthesizer stays silent until it's given a
-  slip, and a silent limiter until it's given a sound.
-- Only tested: that the queue is kept and emptied, that a blow lands once and dies away, and that
-  the faintest slip's blows are still above -72 dB. The built page is silent at rest. Through a
-  ride, changes of timber, a soaking, muting and a rebuild, its samples match those of the rules run
-  by themselves. No proof says that a blow makes any sound.
-- Slips are still counted and lit while the sound is muted or starting.
+**Every creak comes from a counted slip at a particular joint.** Slips are still counted and lit
+while the sound is muted or starting.
+- Proved: each joint's count rises by just its own slips, in a replay too. Only a counted slip
+  strikes a beam, whether for the speaker or for a file. A slip that reaches the synthesizer gives
+  one blow to each of its joint's beams, and none to any other. A silent synthesizer stays silent
+  until it's given a slip.
+- Only tested: that no slip is lost on its way to the synthesizer, that a blow lands once and dies
+  away, and that even the faintest is above -72 dB. Also that the built page is silent at rest, and
+  plays the samples that the rules give, through a ride, changes of voice, muting and a rebuild.
 
 **One press of Hear it gives one tick, from the chosen joint's beams and no others. It never ends a
 hold, or stops the train.**
-- Proved: a press asks for one nudge, at the chosen joint, and Enter's repeats on the ring ask for
-  none. A nudge gives one slip at its joint in the coaster's next millisecond, or 50 ms after the
-  one that it waited behind. That slip strikes its joint's beams and no others, as any slip does.
-  Apart from that joint's count, it changes no joint, bolt or dial, nor the frame, the train or a
-  pull. Asking for one ends no recording or replay, and Enter on the ring ends no hold.
-- Only tested: that each click, touch or held key makes just one press, that the button leaves a
-  hold and the focus alone, and that a ride or a lean has no other new slip. Also that the tick is
-  plainly audible at every joint of two seeds, and that at three joints of the built page it begins
-  within 0.3 s, has the table's notes and is silent within 2 s.
+- Proved: a press asks for one nudge, at the chosen joint, and holding Enter on the ring asks for no
+  more. A nudge makes that joint slip once, in the next millisecond, or 50 ms after a nudge that it
+  waited behind. Apart from that joint's count, it changes no joint, bolt or dial, nor the frame,
+  the train or a pull. It ends no recording or replay.
+- Only tested: that the press itself leaves a hold and the train alone, and that a ride or a lean
+  gains no other slip. Also that the tick is plainly audible at every joint of two seeds. At three
+  joints of the built page, it begins within 0.3 s, has the table's notes and is silent within 2 s.
 
 **Left alone, a replay gives exactly the take's slips,** at the same joints and moments.
-- Proved: a recording misses nothing that's done to the coaster, and its count is that of its slips.
-  A replay begins from the very coaster that the take found, whatever has been played since, and
-  gives the take's slips in order, however its time is cut into frames. A turn or a nudge leaves it
-  running, any other move ends it, and its pull lets go as it ends. A take lasts for at most 60 s,
-  and only a newer one with a slip changes it.
-- Only tested: which moves count as turns, that each control makes the right move, that Mute, the
-  arrows and leaving the tab make none, that the address and the chosen joint follow a replay, that
-  it's heard, and what the page shows of it. The proof takes it that the same sums always give the
-  same answers.
+- Proved: a recording misses nothing that's done to the coaster, and counts its slips rightly. A
+  replay begins from the very coaster that the take found, whatever has been played since. It gives
+  the take's slips in order, at any frame rate, and lets go of its pull as it ends. A take lasts for
+  at most 60 s, and only a newer one with a slip replaces it. The proof takes it that the same sums
+  always give the same answers.
+- Only tested: which controls end a replay and which leave it running, and that the address and the
+  chosen joint follow it.
 
 **A saved file has the take's own slips, and is never clipped.**
-- Proved: it plays each of the take's slips once and no other, it's as long as the take plus 2 s,
-  and every sample fits in 16 bits. It's made from the take alone.
-- Only tested: each slip's moment and voice, the echo, the loudness, that no peak is cut flat, and
-  the file's header and name. In the built page, a ride's file is as loud as its replay in every
-  tenth of a second, and a failure to save is reported.
+- Proved: the file's synthesizer is given each of the take's slips once, and no other. The file is
+  as long as the take plus 2 s, and every sample fits in 16 bits.
+- Only tested: that the file holds the sound of those slips, each at its moment and in its voice.
+  Also the echo, that no peak is cut flat, the file's header and name, and that a failure to save is
+  reported. In the built page, a ride's file is as loud as its replay in every tenth of a second.
 
 **Recording and saving never change what's being played.**
-- Proved: beginning or ending a recording leaves the coaster as it is, and each move and each step
-  does just what it would have done anyway. The file is made from a copy, by code that can reach
-  nothing else.
+- Proved: beginning or ending a recording leaves the coaster as it is, and meanwhile it does just
+  what it would have done anyway. The file is worked out on a copy of the take's coaster.
 - Only tested: that pressing their buttons leaves a hold alone, and that the page can be played
   while it saves.
 
-**From 0.1 s after Mute until Unmute, nothing reaches the speaker.**
-- Proved: no slip is queued unless the sound can be heard, and a silent limiter stays silent.
-- Only tested: that the beams and their echo fade evenly over 30 ms, and that every sample after
-  that is 0. An audio device's own latency comes on top.
+**From 0.1 s after Mute until Unmute, nothing reaches the speaker.** This is only tested: the beams
+and their echo fade evenly over 30 ms, and every sample after that is 0. An audio device's own
+latency comes on top.
 
 **At 10 frames a second or more, the coaster keeps real time.**
-- Proved: it takes a step for every millisecond of a frame of up to 100 ms, and at most 120 steps
-  for any frame. Frames of 50 ms or less never lengthen the wait, and it's never shortened in the
-  middle of a sound. A sound that's under way keeps its spacing, so long as the wait stays the same
-  and its slips come neither too late nor far too early.
-- Only tested: measuring the frames, and telling a silence from the lamps. With a frame every
-  100 ms, and with uneven ones, the built page's ride has a fast screen's length, slips and
-  loudness, and no gaps.
+- Proved: the coaster lives through every millisecond of a frame of up to 100 ms, and through at
+  most 120 ms of any frame. At 20 frames a second or more, the sound's wait never grows. It shrinks
+  only when the page finds that all is silent.
+- Only tested: measuring the frames, finding a silence, and that slips are heard with their true
+  spacing. With a frame every 100 ms, and with uneven ones, the built page's ride has a fast
+  screen's length, slips and loudness, and no gaps.
 
-**A joint lights up as it sounds.** The light waits for as long as the page holds its sound back,
-and the browser says that sound takes.
-- Proved: the lamps get each frame's slips once, and run behind the coaster by the speaker's lag. A
-  lamp is at full glow when a slip at its joint falls due, and nothing else makes it brighter. The
-  synthesizer sets a slip that breaks a silence to sound in the 50 ms that the light allows for it,
-  and the first slip of any other batch within 80 ms. On a slow screen, those are 150 ms from when
-  it happened, unless it's older than that already, and 240 ms.
-- Only tested: that the right joint is painted, that its lamp goes out, and that the lag is right.
-  With a frame every millisecond, the built page's light and sound begin within 3 ms of each other,
-  for three made-up audio devices, and after the screen or the sound has stalled in a silence or the
-  screen has sped up again. With a frame every 100 ms they begin within a frame, since the light
-  waits for the next one.
+**A joint lights up as it sounds.** The light waits for the sound, allowing for the page's own wait
+and the delay that the browser reports.
+- Proved: the lamps get every slip once. A joint's lamp is at full glow once its slip has waited its
+  time, and nothing else makes it brighter.
+- Only tested: that the light and the sound come together, that the right joint is painted, and that
+  its lamp goes out. With a frame every millisecond, they begin within 3 ms of each other on three
+  made-up audio devices, and also after a stall in a silence or a spell of slow frames. With a frame
+  every 100 ms, they begin within a frame.
 - Neither: how closely they line up on a real device, where the light allows 30 ms for the screen.
   A stall in the middle of a sound may leave it about 50 ms early or late, or more on a slow screen,
   until the next silence. In slow motion, the lights fall further behind.
 
 **The sound at the speaker never goes over full scale.** The beams and their echo go through a
 limiter together. It looks 5 ms ahead, and turns both ears down before any peak over 0.9.
-- Proved: every sample that leaves the limiter is a number from -1 to 1, whatever goes in.
-- Only tested: that nothing reaches the speaker any other way, that no peak is cut flat, that gentle
-  sound comes through untouched, that a NaN or an infinity costs only its own sample, that a ride's
-  RMS is within 0.5 dB of 0.0745, and that it echoes.
+- Proved: every sample that leaves the limiter is a number from -1 to 1, whatever goes in. A silent
+  limiter stays silent until it's given a sound.
+- Only tested: that nothing reaches the speaker any other way, that no peak is cut flat, and that
+  gentle sound comes through untouched. Also that a NaN or an infinity costs only its own sample,
+  and that a ride echoes, with an RMS within 0.5 dB of 0.0745.
 
 **Every joint that's counted can be chosen, and its bolt turned.** A press beside a car takes the
 train, so for a joint that's right under it, use the arrows or move the train.
-- Proved: however the frame has swayed, no joint is nearer to a point than the one that's found for
-  it. Turning one bolt sets that bolt and no other.
+- Proved: the joint that's found for a point is the nearest one, however the frame has swayed.
+  Turning one bolt sets that bolt and no other.
 - Only tested: that a press chooses that joint, that the arrows reach every joint, and that This
-  bolt is wired to the chosen joint.
+  bolt turns the chosen joint's.
 
 **The first hold keeps its pull.**
-- Proved: while the frame is held, no press or key takes it or chooses a joint, and no other
-  pointer moves the pull or ends it. Nor does Space end a pointer's. While a pointer has the train,
-  no other takes it, tows it or lets go of it. A replay is no hold: a press on the frame ends it.
-- Only tested: that each event reaches the right one of those rules, that a first press does take
-  hold, and that a second leaves the focus and the scrolling alone.
+- Proved: while the frame is held, no press on the picture, Space or arrow takes it or chooses a
+  joint. No other pointer on the picture moves the pull or ends it, and Space doesn't end a
+  pointer's. While a pointer has the train, no other pointer takes it, tows it or lets go of it. A
+  replay is no hold: a press on the frame ends it.
+- Only tested: telling one pointer from another, and that a first press does take hold.
+- The rule stops at the picture and the ring. A click elsewhere can take the focus, and so end
+  Space's pull. Scrolling changes a pointer's pull, and the train's keys and button work even while
+  it's held.
 
 **Of two beams in the same wood and thickness, the longer always rings lower.**
 - Proved: the longer has the lower pitch, for every wood, wetness and thickness, and any two lengths
   in whole centimeters from 0.5 to 10 m. Wetter wood has a lower pitch too. Each beam is as long as
-  the gap that it spans, to the centimeter, and the synthesizer always has it tuned to its own
-  pitch, in the wood that it was last given.
+  the gap that it spans, to the centimeter, and the synthesizer is always given that beam's own
+  pitch.
 - Checked as a trestle is built: that each beam is from 0.5 to 10 m long.
-- Only tested: that the pitch is the one that's shown, and that it's the lowest note in the beam's
-  samples, where 1 cm more is heard lower. That's tried on any wood, wetness and thickness, at
-  lengths up to 6 m. No seed builds a longer beam.
+- Only tested: that this pitch is the one that's shown and the lowest note that's played, so that
+  1 cm more is heard lower. That's tried on any wood, wetness and thickness, at lengths up to 6 m.
+  No seed builds a longer beam.
 
 **Slow pressure gives separate ticks, and faster pressure gives a groan.**
-- Proved: Space's hand draws on with each step of the coaster for 10 s, and then stops. A key's
-  repeat never begins a pull or points one.
+- Proved: Space's slow lean advances with every millisecond for 10 s, and then stops. A key's repeat
+  never begins a pull or points one.
 - Only tested: the ticks and the groans themselves, on one joint, on whole coasters and by keyboard,
   and the strength and direction that each key gives.
 
