@@ -97,3 +97,74 @@ on it.
 - `park.make` makes every move twice, and then brakes the train.
 - `wav` sets every sample to 0.
 - `is_by` takes a pointer for any other with a higher id.
+
+## 2027-01-08, a second look, at 5db73e3
+
+I looked where the review above didn't: other seeds, the sound's timing, failures, the browser's
+history and other widths. The code hasn't changed since, so its seven bugs stand. I used the built
+page in Chromium, with simulated touch, and nobody listened by ear. These held up:
+- **Seeds,** in a native build of the rules. All 999,999 build, with beams from 0.90 to 5.82 m. Each
+  of the first 300 is silent at rest on slack bolts, finishes a ride both ways and falls silent
+  after the first. On each, the slow lean never groans and the shove does.
+- **Timing.** At seven steady or uneven frame rates, from 10 to 62 a second, a ride had the same
+  1,720 slips and its file's loudness. Against the file, its sound never shifted by over a frame.
+- **The roughest play,** in real time. The sound kept up through a 60 s take of 444,895 slips. That
+  saved in 44 s with no frame over 33 ms, and the page's heap stayed near 7 MB.
+- **Interruptions.** The sound works after Escape as the first key, a suspended audio device, and
+  leaving the page and coming back. A failed save works at the next try. Plain http gets its notice.
+- Back and Forward around a replay of another seed, odd text in Seed, Enter held on four buttons, a
+  second finger on the sky, and the table of a joint with eight beams, which is the most.
+
+I too found nothing against SPEC.md's rules on slips, grips and pitches.
+
+### Bugs, worst first
+
+The numbers carry on from above. Each begins on a fresh page at seed 1927.
+
+**8. A moment without the network, at the first press, silences the rest of the visit.**
+- Input: let the page load, and wait 8 s. Drop the connection, press Send the train, and restore the
+  connection 2 s later. Then play on: Mute and Unmute, Build another, a take, Hear it and Replay.
+- Right: the sound starts at a later press, or the page says that it couldn't be loaded and to try
+  again, as Save sound does. README.md says that the sound needs just https and a first press.
+- Seen: "This browser won't play the sound", which isn't so. Every sample was still 0 after 40 s,
+  and the page asked the server for nothing more. A reload brought the sound, and lost the take.
+  One 503 from the server at that press gives the same notice, for good.
+
+**9. At 360 pixels, the dials jump up and down while the coaster sounds.**
+- Input: on a phone of 360 by 800, send the train, and scroll so that the tape's heading and the
+  dials are both in view. After the ride, set Wind to 100%.
+- Right: the dials stay put, as they do at 375 pixels. They're there to be turned while it sounds.
+- Seen: from 1,000 slips on, everything under the tape's heading drops 23 pixels whenever it says
+  Groaning, and goes back when it stops. That's about a slider's height. It moved 4 times in the
+  ride, and 22 times in 30 s of wind. At 19,000 slips, a lone tick moves it too.
+
+**10. The tape can show another coaster's slips, and can lose its own.**
+- Input: wait 3 s, and press Record. After 3 s press Hear it, and then Stop. Press Build another,
+  shove with Shift and Space for 2.5 s, and press Replay half a second later.
+- Right: an empty tape until the take's one tick. The tape says that each dot is one slip, and
+  README.md says that a replay puts the counts back, and that its jump makes no slip.
+- Seen: beside "Silent" and "0 slips at 0 of 150 joints", the other coaster's two groans scroll by,
+  as hundreds of dots.
+- Also, at 1400 by 900, press Hear it five times, and then empty the Seed field. The five dots
+  vanish at once, though they're about a second old and nothing was rebuilt.
+
+**11. From 1101 to about 1180 pixels, Build another sticks out of its panel.**
+- Input: open the page 1101 pixels wide, or 1133, as on a small tablet on its side.
+- Right: it fits, as it does at 1100 and at 1194.
+- Seen: it sticks out by 23 pixels at 1101, where the tape's panel covers its end, and by 15 at
+  1133. It can still be pressed.
+
+### For the owner to decide
+
+I saw each of these. They may be as intended.
+- **Bolts that were turned one by one can't be got back.** Build another and then Back returns the
+  seed, with This bolt at 50% again. Replay overwrites them too, with the timber, and gives no
+  warning. Someone who has tuned many joints loses that to one press.
+- **The slow lean doesn't always give separate ticks.** On seed 185 the tape says Creaking for about
+  two thirds of it, and on seed 1927 with All bolts at 0%, for three quarters. It never groaned.
+- **Send the train goes back the way it came** after a brake past halfway, and doesn't finish the
+  ride. Braked at 39 m, it set off to the left.
+- **A second finger can't change Timber** while the first pulls, though it can turn a dial.
+- **"The sound couldn't be saved" outlasts its take.** It stays beside a new take that nobody has
+  tried to save.
+- **A six-digit seed can't be read at 360 pixels.** Seed 123456 shows as "123…".
