@@ -340,3 +340,63 @@ test "Back returns to the seed that a replay left, and ends the replay" {
   tab.back()
   expect tab.value("Seed") == "8" and running(tab).is_empty() and rope(tab).is_empty()
 }
+
+fn record_gale(tab: BrowserTab, time: Duration) {
+  tab.set_frame_rate(10)
+  tab.type("Wind", "100")
+  tab.click("Record")
+  wait(time)
+}
+
+test "Stop and Pull the brake build a seed that was being typed, and start nothing" {
+  set_time_limit(5m)
+  tab = open_park()
+  record_gale(tab, 5s)
+  tab.type("Seed", "7")
+  tab.click("Stop")
+  expect tab.address() == "/?seed=7" and running(tab).is_empty()
+  expect kept(tab).starts_with("Take: seed 1927, 5.0 s")
+
+  tab.click("Replay")
+  wait(1s)
+  tab.type("Seed", "7")
+  tab.click("Stop")
+  expect tab.address() == "/?seed=7" and running(tab).is_empty()
+
+  tab.click("Send the train")
+  tab.type("Seed", "8")
+  tab.click("Pull the brake")
+  wait(1s)
+  expect tab.address() == "/?seed=8" and train_x(tab) == 4.0
+}
+
+test "a double click on Stop keeps the take, and Record works a second later" {
+  set_time_limit(5m)
+  tab = open_park()
+  record_gale(tab, 5s)
+  tab.click("Stop")
+  wait(200ms)
+  tab.click("Record")
+  expect running(tab).is_empty() and kept(tab).starts_with("Take: seed 1927, 5.0 s")
+  wait(1s)
+  tab.click("Record")
+  expect running(tab) == ["Recording 0.0 of 60.0 s"]
+}
+
+test "a press that's meant for Stop as the 60 s run out keeps the take" {
+  set_time_limit(10m)
+  tab = open_park()
+  record_gale(tab, 59_300ms)
+  tab.hover("Stop")
+  if each(true, false) {
+    tab.pointer_down()
+    wait(1500ms)
+  } else {
+    wait(950ms)
+    expect running(tab).is_empty()
+    tab.pointer_down()
+  }
+
+  tab.pointer_up()
+  expect running(tab).is_empty() and kept(tab).starts_with("Take: seed 1927, 60.0 s")
+}
