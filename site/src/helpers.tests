@@ -40,6 +40,7 @@ pub fn shove(tab: BrowserTab) {
 }
 
 pub fn rope(tab: BrowserTab) -> List<Text> { tab.texts(css(".rope")) }
+pub fn running(tab: BrowserTab) -> List<Text> { tab.texts(css("[role=timer]")) }
 
 // The number that an element's text begins with.
 pub fn figure(tab: BrowserTab, selector: Str) -> F64 {

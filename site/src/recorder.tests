@@ -1,6 +1,6 @@
 import test_tabs { BrowserTab, css, wait }
 import ./helpers {
-  chosen, handles, number, open_park, pull_chosen, ring, rope, shove, slip_count, train_x,
+  chosen, handles, number, open_park, pull_chosen, ring, rope, running, shove, slip_count, train_x,
 }
 
 with test_tabs
@@ -8,7 +8,6 @@ with test_tabs
 const nothing_slipped = "Nothing slipped, so that wasn't kept."
 
 fn kept(tab: BrowserTab) -> Text { tab.texts(css("#take"))[0] }
-fn running(tab: BrowserTab) -> List<Text> { tab.texts(css("[role=timer]")) }
 
 fn has_no_playback(tab: BrowserTab) -> Bool {
   tab.is_disabled("Replay") and tab.is_disabled("Save sound")

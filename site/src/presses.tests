@@ -1,0 +1,99 @@
+// A press takes time. These tests change the page between its beginning and its end.
+import test_tabs { BrowserTab, wait }
+import ./helpers { open_park, running }
+
+with test_tabs
+
+type Way = mouse | finger | space | enter | shift_enter
+
+fn Way.key(self) -> Str? {
+  match self {
+    :mouse | :finger => none
+    :space => "space"
+    :enter | :shift_enter => "enter"
+  }
+}
+
+fn begin_press(tab: BrowserTab, way: Way, label: Str) {
+  if way.key() is some(key) {
+    tab.focus(label)
+    if way == :shift_enter { tab.key_down("shift") }
+    tab.key_down(key)
+  } else if way == :finger {
+    tab.finger_down(label, 20.0, 10.0)
+  } else {
+    tab.hover(label)
+    tab.pointer_down()
+  }
+}
+
+// A key has been held for long enough to repeat.
+fn end_press(tab: BrowserTab, way: Way) {
+  if way.key() is some(key) {
+    tab.key_repeat(key)
+    tab.key_up(key)
+    if way == :shift_enter { tab.key_up("shift") }
+  } else if way == :finger {
+    tab.finger_up()
+  } else {
+    tab.pointer_up()
+  }
+}
+
+fn is_at_rest(tab: BrowserTab) -> Bool {
+  running(tab).is_empty() and tab.is_visible("Send the train")
+}
+
+// There's a take of 2 s to replay.
+fn open_with_take() -> BrowserTab {
+  tab = open_park()
+  tab.set_frame_rate(10)
+  for label in ["Record", "Hear it"] { tab.click(label) }
+  wait(2s)
+  tab.click("Stop")
+  wait(1s)
+  tab
+}
+
+test "a press that begins on Stop or Pull the brake starts nothing, whatever happens meanwhile" {
+  set_time_limit(15m)
+  (start, stop) = each(("Record", "Stop"), ("Replay", "Stop"), ("Send the train", "Pull the brake"))
+  way = each(Way.all)
+  tab = open_with_take()
+  for meanwhile in ["nothing", "a typed seed", "Back", "another press"] {
+    if meanwhile == "Back" { tab.click("Build another") }
+    tab.click(start)
+
+    // A key can't reach the button until the field has been left, and its seed built.
+    if meanwhile == "a typed seed" and way.key() is none { tab.type("Seed", "7") }
+    begin_press(tab, way, stop)
+    if meanwhile == "Back" { tab.back() }
+    if meanwhile == "another press" and not is_at_rest(tab) {
+      if way.key() is none { tab.press_in(stop, "enter") } else { tab.click(stop) }
+    }
+
+    wait(600ms)
+    end_press(tab, way)
+    expect is_at_rest(tab)
+    wait(600ms)
+  }
+}
+
+test "Record ignores just the presses that begin within 0.5 s of a recording's end" {
+  set_time_limit(15m)
+  way = each(Way.all)
+  tab = open_park()
+  tab.set_frame_rate(10)
+  tab.click("Record")
+  for ending in ["Stop", "Build another", "Back"] {
+    for (pause, is_ignored) in [(0ms, true), (490ms, true), (510ms, false)] {
+      if ending == "Back" { tab.back() } else { tab.click(ending) }
+      wait(pause)
+      begin_press(tab, way, "Record")
+      wait(600ms)
+      end_press(tab, way)
+      expect running(tab).is_empty() == is_ignored
+      if is_ignored { tab.click("Record") }
+    }
+  }
+}
