@@ -43,7 +43,8 @@ pulls, or the mouse while Space does.
 - A take holds the coaster as it stood, and all that's then done to it: pulls, tows, rides, bolts,
   Soak, Wind, Timber and Hear it.
 - It ends at Stop, on a rebuild, or after 60 s of the coaster's time, and play carries on. The page
-  then shows its seed, length and number of slips.
+  then shows its seed, length and number of slips. However it ends, Record ignores any press that
+  begins in the next 0.5 s.
 - There's one take. A new one replaces it, unless nothing slipped: then the page says so, and keeps
   the old one. A take outlasts a rebuild, but not a reload.
 - Replay and Save sound are disabled without a take, and while recording. Record is disabled during
@@ -87,6 +88,9 @@ plus 2 s to ring out.
 - **A stall in the middle of a sound** may leave it out of step with its lights until the next
   silence, since a hitch in a groan would be worse.
 - **Mute silences everything within 0.1 s,** echo included, by a short fade.
+- **A press does what its button said as the press began.** So one that begins on Stop or Pull the
+  brake starts nothing, even if there's nothing left to stop by the time it ends. A seed that was
+  being typed is still built. Holding Enter presses those buttons only once.
 - **The first hold keeps its pull.** Whatever took hold of the frame first, a pointer or Space,
   keeps it until it lets go. Meanwhile another press on the frame, or Space, does nothing, and the
   arrows choose no joint. Likewise, the first pointer on the train keeps the train.

@@ -2,6 +2,7 @@ import icons { Icon }
 import ./hands
 import ./inspector { Inspector }
 import ./park
+import ./presses { Offer, Switch }
 import ./recorder { Recorder }
 import ./rules/coaster { Coaster }
 import ./rules/deck { Deck }
@@ -45,6 +46,11 @@ claim never uses park.nudge_chosen except [inspector.hear, hands.press_enter]
 // A replay begins only once every hold has been let go.
 claim before park.replay() { hands.let_go_of_everything called }
 
+// Only its own button starts a recording, a replay or a ride, and each claims which presses do.
+claim never uses Deck.record except [recorder.press_record]
+claim never uses Deck.replay except [recorder.press_replay]
+claim never uses park.dispatch except [press_ride]
+
 view Page() {
   // A mouse may start the sound as it presses, but a finger only as it lifts.
   <main
@@ -75,17 +81,23 @@ view Page() {
 }
 
 // A screen reader may click a button with no pointer or key, so this starts the sound too.
-fn toggle_ride() {
+fn press_ride(offer: Offer) {
+  claim (park.dispatch called) == (offer == :start)
+
   speaker.wake()
-  park.toggle_ride()
+  if offer == :start { park.dispatch() } else { park.brake() }
 }
 
 // The strip under the picture, with its buttons and its key.
 view Platform() {
   <div class="platform">
-    <button class="primary" on.click={toggle_ride()}>
+    <Switch
+      class="primary"
+      offer={if park.is_riding { :stop } else { :start }}
+      on.press={press_ride(value)}
+    >
       if park.is_riding { "Pull the brake" } else { "Send the train" }
-    </button>
+    </Switch>
     <button on.click={speaker.toggle_mute()}>
       <Icon name={if speaker.is_muted { icons.volume_x } else { icons.volume_2 }}/>
       if speaker.is_muted { "Unmute" } else { "Mute" }

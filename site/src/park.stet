@@ -23,6 +23,7 @@ pub var screen = Screen()
 pub var chosen: Size = @coaster.trestle.showpiece()
 
 pub live is_riding = @coaster.train.drive is :riding(_)
+pub live is_recording = @deck.mode is :recording(_)
 
 task run {
   var last_frame = await Window.next_frame()
@@ -59,10 +60,8 @@ fn advance(gap: Size) {
 
 fn make(move: Move) { @deck.make(move) }
 
-pub fn toggle_ride() {
-  make(if @is_riding { :brake } else { :dispatch })
-}
-
+pub fn dispatch() { make(:dispatch) }
+pub fn brake() { make(:brake) }
 pub fn tow(to: F64) { make(:tow(to)) }
 
 pub fn choose(joint: Size) { @chosen = joint }
@@ -89,8 +88,10 @@ pub fn soak(wetness: Percent) { make(:soak(wetness)) }
 pub fn blow(strength: Percent) { make(:blow(strength)) }
 pub fn use_wood(wood: Wood) { make(:use_wood(wood)) }
 
-pub fn toggle_recording() {
-  if @deck.mode is :recording(_) { @deck.stop() } else { @deck.record() }
+pub fn record() { @deck.record() }
+
+pub fn end_recording() {
+  if @is_recording { @deck.stop() }
 }
 
 // The address follows the take, without scrolling the page away from Stop.

@@ -2,23 +2,51 @@
 import icons { Icon }
 import ./hands
 import ./park
+import ./presses { Offer, Switch }
+import ./rules/deck { Deck }
 import ./rules/takes { Take }
 import ./saver
 import ./speaker
 
+// A press that comes this soon after a recording's end was meant for its Stop.
+const pause_after_recording = 500ms
+
+// It's too soon from when a recording begins until that pause is over.
+var is_too_soon = false
+
+live record_offer: Offer = if park.is_recording {
+  :stop
+} else if @is_too_soon {
+  :nothing
+} else {
+  :start
+}
+
+task time_pause {
+  restart on park.is_recording
+
+  if not park.is_recording { await sleep(pause_after_recording) }
+  @is_too_soon = park.is_recording
+}
+
 pub view Recorder() {
-  live is_recording = park.deck.mode is :recording(_)
   live is_replaying = park.deck.mode is :replaying(_)
 
   <section class="recorder" aria-label="Recorder">
     <div class="keys" on.mousedown={hands.keep_focus(event)}>
-      <Key class="record" is_disabled={@is_replaying} on.press={park.toggle_recording()}>
-        <Icon name={if @is_recording { icons.square } else { icons.circle }}/>
-        if @is_recording { "Stop" } else { "Record" }
+      <Key
+        class="record"
+        offer={@record_offer}
+        is_disabled={@is_replaying}
+        on.press={press_record(value)}
+      >
+        <Icon name={if park.is_recording { icons.square } else { icons.circle }}/>
+        if park.is_recording { "Stop" } else { "Record" }
       </Key>
       <Key
+        offer={if @is_replaying { :stop } else { :start }}
         is_disabled={not park.deck.is_ready()}
-        on.press={if @is_replaying { park.end_replay() } else { replay() }}
+        on.press={press_replay(value)}
       >
         <Icon name={if @is_replaying { icons.square } else { icons.play }}/>
         if @is_replaying { "Stop" } else { "Replay" }
@@ -56,6 +84,22 @@ pub view Recorder() {
   </section>
 }
 
+fn press_record(offer: Offer) {
+  claim (Deck.record called) == (offer == :start)
+
+  match offer {
+    :start => park.record()
+    :stop => park.end_recording()
+    :nothing => {}
+  }
+}
+
+fn press_replay(offer: Offer) {
+  claim (Deck.replay called) == (offer == :start)
+
+  if offer == :start { replay() } else { park.end_replay() }
+}
+
 // A screen reader may click a button with no pointer or key, so this starts the sound too.
 fn replay() {
   speaker.wake()
@@ -64,22 +108,21 @@ fn replay() {
 }
 
 // A browser may give no click for a second finger. So while the coaster is held, a touch presses
-// this button at once, and any click that would follow is prevented. So are Enter's repeats,
-// which would replace a good take with a scrap of one.
-view Key(is_disabled: Bool, on.press, children: view(), ...button) {
-  <button
+// this button at once, and any click that would follow is prevented.
+view Key(offer: Offer = :start, is_disabled: Bool, on.press: Offer, children: view(), ...button) {
+  <Switch
+    offer={offer}
     disabled={is_disabled}
-    on.click={on.press()}
-    on.keydown.enter={if event.repeat { event.prevent_default() }}
+    on.press={on.press(value)}
     on.touchstart={
       if not hands.is_holding() { return }
       event.prevent_default()
-      if not is_disabled { on.press() }
+      if not is_disabled { on.press(offer) }
     }
     ...
   >
     children()
-  </button>
+  </Switch>
 }
 
 view Running(verb: Str, done: Size, whole: Size) {

@@ -20,6 +20,7 @@ fn record_silence(tab: BrowserTab) {
   expect running(tab) == ["Recording 3.0 of 60.0 s"] and has_no_playback(tab)
   tab.click("Stop")
   expect tab.is_visible(nothing_slipped) and running(tab).is_empty()
+  wait(500ms)
 }
 
 test "a silent take is never kept, and another outlasts a rebuild but not a reload" {
@@ -35,6 +36,7 @@ test "a silent take is never kept, and another outlasts a rebuild but not a relo
   shown = "Take: seed 1927, 1.0 s, {slip_count(tab).to_fixed(0)} slips"
   tab.click("Build another")
   expect kept(tab) == shown and running(tab).is_empty()
+  wait(500ms)
   record_silence(tab)
   expect kept(tab) == shown
   tab.reload()
@@ -248,6 +250,7 @@ test "saving keeps the focus and the replay, and makes one file of the take as i
   set_time_limit(5m)
   tab = open_park()
   replay_shove(tab)
+  wait(300ms)
   tab.press_in("Save sound", "enter")
   expect tab.is_focused("Saving…") and rope(tab) == ["14.1 kN"] and not running(tab).is_empty()
   tab.press("enter")
@@ -276,6 +279,7 @@ test "at 320 pixels, all of it can be read and pressed without scrolling sideway
   expect_to_fit(tab)
   tab.key_up("space")
   tab.tap("Build another")
+  wait(500ms)
   height = tab.bounding_box(css(".recorder")).height
   for label in ["Record", "Stop", "Replay", "Save sound"] {
     tab.tap(label)
