@@ -20,7 +20,9 @@ function serve(request, response) {
 
 // Gives `steps` a tab, and closes everything afterward.
 export async function withTab(steps) {
-  const server = createServer(serve).listen(0, "127.0.0.1");
+  let tab;
+  const server = createServer((request, response) => (tab.fault ?? serve)(request, response));
+  server.listen(0, "127.0.0.1");
   await once(server, "listening");
 
   const profile = mkdtempSync(join(tmpdir(), "coaster-"));
@@ -53,7 +55,8 @@ export async function withTab(steps) {
     const { targetId } = await send("Target.createTarget", { url: "about:blank" });
     const { sessionId } = await send("Target.attachToTarget", { targetId, flatten: true });
     const address = `http://127.0.0.1:${server.address().port}`;
-    await steps(new Tab(address, (method, params) => send(method, params, sessionId)));
+    tab = new Tab(address, (method, params) => send(method, params, sessionId));
+    await steps(tab);
   } finally {
     server.close();
     send("Browser.close", {});
@@ -81,6 +84,9 @@ function addEar() {
 }
 
 class Tab {
+  // While this is set, it's given the server's requests and responses, in place of the site.
+  fault;
+
   constructor(address, send) {
     Object.assign(this, { address, send });
   }
@@ -103,14 +109,23 @@ class Tab {
     await soon("the page loads", () => this.shows("Send the train"));
   }
 
-  // Opens a fresh page, and starts its sound.
-  async open() {
+  // Opens a fresh page that can be heard, and presses nothing.
+  async openUntouched() {
     await this.send("Page.setBypassCSP", { enabled: true }); // The page wouldn't let ear.js in.
     await this.load();
     await this.run(addEar);
+  }
+
+  hasSound() {
+    return this.run(() => window.ear?.context.state === "running");
+  }
+
+  // Opens a fresh page, and starts its sound.
+  async open() {
+    await this.openUntouched();
     await this.click("Mute");
     await this.click("Unmute");
-    await soon("the sound starts", () => this.run(() => window.ear?.context.state === "running"));
+    await soon("the sound starts", () => this.hasSound());
   }
 
   // Opens a fresh page whose time passes only when it's told to, as clocks.js describes.
@@ -155,6 +170,19 @@ class Tab {
       const buttons = [...document.querySelectorAll("button")];
       buttons.find((it) => it.textContent.trim() === label).click();
     }, label);
+  }
+
+  // Unlike `click`, this goes through the browser's own mouse, which stays down for `meanwhile`.
+  async press(label, meanwhile = () => {}) {
+    const [x, y] = await this.run((label) => {
+      const buttons = [...document.querySelectorAll("button")];
+      const box = buttons.find((it) => it.textContent.trim() === label).getBoundingClientRect();
+      return [box.x + box.width / 2, box.y + box.height / 2];
+    }, label);
+    const place = { x, y, button: "left", clickCount: 1 };
+    await this.send("Input.dispatchMouseEvent", { type: "mousePressed", ...place });
+    await meanwhile();
+    await this.send("Input.dispatchMouseEvent", { type: "mouseReleased", ...place });
   }
 
   slide(label, value) {
