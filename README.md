@@ -87,6 +87,9 @@ plus 2 s to ring out.
   creak may be out of place by up to a frame.
 - **A stall in the middle of a sound** may leave it out of step with its lights until the next
   silence, since a hitch in a groan would be worse.
+- **If the sound can't be loaded,** the page says so, and each later press tries again. The notice
+  goes when the sound starts, and the slips that were missed aren't played late. A browser that
+  really can't play gets a notice of its own.
 - **Mute silences everything within 0.1 s,** echo included, by a short fade.
 - **A press does what its button said as the press began.** So one that begins on Stop or Pull the
   brake starts nothing, even if there's nothing left to stop by the time it ends. A seed that was

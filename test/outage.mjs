@@ -23,6 +23,9 @@ const silentBrowsers = {
   "no Web Audio": "delete window.AudioContext",
   "no audio device": "window.AudioContext = function () { throw Error('No.') }",
   "no audio thread, as on plain http": "delete BaseAudioContext.prototype.audioWorklet",
+  "a device that won't start": `
+    Object.defineProperty(AudioContext.prototype, "state", { value: "suspended" });
+    AudioContext.prototype.resume = () => Promise.reject(Error("No."))`,
 };
 
 await withTab(async (tab) => {
@@ -111,6 +114,7 @@ await withTab(async (tab) => {
     for (const label of ["Send the train", "Record"]) {
       await tab.press(label);
       await soon("there's a notice", notice);
+      await sleep(500);
       expect(`a browser with ${what} is blamed at ${label}`, (await notice()) === wontPlay);
     }
   }

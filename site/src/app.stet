@@ -58,7 +58,7 @@ view Page() {
     on.pointerdown={if not event.touch { speaker.wake() }}
     on.pointerup={speaker.wake()}
     on.keydown={
-      speaker.wake()
+      if not event.repeat { speaker.wake() }
       hands.keep_still(event)
     }
   >
@@ -80,12 +80,15 @@ view Page() {
   </main>
 }
 
-// A screen reader may click a button with no pointer or key, so this starts the sound too.
 fn press_ride(offer: Offer) {
   claim (park.dispatch called) == (offer == :start)
 
-  speaker.wake()
   if offer == :start { park.dispatch() } else { park.brake() }
+}
+
+table notice(trouble: speaker.Trouble) -> Str {
+  :wont_play  => "This browser won't play the sound, but the joints still light up."
+  :not_loaded => "The sound couldn't be loaded. Another press will try again."
 }
 
 // The strip under the picture, with its buttons and its key.
@@ -102,9 +105,7 @@ view Platform() {
       <Icon name={if speaker.is_muted { icons.volume_x } else { icons.volume_2 }}/>
       if speaker.is_muted { "Unmute" } else { "Mute" }
     </button>
-    if speaker.is_unavailable {
-      <span role="alert">"This browser won't play the sound, but the joints still light up."</span>
-    }
+    if speaker.trouble is some(trouble) { <span role="alert">{notice(trouble)}</span> }
     <ul class="legend">
       <li class="squeezed">"Squeezed"</li>
       <li class="stretched">"Stretched"</li>

@@ -8,7 +8,6 @@ import ./hands
 import ./park
 import ./rules/timber { Lumber }
 import ./rules/trestle { Trestle }
-import ./speaker
 
 data BeamRow { id: Size, role: Text, thickness: Int, length: Int, pitch: F64 }
 BeamRow is fields.Fields
@@ -72,11 +71,9 @@ fn is_second_finger(event: BasicEvent) -> Bool {
 // Taking the focus from these could end Space's pull, stop a tow, or build a half-typed seed.
 fn is_keyboard_in_use() -> Bool { document.active_element?.matches(".handle, input") == true }
 
-// A screen reader may click a button with no pointer or key, so this starts the sound too.
 fn hear() {
   claim park.nudge_chosen.calls.size == 1
 
-  speaker.wake()
   park.nudge_chosen()
 }
 

@@ -6,7 +6,6 @@ import ./presses { Offer, Switch }
 import ./rules/deck { Deck }
 import ./rules/takes { Take }
 import ./saver
-import ./speaker
 
 // A press that comes this soon after a recording's end was meant for its Stop.
 const pause_after_recording = 500ms
@@ -100,9 +99,7 @@ fn press_replay(offer: Offer) {
   if offer == :start { replay() } else { park.end_replay() }
 }
 
-// A screen reader may click a button with no pointer or key, so this starts the sound too.
 fn replay() {
-  speaker.wake()
   hands.let_go_of_everything()
   park.replay()
 }

@@ -24,32 +24,61 @@ var volume: GainNode? = none
 var is_playing = false
 var unsent = List<Slip>()
 
+// There has been a press since `audio` was made, which is owed a try if this one fails.
+var is_try_owed = false
+
+// Only a load is worth trying again.
+pub type Trouble = wont_play | not_loaded
+
 pub var is_muted = false
-pub var is_unavailable = false
+pub var trouble: Trouble? = none
 
 pub fn wake() {
-  if @audio is none and not @is_unavailable {
+  @is_try_owed = @audio is not none
+  if @audio is none and @trouble != :wont_play {
     @audio = open_audio()
-    @is_unavailable = @audio is none
+    if @audio is none { @trouble = :wont_play }
   }
 
   if @audio is some(context) and context.state != :running { resume(context) }
 }
 
+// A screen reader may click with no pointer or key.
+task wake_on_clicks { document.on_click(_ => wake()) }
+
+// A page that has no https has no audio thread.
 fn open_audio() -> AudioContext? {
   if not window.supports("AudioContext") { return none }
-  AudioContext(sample_rate: sample_rate) catch _ { return none }
+  context = AudioContext(sample_rate: sample_rate) catch _ { return none }
+  if context.supports("audioWorklet") { return context }
+  close(context)
+  none
 }
 
 // A request that comes too early never ends, so it mustn't hold up the next one.
 action resume(context: AudioContext) {
   overlap if running
 
-  await context.resume() catch _ { @is_unavailable = true }
+  await context.resume() catch _ {
+    if @audio == context { @trouble = :wont_play }
+  }
+}
+
+action close(context: AudioContext) {
+  overlap if running
+
+  await context.close() catch _ {}
+}
+
+// A context remembers that its script didn't load, so the next try needs a new one.
+fn give_up(context: AudioContext) {
+  if @trouble is none { @trouble = :not_loaded }
+  @audio = none
+  close(context)
+  if @is_try_owed { wake() }
 }
 
 pub fn toggle_mute() {
-  wake()
   @is_muted = not @is_muted
   if @volume is some(node) {
     fade(node, if @is_muted { 0.0 } else { 1.0 })
@@ -97,7 +126,7 @@ pub fn lag() -> F64 {
 }
 
 task synthesize {
-  run while @audio is not none
+  restart on @audio
 
   context = @audio else return
   (first_seed, first_lumber) = (park.coaster.trestle.seed, park.coaster.lumber)
@@ -109,12 +138,13 @@ task synthesize {
   )
   kept_limiter = await sound.keep(context, () => Limiter(), Limiter.limit, channels: 2)
   var (some((beams, player)), some((outlet, _))) = (kept_synth, kept_limiter) else {
-    @is_unavailable = true
+    give_up(context)
     return
   }
 
   connect(beams, outlet, context)
   @is_playing = true
+  if @trouble == :not_loaded { @trouble = none }
   loop {
     await until not @unsent.is_empty()
     (seed, lumber) = (park.coaster.trestle.seed, park.coaster.lumber)
