@@ -41,4 +41,23 @@ await withTab(async (tab) => {
   expect(`it fades, and isn't cut: ${fading}`, fading > 0.01);
   expect(`from 40 ms after Mute until Unmute, every sample is 0: ${muted}`, muted === 0);
   expect(`it's heard again: ${unmuted}`, unmuted > 0.3);
+
+  // Mute is clicked while Space is held on the ring, and Space is let go a second later.
+  const space = (type, autoRepeat) => {
+    return tab.send("Input.dispatchKeyEvent", { type, key: " ", code: "Space", autoRepeat });
+  };
+
+  await tab.openWithStoppedClocks({ frame: 50, buffer: 50, seconds: 7 });
+  await tab.slide("Wind", 100);
+  await tab.run(() => document.querySelector(".ring").focus());
+  await space("keyDown", false);
+  await tab.pass(3000);
+  await tab.press("Mute");
+  await tab.pass(1000);
+  await space("keyDown", true);
+  await space("keyUp", false);
+  await tab.pass(2000);
+  const [windy, afterward] = await tab.run(peaks, [[0, 3000], [3100, 6000]]);
+  expect(`the wind is heard: ${windy}`, windy > 0.1);
+  expect(`it stays muted as Space is let go: ${afterward}`, afterward === 0);
 });

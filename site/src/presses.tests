@@ -1,6 +1,6 @@
 // A press takes time. These tests change the page between its beginning and its end.
 import test_tabs { BrowserTab, wait }
-import ./helpers { open_park, running }
+import ./helpers { open_park, ring, rope, running }
 
 with test_tabs
 
@@ -94,6 +94,36 @@ test "Record ignores just the presses that begin within 0.5 s of a recording's e
       end_press(tab, way)
       expect running(tab).is_empty() == is_ignored
       if is_ignored { tab.click("Record") }
+    }
+  }
+}
+
+test "a button that's clicked during Space's pull isn't pressed again as Space is let go" {
+  set_time_limit(5m)
+  tab = open_park()
+  tab.type("Wind", "100")
+  tab.focus(ring)
+  tab.key_down("space")
+  tab.key_repeat("space")
+  label = each("Mute", "Send the train", "Build another")
+  tab.click(label)
+  expect rope(tab).is_empty()
+  wait(1s)
+  tab.key_repeat("space")
+  tab.key_up("space")
+  match label {
+    "Mute" => {
+      expect tab.is_visible("Unmute")
+      tab.focus("Send the train")
+      tab.press("tab")
+      tab.press("space")
+      expect tab.is_focused("Mute")
+    }
+    "Send the train" => expect tab.is_visible("Pull the brake")
+    else => {
+      expect tab.value("Seed") != "1927"
+      tab.back()
+      expect tab.value("Seed") == "1927"
     }
   }
 }
