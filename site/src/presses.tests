@@ -1,5 +1,5 @@
 // A press takes time. These tests change the page between its beginning and its end.
-import test_tabs { BrowserTab, wait }
+import test_tabs { BrowserTab, css, wait }
 import ./helpers { open_park, ring, rope, running }
 
 with test_tabs
@@ -125,5 +125,57 @@ test "a button that's clicked during Space's pull isn't pressed again as Space i
       tab.back()
       expect tab.value("Seed") == "1927"
     }
+  }
+}
+
+test "a key that went down elsewhere presses no button, by its repeats or its release" {
+  set_time_limit(15m)
+  key = each("space", "enter")
+  tab = open_with_take()
+
+  // The joint's load has to settle, so that only a press can change what's shown.
+  wait(10s)
+  for label in tab.texts(css("button")) {
+    tab.focus("Soak")
+    tab.key_down(key)
+    tab.focus(css("button", text: label))
+    before = tab.screen()
+    tab.key_repeat(key)
+    tab.key_up(key)
+    wait(200ms)
+    expect tab.screen() == before and tab.downloads().is_empty()
+  }
+}
+
+test "a key that went down on the ring leaves a click whole, though it's let go halfway through" {
+  set_time_limit(120s)
+  key = each("space", "enter")
+  tab = open_park()
+  tab.focus(ring)
+  tab.key_down(key)
+  begin_press(tab, :mouse, "Mute")
+  tab.key_repeat(key)
+  tab.key_up(key)
+  expect tab.is_visible("Mute")
+  end_press(tab, :mouse)
+  expect tab.is_visible("Unmute")
+}
+
+test "a press that begins on Mute never unmutes, and a new one does" {
+  set_time_limit(5m)
+  way = each(Way.all)
+  tab = open_park()
+  for meanwhile in ["nothing", "Enter", "a click"] {
+    begin_press(tab, way, "Mute")
+    if tab.is_visible("Mute") {
+      if meanwhile == "Enter" { tab.press_in("Mute", "enter") }
+      if meanwhile == "a click" and way == :space { tab.click("Mute") }
+    }
+
+    end_press(tab, way)
+    expect tab.is_visible("Unmute")
+    begin_press(tab, way, "Unmute")
+    end_press(tab, way)
+    expect tab.is_visible("Mute")
   }
 }
