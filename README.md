@@ -93,7 +93,10 @@ plus 2 s to ring out.
 - **Mute silences everything within 0.1 s,** echo included, by a short fade.
 - **A press does what its button said as the press began.** So one that begins on Stop or Pull the
   brake starts nothing, even if there's nothing left to stop by the time it ends. A seed that was
-  being typed is still built. Holding Enter presses those buttons only once.
+  being typed is still built. Likewise, one that begins on Mute never unmutes. Holding Enter presses
+  those buttons only once.
+- **A Space or Enter that went down elsewhere presses no button,** by its repeats or its release. A
+  click on Mute, Send the train or Build another still ends Space's pull, since it takes the focus.
 - **The first hold keeps its pull.** Whatever took hold of the frame first, a pointer or Space,
   keeps it until it lets go. Meanwhile another press on the frame, or Space, does nothing, and the
   arrows choose no joint. Likewise, the first pointer on the train keeps the train.

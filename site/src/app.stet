@@ -51,6 +51,9 @@ claim never uses Deck.record except [recorder.press_record]
 claim never uses Deck.replay except [recorder.press_replay]
 claim never uses park.dispatch except [press_ride]
 
+// Only its own button mutes the sound or unmutes it.
+claim never uses speaker.set_muted except [press_mute]
+
 view Page() {
   // A mouse may start the sound as it presses, but a finger only as it lifts.
   <main
@@ -86,6 +89,12 @@ fn press_ride(offer: Offer) {
   if offer == :start { park.dispatch() } else { park.brake() }
 }
 
+fn press_mute(offer: Offer) {
+  claim before speaker.set_muted(is_wanted) { is_wanted == (offer == :start) }
+
+  speaker.set_muted(offer == :start)
+}
+
 table notice(trouble: speaker.Trouble) -> Str {
   :wont_play  => "This browser won't play the sound, but the joints still light up."
   :not_loaded => "The sound couldn't be loaded. Another press will try again."
@@ -101,10 +110,10 @@ view Platform() {
     >
       if park.is_riding { "Pull the brake" } else { "Send the train" }
     </Switch>
-    <button on.click={speaker.toggle_mute()}>
+    <Switch offer={if speaker.is_muted { :stop } else { :start }} on.press={press_mute(value)}>
       <Icon name={if speaker.is_muted { icons.volume_x } else { icons.volume_2 }}/>
       if speaker.is_muted { "Unmute" } else { "Mute" }
-    </button>
+    </Switch>
     if speaker.trouble is some(trouble) { <span role="alert">{notice(trouble)}</span> }
     <ul class="legend">
       <li class="squeezed">"Squeezed"</li>

@@ -78,8 +78,10 @@ fn give_up(context: AudioContext) {
   if @is_try_owed { wake() }
 }
 
-pub fn toggle_mute() {
-  @is_muted = not @is_muted
+pub fn set_muted(is_wanted: Bool) {
+  claim @is_muted == is_wanted
+
+  @is_muted = is_wanted
   if @volume is some(node) {
     fade(node, if @is_muted { 0.0 } else { 1.0 })
   }
