@@ -1,6 +1,7 @@
 import test_tabs { BrowserTab, becomes_true, css, wait }
 import ./helpers {
-  chosen, ground, handles, number, open_park, pull_chosen, ring, rope, shove, slip_count, train_x,
+  chosen, figure, ground, handles, number, open_park, pull_chosen, ring, rope, shove, slip_count,
+  train_x,
 }
 import ./rules/trestle { Trestle }
 
@@ -527,4 +528,33 @@ test "the rope's reading stays in the picture, though its end doesn't" {
   tab.press(key)
   box = tab.bounding_box(css(".rope text"))
   expect is_in_sight(tab, css(".rope text"), 1400) and 0.0 <= box.y <= 470.0 - box.height
+}
+
+const viewport = css("#viewport")
+
+// Where the ring is in the viewport. Unlike a point of the picture, that stays put as it scrolls.
+fn ring_in_viewport(tab: BrowserTab) -> (F64, F64) {
+  (box, view) = (tab.bounding_box(ring), tab.bounding_box(viewport))
+  (box.x + box.width / 2.0 - view.x, box.y + box.height / 2.0 - view.y)
+}
+
+test "on a phone, a light pull stays light through a ride, and then the picture follows again" {
+  set_time_limit(10m)
+  tab = open_park()
+  tab.resize(390, 844)
+  tab.set_frame_rate(10)
+  tab.tap("Send the train")
+  (x, y) = ring_in_viewport(tab)
+  tab.finger_down(viewport, x, y)
+  for tremble in 0..22 {
+    tab.finger_move(viewport, x + 20.0, y + F64(tremble % 2))
+    wait(500ms)
+    expect 3.7 <= figure(tab, ".rope") <= 3.9
+  }
+
+  expect chosen(tab) == "Joint 9–8" and tab.is_visible("Pull the brake")
+  expect not is_in_sight(tab, css("#train"), 390)
+  tab.finger_up()
+  wait(200ms)
+  expect is_in_sight(tab, css("#train"), 390)
 }

@@ -1,0 +1,49 @@
+#!/usr/bin/env node
+// A page test's mouse always reports its release. This one, in the built page, doesn't.
+import { expect, withTab } from "./support/chromium.mjs";
+
+// This runs in the page.
+function middleOf(selector) {
+  const box = document.querySelector(selector).getBoundingClientRect();
+  return { x: box.x + box.width / 2, y: box.y + box.height / 2 };
+}
+
+await withTab(async (tab) => {
+  const mouse = (type, { x, y }, button) => {
+    return tab.send("Input.dispatchMouseEvent", { type, x, y, button, clickCount: 1 });
+  };
+  const key = (type, key) => tab.send("Input.dispatchKeyEvent", { type, key });
+  const rope = () => tab.run(() => document.querySelector(".rope")?.textContent);
+  const train = () => tab.run(() => Number(document.querySelector("#train").ariaValueNow));
+  const open = () => tab.openWithStoppedClocks({ frame: 100, buffer: 100, seconds: 10 });
+  const focusRing = () => tab.run(() => document.querySelector(".ring").focus());
+
+  // Drags something 50 pixels to the right, and gives the point that's 50 further on.
+  async function drag(selector) {
+    const { x, y } = await tab.run(middleOf, selector);
+    await mouse("mousePressed", { x, y }, "left");
+    await mouse("mouseMoved", { x: x + 50, y }, "left");
+    return { x: x + 100, y };
+  }
+
+  await open();
+  let further = await drag(".ring");
+  expect(`the mouse pulls with ${await rope()}`, await rope());
+  await mouse("mouseMoved", further, "none");
+  expect("the rope is gone once it moves with no button down", !(await rope()));
+  await focusRing();
+  await key("keyDown", "ArrowDown");
+  expect("Down chooses Joint 9–7", await tab.shows("Joint 9–7"));
+
+  await open();
+  further = await drag("#train circle:nth-child(2)");
+  await mouse("mouseMoved", further, "none");
+  await tab.pass(4000);
+  expect(`the train goes just as far as it was towed: ${await train()} m`, (await train()) === 6.5);
+
+  await open();
+  await focusRing();
+  await key("keyDown", " ");
+  await mouse("mouseMoved", await tab.run(middleOf, ".ring"), "none");
+  expect("Space's rope stays", await rope());
+});
