@@ -2,6 +2,8 @@
 // A page test's mouse always reports its release. This one, in the built page, doesn't.
 import { expect, withTab } from "./support/chromium.mjs";
 
+const [ring, car] = [".ring", "#train circle:nth-child(2)"];
+
 // This runs in the page.
 function middleOf(selector) {
   const box = document.querySelector(selector).getBoundingClientRect();
@@ -27,7 +29,7 @@ await withTab(async (tab) => {
   }
 
   await open();
-  let further = await drag(".ring");
+  let further = await drag(ring);
   expect(`the mouse pulls with ${await rope()}`, await rope());
   await mouse("mouseMoved", further, "none");
   expect("the rope is gone once it moves with no button down", !(await rope()));
@@ -36,7 +38,7 @@ await withTab(async (tab) => {
   expect("Down chooses Joint 9–7", await tab.shows("Joint 9–7"));
 
   await open();
-  further = await drag("#train circle:nth-child(2)");
+  further = await drag(car);
   await mouse("mouseMoved", further, "none");
   await tab.pass(4000);
   expect(`the train goes just as far as it was towed: ${await train()} m`, (await train()) === 6.5);
@@ -44,6 +46,25 @@ await withTab(async (tab) => {
   await open();
   await focusRing();
   await key("keyDown", " ");
-  await mouse("mouseMoved", await tab.run(middleOf, ".ring"), "none");
+  await mouse("mouseMoved", await tab.run(middleOf, ring), "none");
   expect("Space's rope stays", await rope());
+
+  // The mouse and a finger each hold one thing, and the mouse comes back anywhere in the picture.
+  const places = { sky: [700, 20], trestle: [700, 420], ground: [700, 470], edge: [5, 420] };
+  const touch = (type, touchPoints) => tab.send("Input.dispatchTouchEvent", { type, touchPoints });
+  for (const [byMouse, byFinger] of [[ring, car], [car, ring]]) {
+    for (const [where, [x, y]] of Object.entries(places)) {
+      await open();
+      const finger = await tab.run(middleOf, byFinger);
+      await drag(byMouse);
+      await touch("touchStart", [finger]);
+      await mouse("mouseMoved", { x, y }, "none");
+      await touch("touchMove", [{ ...finger, x: finger.x + 100 }]);
+      await tab.pass(4000);
+      const held = `${(await rope()) ?? "no rope"} and ${await train()} m`;
+      const wanted = byFinger === ring ? "10.8 kN and 6.5 m" : "no rope and 9 m";
+      expect(`over the ${where}, only the mouse's hold ends: ${held}`, held === wanted);
+      await touch("touchEnd", []);
+    }
+  }
 });

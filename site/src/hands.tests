@@ -558,3 +558,64 @@ test "on a phone, a light pull stays light through a ride, and then the picture 
   wait(200ms)
   expect is_in_sight(tab, css("#train"), 390)
 }
+
+test "while a pointer holds the frame, the picture and the pull stay put, whatever else is done" {
+  set_time_limit(10m)
+  is_finger = each(false, true)
+  tab = open_park()
+  tab.set_frame_rate(10)
+  tab.resize(390, 500)
+  (x, y) = ring_in_viewport(tab)
+  if is_finger {
+    tab.finger_down(viewport, x, y)
+    tab.finger_move(viewport, x + 20.0, y)
+  } else {
+    tab.point_at(viewport, x, y)
+    tab.pointer_down()
+    tab.point_at(viewport, x + 20.0, y)
+  }
+
+  // Tab goes to each control in turn, and most of them are out of sight.
+  place = tab.bounding_box(handles)
+  always(
+    () => rope(tab) == ["3.7 kN"] and tab.bounding_box(handles) == place,
+    () => {
+      for label in ["Record", "Hear it", "Oak", "Mute", "Send the train"] {
+        tab.press_in(label, "enter")
+      }
+
+      wait(8s)
+      for _ in 0..3 {
+        tab.press_in(css("#train"), "shift+right")
+        wait(500ms)
+      }
+
+      for _ in 0..16 {
+        tab.press("tab")
+        wait(100ms)
+      }
+    },
+  )
+}
+
+test "scrolling the picture under the mouse changes its pull" {
+  set_time_limit(120s)
+  tab = open_park()
+  tab.resize(640, 800)
+  pull_chosen(tab, 20.0)
+  light = figure(tab, ".rope")
+  tab.scroll_by(ring, 100.0, 0.0)
+  wait(500ms)
+  expect figure(tab, ".rope") > light + 5.0
+}
+
+test "Space's pull doesn't keep the picture from following a ride" {
+  set_time_limit(120s)
+  tab = open_park()
+  tab.set_frame_rate(10)
+  tab.resize(390, 844)
+  tab.click("Send the train")
+  shove(tab)
+  wait(11s)
+  expect rope(tab) == ["14.1 kN"] and is_in_sight(tab, css("#train"), 390)
+}
