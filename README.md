@@ -100,6 +100,11 @@ plus 2 s to ring out.
 - **The first hold keeps its pull.** Whatever took hold of the frame first, a pointer or Space,
   keeps it until it lets go. Meanwhile another press on the frame, or Space, does nothing, and the
   arrows choose no joint. Likewise, the first pointer on the train keeps the train.
+- **While a pointer holds the frame, the picture stays put.** It doesn't follow a ride, the train's
+  keys or the focus until that pointer lets go. Scrolling on purpose still moves it, by the wheel, a
+  swipe or a key such as Down, and so changes the pull.
+- **A mouse that moves with no button down holds nothing,** even if its release was never reported.
+  Its rope goes, or its train stops where it was last towed to. Any other hold stays.
 - **Hear it makes a real slip,** since every creak comes from one. It nudges that joint alone just
   past its grip, so the tick is counted, lit, put on the tape and recorded like any other. It's the
   joint's own slow tick, even in mid-groan, and so is louder on a tighter bolt. The nudge is over

@@ -19,8 +19,8 @@ pub view Handles() {
     on.pointerdown={hands.grab(event)}
     on.mousedown={hands.keep_focus(event)}
     on.pointermove={hands.drag(event)}
-    on.pointerup={hands.let_go(event)}
-    on.pointercancel={hands.let_go(event)}
+    on.pointerup={hands.let_go(event.id)}
+    on.pointercancel={hands.let_go(event.id)}
   >
     <polygon class="handle" points={outline(@rails)}/>
     <TrainHandle/>

@@ -1,4 +1,5 @@
 // What the pointer and the keys do to the coaster. One finger can tow while another leans.
+import browser
 import ./park
 import ./picture/layout
 import ./rules/coaster { drawing_steps }
@@ -26,6 +27,9 @@ var is_aiming = false
 // The picture points out each of these until it has been tried.
 pub var has_towed = false
 pub var has_leaned = false
+
+// Scrolling would move the picture under this pointer, and so change its pull.
+pub live is_pointer_pulling = @push is some(:pointer(_, _))
 
 pub fn is_holding() -> Bool { @tow is not none or @push is not none }
 
@@ -86,12 +90,13 @@ pub fn drag(event: PointerEvent) {
 }
 
 // The train is heavy and lags behind the pointer, so it carries on to where it was let go.
-pub fn let_go(event: PointerEvent) {
-  claim if old @tow?.pointer != event.id { identical(@tow, old @tow) }
-  claim if not is_by(event.id, old @push) { let_go_of_frame never called }
+pub fn let_go(pointer: Int) {
+  claim @tow?.pointer != pointer and not is_by(pointer, @push)
+  claim if old @tow?.pointer != pointer { identical(@tow, old @tow) }
+  claim if not is_by(pointer, old @push) { let_go_of_frame never called }
 
-  if @tow?.pointer == event.id { @tow = none }
-  if is_by(event.id, @push) { let_go_of_frame() }
+  if @tow?.pointer == pointer { @tow = none }
+  if is_by(pointer, @push) { let_go_of_frame() }
 }
 
 fn let_go_of_frame() {
@@ -116,6 +121,14 @@ task let_go_on_leaving {
   }
 }
 
+// A mouse that moves with no button down has let go, even if that wasn't reported. This hears the
+// move before `drag` does.
+task let_go_on_hovering {
+  document.on_pointermove(event => {
+    if event.buttons == 0 and event.pointer_type != "touch" { let_go(event.pointer_id) }
+  }, capture: true)
+}
+
 // The train or the timber that was held has gone with the old coaster.
 task let_go_on_rebuilding {
   restart on park.seed
@@ -135,12 +148,14 @@ table arrow(key: Str) -> Vector? {
 fn is_shortcut(event: KeyEvent) -> Bool { event.alt or event.ctrl or event.meta }
 
 pub fn press_on_train(event: KeyEvent) {
+  claim if old @push is some(:pointer(_, _)) { Window.scroll_into_view never called }
+
   if is_shortcut(event) { return }
   way = arrow(event.key) else return
   event.prevent_default()
   @has_towed = true
   park.tow(park.coaster.train.x + (way.x + way.y) * (if event.shift { 4.0 } else { 0.5 }))
-  Window.scroll_into_view("train")
+  if @push is not some(:pointer(_, _)) { Window.scroll_into_view("train") }
 }
 
 pub fn press_on_joint(event: KeyEvent) {
@@ -178,6 +193,7 @@ fn press_enter(event: KeyEvent) {
 fn press_arrow(event: KeyEvent, way: Vector) {
   claim if old @push is not none { identical(@push, old @push) and park.choose never called }
   claim if event.repeat or old @push is not some(:space) { park.aim never called }
+  claim if old @push is not none { Window.scroll_into_view never called }
 
   held = @push
   if not event.repeat { @is_aiming = held is some(:space) }

@@ -580,10 +580,11 @@ test "while a pointer holds the frame, the picture and the pull stay put, whatev
   always(
     () => rope(tab) == ["3.7 kN"] and tab.bounding_box(handles) == place,
     () => {
-      for label in ["Record", "Hear it", "Oak", "Mute", "Send the train"] {
+      for label in ["Record", "Hear it", "Oak", "Pitch", "Mute", "Send the train"] {
         tab.press_in(label, "enter")
       }
 
+      for key in ["7", "backspace"] { tab.press_in("Seed", key) }
       wait(8s)
       for _ in 0..3 {
         tab.press_in(css("#train"), "shift+right")
@@ -604,6 +605,7 @@ test "scrolling the picture under the mouse changes its pull" {
   tab.resize(640, 800)
   pull_chosen(tab, 20.0)
   light = figure(tab, ".rope")
+  if each(false, true) { tab.press("tab") }
   tab.scroll_by(ring, 100.0, 0.0)
   wait(500ms)
   expect figure(tab, ".rope") > light + 5.0
