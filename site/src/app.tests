@@ -1,4 +1,4 @@
-import test_tabs { BrowserTab, becomes_true, css, wait }
+import test_tabs { BoundingBox, BrowserTab, becomes_true, css, open_blank_tab, wait }
 import ./helpers { open_park, slip_count, train_x }
 
 with test_tabs
@@ -78,4 +78,29 @@ test "a slow screen keeps time, and a hidden tab comes back with no backlog" {
   tab.show()
   wait(100ms)
   expect 0.0 < train_x(tab) - x < 0.55
+}
+
+fn is_inside(part: BoundingBox, whole: BoundingBox) -> Bool {
+  whole.x <= part.x and part.x + part.width <= whole.x + whole.width
+}
+
+test "a six-digit seed, the workshop's buttons and the pitches fit their panels" {
+  set_time_limit(5m)
+  tab = open_blank_tab()
+  if each(false, true) { tab.add_touch_screen() }
+  tab.visit("/?seed=123456")
+  for width in [320, 360, 1101, 1133, 1194] {
+    tab.resize(width, 900)
+    workshop = tab.bounding_box(css("[aria-label=Workshop]"))
+    for label in ["Oak", "Pine", "Spruce", "Build another"] {
+      expect is_inside(tab.bounding_box(label), workshop)
+    }
+
+    for selector in ["#seed", ".beams", ".beams td", "html"] {
+      expect not tab.overflows_horizontally(css(selector))
+    }
+
+    table = tab.bounding_box(css(".beams"))
+    expect tab.bounding_boxes(css(".beams td")).all(cell => is_inside(cell, table))
+  }
 }
