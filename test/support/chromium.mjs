@@ -152,8 +152,9 @@ class Tab {
     await this.slide("All bolts", 0);
   }
 
-  resize(width) {
-    const metrics = { width, height: 1000, deviceScaleFactor: 1, mobile: false };
+  // A mobile screen's scroll bars take no room.
+  resize(width, mobile = false) {
+    const metrics = { width, height: 1000, deviceScaleFactor: 1, mobile };
     return this.send("Emulation.setDeviceMetricsOverride", metrics);
   }
 
