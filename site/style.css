@@ -91,14 +91,15 @@ button.primary { min-width: 10.5em; background: var(--amber); color: #2a1a08 }
 .keys button { min-width: 6.5em }
 .keys .save { min-width: 9em }
 .record svg { color: #f2603c; fill: currentColor }
-.running { display: flex; align-items: center; gap: 0.75rem; white-space: nowrap }
+.running { display: flex; align-items: center; gap: 0.75rem; max-width: 100%; white-space: nowrap }
 .running progress { width: 9rem; min-width: 0; accent-color: var(--amber) }
-.readout, .notes { display: flex; flex-wrap: wrap; gap: 0 1rem }
+.readout, .notes { display: flex; flex-wrap: wrap; gap: 0 1rem; min-width: 0 }
 .notes p { margin: 0; color: var(--faint) }
 .notes .notice { color: var(--amber) }
 
 .bench { display: grid; grid-template-columns: 4fr 6fr 5fr; gap: 1rem; padding: 0 1.25rem 1rem }
 .bench section {
+  container-type: inline-size;
   display: flex;
   flex-direction: column;
   gap: 0.55rem;
@@ -172,28 +173,33 @@ button.primary { min-width: 10.5em; background: var(--amber); color: #2a1a08 }
 .gauge p:last-child { text-align: right }
 .bar { height: 0.7rem; border-right: 3px solid var(--cream); background: var(--night) }
 .bar div { height: 100%; background: #f2603c }
-.bench .beams { height: 11.6rem; border: 0; background: none }
+/* There's room for eight beams, so the panel stays put from one joint to the next. */
+.bench .beams { --inset: 0.3rem; min-height: 11.75rem; border: 0; background: none }
 .beams :is(th, td) {
   height: 1.25rem;
-  padding: 0 0.3rem;
+  padding: 0 var(--inset);
   border: 0;
   background: var(--panel);
   font-size: 0.8rem;
   line-height: 1.2;
 }
+.beams th button { margin-inline: calc(-1 * var(--inset)); padding-inline: var(--inset) }
+/* In a narrow panel, only the column that's sorted has room for its arrow. */
+@container (max-width: 20rem) {
+  .bench .beams { --inset: 0.1rem }
+  .beams th:not([aria-sort]) svg { display: none }
+}
 
 .dial + small { margin-top: -0.5rem }
 .choice { display: grid; grid-template-columns: 4.6rem 1fr; align-items: center; gap: 0.5rem }
 .choice .segmented { display: flex; width: auto }
-.choice .segmented button { flex: 1 }
-.seed {
-  display: grid;
-  grid-template-columns: 4.6rem minmax(4rem, 1fr) auto;
-  align-items: center;
-  gap: 0.5rem;
-}
-.seed input { min-width: 0 }
-.seed small { grid-column: 1 / -1 }
+.choice .segmented button { flex: 1; padding-inline: 0.25rem }
+/* Build another takes a line of its own, sooner than leave too little room for six digits. */
+.seed { display: flex; flex-flow: row wrap; align-items: center; gap: 0.5rem }
+.seed label { width: 4.6rem }
+.seed input { flex: 100 0 calc(6ch + 1.75rem); width: 0 }
+.seed button { flex: 1 0 auto }
+.seed small { width: 100% }
 
 @media (max-width: 1100px) {
   .marquee { position: static; padding: 1rem 1rem 0; background: #10142b; text-align: left }
@@ -223,5 +229,5 @@ button.primary { min-width: 10.5em; background: var(--amber); color: #2a1a08 }
   .hear svg { display: none }
   .legend { width: 100%; justify-content: center }
   .bench { grid-template-columns: 1fr }
-  .bench .beams { height: auto }
+  .bench .beams { min-height: 0 }
 }
