@@ -65,8 +65,8 @@ button.primary { min-width: 10.5em; background: var(--amber); color: #2a1a08 }
   margin-top: -0.6rem;
   padding: 0 1.25rem 0.75rem;
 }
-/* The sound's notice may come or go in the middle of a press, so it moves nothing. */
-.platform [role="alert"] { flex: 1 1 0; line-height: 1.1; color: var(--amber) }
+/* This notice may come or go in the middle of a press, so it moves nothing. */
+.passing { flex: 1 1 0; line-height: 1.1; color: var(--amber) }
 .legend { display: flex; gap: 1.4rem; margin: 0 0 0 auto; padding: 0; font-size: 0.8rem }
 .legend li { display: flex; align-items: center; gap: 0.45rem; margin: 0; color: var(--faint) }
 .legend li::before { content: ""; width: 1rem; height: 4px; border-radius: 4px }
@@ -204,7 +204,7 @@ button.primary { min-width: 10.5em; background: var(--amber); color: #2a1a08 }
 @media (max-width: 1100px) {
   .marquee { position: static; padding: 1rem 1rem 0; background: #10142b; text-align: left }
   .platform { margin-top: 0; padding-inline: 0.75rem }
-  .platform [role="alert"] {
+  .passing {
     position: absolute;
     inset: auto 0 100%;
     padding: 0.25rem 0.75rem;

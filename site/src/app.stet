@@ -114,7 +114,9 @@ view Platform() {
       <Icon name={if speaker.is_muted { icons.volume_x } else { icons.volume_2 }}/>
       if speaker.is_muted { "Unmute" } else { "Mute" }
     </Switch>
-    if speaker.trouble is some(trouble) { <span role="alert">{notice(trouble)}</span> }
+    if speaker.trouble is some(trouble) {
+      <span role="alert" class.passing={trouble == :not_loaded}>{notice(trouble)}</span>
+    }
     <ul class="legend">
       <li class="squeezed">"Squeezed"</li>
       <li class="stretched">"Stretched"</li>
