@@ -152,10 +152,11 @@ pub fn press_on_train(event: KeyEvent) {
 
   if is_shortcut(event) { return }
   way = arrow(event.key) else return
+  may_scroll = @push is not some(:pointer(_, _))
   event.prevent_default()
   @has_towed = true
   park.tow(park.coaster.train.x + (way.x + way.y) * (if event.shift { 4.0 } else { 0.5 }))
-  if @push is not some(:pointer(_, _)) { Window.scroll_into_view("train") }
+  if may_scroll { Window.scroll_into_view("train") }
 }
 
 pub fn press_on_joint(event: KeyEvent) {

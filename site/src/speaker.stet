@@ -81,10 +81,11 @@ fn give_up(context: AudioContext) {
 pub fn set_muted(is_wanted: Bool) {
   claim @is_muted == is_wanted
 
-  @is_muted = is_wanted
   if @volume is some(node) {
-    fade(node, if @is_muted { 0.0 } else { 1.0 })
+    fade(node, if is_wanted { 0.0 } else { 1.0 })
   }
+
+  @is_muted = is_wanted
 }
 
 // It sets off from wherever an earlier fade has got to.
