@@ -24,7 +24,8 @@ needs https or localhost, and starts just after your first click or key press.
 - **Change its voice** with the bolts, a soaking or another timber, or let the wind play it.
 - **Build another** from a seed. The seed is in the address, so a link shares the trestle. A new
   coaster keeps your timber, weather and All bolts, and a reload resets them. If you were holding
-  the old one, take hold again.
+  the old one, take hold again. **A rebuild or Replay discards bolts that were turned one by one,**
+  and Back doesn't restore them.
 - **With a keyboard,** tab to the train and use the arrows, with Shift to hurry. Or tab to the
   ringed joint, and choose with the arrows. In a narrow window, the picture scrolls to follow them.
 - **Hold Space** on the ringed joint to lean slowly. The pull begins at nothing, to the right, and
@@ -72,6 +73,8 @@ plus 2 s to ring out.
 - Mute, a slow screen, a stall and whatever has been played since make no difference to it.
 - Saving makes no sound. The page shows that it's busy, and stays playable. If saving fails, it says
   so and keeps the take.
+- **Save sound does nothing while it reads "Saving…",** even if there's a newer take. The file that
+  then arrives is the earlier take's.
 - The file is worked out by performing the take again. On a slow test machine that took 10 s for a
   25 s ride, and about a minute for 60 s of the roughest shaking.
 
@@ -115,10 +118,19 @@ plus 2 s to ring out.
   on it leaves the focus on the ring, the train, a dial or the seed, if that's where it was.
 - **A footing feels only the tilt of its post,** and not the train's weight.
 
+## Known bugs
+
+REVIEWS.md has each of these under its number. Its other bugs are fixed, and its questions for the
+owner are settled as the page behaves today.
+- **Bug 4.** After typing a seed on a page that's scrolled down, the next press is lost.
+- **Bug 5.** Two overlapping taps on Hear it give one tick.
+- **Bug 6.** During a ride in a narrow window, the picture doesn't follow the arrows.
+- **Bug 9.** At 360 pixels, from 1,000 slips on, the dials jump as the tape's heading changes.
+- **Bug 10.** After Replay the tape can show another coaster's slips, and emptying Seed wipes it.
+
 ## The rules that it keeps
 
-"Proved" means that the compiler has shown it for every input. REVIEWS.md lists the known bugs. All
-the proofs share three limits:
+"Proved" means that the compiler has shown it for every input. All the proofs share three limits:
 - **The controls are only tested.** The proofs don't show that a click, touch or key reaches the
   coaster as the right action, once, and with nothing else. Nor do they cover the focus, scrolling
   or what the page shows.
@@ -177,9 +189,17 @@ hold, or stops the train.**
 - Only tested: that pressing their buttons leaves a hold alone, and that the page can be played
   while it saves.
 
-**From 0.1 s after Mute until Unmute, nothing reaches the speaker.** This is only tested: the beams
-and their echo fade evenly over 30 ms, and every sample after that is 0. An audio device's own
-latency comes on top.
+**A press that begins on Stop or Pull the brake never starts anything.**
+- Proved: only their own buttons start a recording, a replay or a ride, and only for a press that
+  the page takes as a start. A replay can still send the train, as its take did.
+- Only tested: how the page takes each press, by mouse, finger, Space or Enter, whatever happens
+  before it ends. Also Record's 0.5 s.
+
+**From 0.1 s after Mute until you press Unmute, nothing reaches the speaker.**
+- Proved: only that button asks to unmute, and only for a press that the page takes as Unmute's.
+- Only tested: how the page takes each press, and that a key from elsewhere presses nothing. Also
+  the silence: the beams and their echo fade evenly over 30 ms, and every sample after that is 0,
+  even if the sound only loads later. An audio device's own latency comes on top.
 
 **At 10 frames a second or more, the coaster keeps real time.**
 - Proved: the coaster lives through every millisecond of a frame of up to 100 ms, and through at
@@ -223,8 +243,14 @@ train, so for a joint that's right under it, use the arrows or move the train.
   replay is no hold: a press on the frame ends it.
 - Only tested: telling one pointer from another, and that a first press does take hold.
 - The rule stops at the picture and the ring. A click elsewhere can take the focus, and so end
-  Space's pull. Scrolling changes a pointer's pull, and the train's keys and button work even while
-  it's held.
+  Space's pull, and the train's keys and button work even while it's held.
+
+**A pointer's pull changes only when you move the pointer or scroll.**
+- Proved: while a pointer holds the frame, the keys on the train and the ring's arrows don't ask to
+  scroll. A pointer that lets go has no hold left, and ends no other.
+- Only tested: that a ride, the focus and the other controls leave the picture where it is, and that
+  a mouse with no button down lets go.
+- Resizing or zooming the window moves the picture under the pointer, and counts as scrolling.
 
 **Of two beams in the same wood and thickness, the longer always rings lower.**
 - Proved: the longer has the lower pitch, for every wood, wetness and thickness, and any two lengths
@@ -245,6 +271,13 @@ train, so for a joint that's right under it, use the arrows or move the train.
 **The tape's labels can be read however full it is,** since its dots pass behind them. This is only
 tested, by pictures of the built page at widths from 320 to 1400 pixels.
 
+**Each control is inside its panel, and only the picture scrolls sideways.** A six-digit seed and
+the beams' table can be read whole. This is only tested, in one set of fonts, at every width from
+320 to 1400 pixels, with touch and with a mouse.
+
+**A failed load doesn't silence the visit.** This is only tested, with four kinds of failure, and
+four kinds of browser that really can't play.
+
 The pitches follow the formula for a real wooden bar. The stiffnesses and grips are chosen for play,
 and aren't an engineer's. The sound was tuned from its spectrograms, and not by ear.
 
@@ -254,12 +287,12 @@ and aren't an engineer's. The sound was tuned from its spectrograms, and not by 
   then coaster.stet and synth.stet. pace.stet keeps time with the screen. deck.stet records and
   replays, and mixdown.stet makes a take's file.
 - site/src/picture/ paints the scene.
-- In site/src/, park.stet has the state, hands.stet the gestures, speaker.stet the browser's audio
-  and saver.stet the download. The other files are views, and app.stet has the claims about which
-  code may call what.
-- The scripts in test/ listen to the built page in Chromium, and look at its tape. Those on
-  loudness, timing, muting, playback and Hear it stop its clocks, so the machine's speed can't
-  change their results.
+- In site/src/, park.stet has the state, hands.stet the gestures, presses.stet what a press on a
+  button means, speaker.stet the browser's audio and saver.stet the download. The other files are
+  views, and app.stet has the claims about which code may call what.
+- The scripts in test/ listen to the built page in Chromium, look at its tape, measure its
+  controls and cut off its server. Those on loudness, timing, muting, playback, Hear it and lost
+  releases stop its clocks, so the machine's speed can't change their results.
 
 To check it all, run `stet prove --thorough`, and then `stet test --thorough --scripts`. The longest
 take needs a few minutes, so it's checked apart: `stet build`, and then

@@ -1,5 +1,7 @@
 # Reviews
 
+Each review is as it was written. README.md lists the bugs that remain.
+
 ## 2027-01-08, at 5fd585a
 
 I played the built page in Chromium by mouse, keys and simulated touch, from 320 to 1400 pixels
