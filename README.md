@@ -117,16 +117,37 @@ plus 2 s to ring out.
 - **Hear it can be pressed during a hold,** by the mouse, a second finger, Enter or Space. A click
   on it leaves the focus on the ring, the train, a dial or the seed, if that's where it was.
 - **A footing feels only the tilt of its post,** and not the train's weight.
+- **Send the train** sends it to whichever stop is further away. So after a brake past halfway, it
+  goes back the way it came.
+- **A second finger can't press Mute, Send the train or Timber,** though it can turn a dial.
+- **A click on a joint doesn't give the ring the focus,** so Enter does nothing until you tab to it.
+- **The slow lean doesn't always give separate ticks.** It mostly creaks on seed 185, and on seed
+  1927 with All bolts at 0%.
+- **Just under 10 frames a second, time slows abruptly.** With a frame every 128 ms, the 16 s ride
+  takes 41 s.
+- **A recording can't be canceled,** and misses a press of Hear it in the same frame as Stop.
+- **"The sound couldn't be saved" stays until the next try,** even beside a newer take.
+- **The 0.5 s pause is Record's alone.** A double click on a replay's Stop, or on Pull the brake,
+  starts it again.
 
 ## Known bugs
 
-REVIEWS.md has each of these under its number. Its other bugs are fixed, and its questions for the
-owner are settled as the page behaves today.
-- **Bug 4.** After typing a seed on a page that's scrolled down, the next press is lost.
-- **Bug 5.** Two overlapping taps on Hear it give one tick.
-- **Bug 6.** During a ride in a narrow window, the picture doesn't follow the arrows.
-- **Bug 9.** At 360 pixels, from 1,000 slips on, the dials jump as the tape's heading changes.
-- **Bug 10.** After Replay the tape can show another coaster's slips, and emptying Seed wipes it.
+Each of these begins on a fresh page at seed 1927.
+
+- **After a seed is typed on a page that's scrolled down, the next press is lost.** In a window of
+  390 by 844 pixels, scroll down to Seed and type 7, without Enter. Press Oak. Seed 7 is built and
+  the page jumps to its top, but the timber is still Pine. Send the train and Record are lost too.
+- **Two overlapping taps on Hear it give one tick.** Put a finger on it, put a second one on it
+  0.2 s later, and lift the first 30 ms after that. The joint counts one slip, and should count two.
+- **During a ride in a narrow window, the picture doesn't follow the arrows.** At 600 by 800, send
+  the train. After 11 s, press Left on the ring. Joint 8–7 is chosen, but is off the left edge.
+- **On a narrow phone, the dials jump while the coaster sounds.** At 360 by 800, send the train, and
+  after the ride set Wind to 100%. From 1,000 slips on, everything under the tape's heading drops
+  23 pixels whenever that says Groaning.
+- **The tape can show another coaster's slips, and can lose its own.** Wait 3 s, and press Record.
+  After 3 s more, press Hear it and then Stop. Press Build another, shove with Shift and Space for
+  2.5 s, and press Replay half a second later. The other coaster's groans scroll by, beside
+  "0 slips". Or, at 1400 by 900, press Hear it five times and empty Seed. The five dots vanish.
 
 ## The rules that it keeps
 
