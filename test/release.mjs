@@ -1,5 +1,6 @@
 #!/usr/bin/env node
-// A page test's mouse always reports its release. This one, in the built page, doesn't.
+// A page test's mouse drags only with its left button, and always reports its release. This one, in
+// the built page, doesn't.
 import { expect, withTab } from "./support/chromium.mjs";
 
 const [ring, car] = [".ring", "#train circle:nth-child(2)"];
@@ -27,6 +28,21 @@ await withTab(async (tab) => {
     await mouse("mouseMoved", { x: x + 50, y }, "left");
     return { x: x + 100, y };
   }
+
+  await open();
+  const dragged = { "a timber": { x: 1100, y: 420 }, "the train": await tab.run(middleOf, car) };
+  for (const [what, from] of Object.entries(dragged)) {
+    const to = { ...from, x: from.x + 100 };
+    await mouse("mousePressed", from, "right");
+    await mouse("mouseMoved", to, "right");
+    await tab.pass(2000);
+    expect(`the right button has no rope on ${what}`, !(await rope()));
+    await mouse("mouseReleased", to, "right");
+  }
+
+  expect("it chooses no joint", await tab.shows("Joint 9–8"));
+  expect(`it leaves the train at ${await train()} m`, (await train()) === 4);
+  expect("it makes no slip", (await tab.text("#tally strong")) === "0 slips");
 
   await open();
   let further = await drag(ring);

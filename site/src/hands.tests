@@ -79,6 +79,34 @@ test "the arrow keys inch the train along, and Shift hurries it" {
   expect train_x(tab) == 7.5
 }
 
+test "the train's keys tow it while the mouse holds it, until the mouse moves again" {
+  set_time_limit(120s)
+  tab = open_park()
+  tab.point_at(handles, 120.0, 360.0)
+  tab.pointer_down()
+  tab.press_in(css("#train"), "shift+right")
+  wait(4s)
+  expect train_x(tab) == 8.0
+  tab.point_at(handles, 160.0, 360.0)
+  wait(4s)
+  expect train_x(tab) == 6.0
+}
+
+test "a train that was braked is sent on to whichever stop is further away" {
+  set_time_limit(10m)
+  (ridden, braked_at, stop) = each((3s, 9.5, 62.0), (10s, 38.7, 4.0))
+  tab = open_park()
+  tab.set_frame_rate(10)
+  tab.click("Send the train")
+  wait(ridden)
+  tab.click("Pull the brake")
+  wait(3s)
+  expect train_x(tab).is_near(braked_at, 0.25)
+  tab.click("Send the train")
+  expect becomes_true(30s, () => tab.is_visible("Send the train"))
+  expect train_x(tab) == stop
+}
+
 test "the arrows choose a joint, and Space leans on it until it's let go or the focus leaves" {
   set_time_limit(120s)
   tab = open_park()

@@ -15,6 +15,17 @@ pub fn open_park(address: Str = "/") -> BrowserTab {
   tab
 }
 
+// There's a take of 2 s to replay, with one press of Hear it.
+pub fn open_with_take() -> BrowserTab {
+  tab = open_park()
+  tab.set_frame_rate(10)
+  for label in ["Record", "Hear it"] { tab.click(label) }
+  wait(2s)
+  tab.click("Stop")
+  wait(1s)
+  tab
+}
+
 pub fn number(tab: BrowserTab, target: Str, attribute: Str) -> F64 {
   tab.attribute(target, attribute)?.to_float() else panic("{attribute} is a number")
 }

@@ -1,6 +1,8 @@
 // A press takes time. These tests change the page between its beginning and its end.
-import test_tabs { BrowserTab, css, wait }
-import ./helpers { open_park, ring, rope, running }
+import test_tabs { BrowserTab, css, open_blank_tab, wait }
+import ./helpers {
+  handles, number, open_park, open_with_take, pull_chosen, ring, rope, running, slip_count,
+}
 
 with test_tabs
 
@@ -42,17 +44,6 @@ fn end_press(tab: BrowserTab, way: Way) {
 
 fn is_at_rest(tab: BrowserTab) -> Bool {
   running(tab).is_empty() and tab.is_visible("Send the train")
-}
-
-// There's a take of 2 s to replay.
-fn open_with_take() -> BrowserTab {
-  tab = open_park()
-  tab.set_frame_rate(10)
-  for label in ["Record", "Hear it"] { tab.click(label) }
-  wait(2s)
-  tab.click("Stop")
-  wait(1s)
-  tab
 }
 
 test "a press that begins on Stop or Pull the brake starts nothing, whatever happens meanwhile" {
@@ -177,5 +168,80 @@ test "a press that begins on Mute never unmutes, and a new one does" {
     begin_press(tab, way, "Unmute")
     end_press(tab, way)
     expect tab.is_visible("Mute")
+  }
+}
+
+test "while the mouse pulls, Space presses Hear it but not Record, and Enter presses Record" {
+  set_time_limit(120s)
+  tab = open_park()
+  pull_chosen(tab, 2.0)
+  always(
+    () => rope(tab) == ["0.2 kN"],
+    () => {
+      tab.press_in("Record", "space")
+      wait(200ms)
+      expect running(tab).is_empty()
+      tab.press_in("Hear it", "space")
+      wait(200ms)
+      expect slip_count(tab) == 1.0
+      tab.press_in("Record", "enter")
+      wait(200ms)
+      expect running(tab) == ["Recording 0.2 of 60.0 s"]
+    },
+  )
+}
+
+fn open_touch_screen() -> BrowserTab {
+  tab = open_blank_tab()
+  tab.add_touch_screen()
+  tab.resize(1400, 1100)
+  tab.visit("/")
+  tab.set_frame_rate(20)
+  wait(100ms)
+  tab
+}
+
+fn tap_with_second_finger(tab: BrowserTab, label: Str) {
+  tab.finger_down(label, 20.0, 10.0, finger: 2)
+  tab.finger_up(finger: 2)
+}
+
+test "a second finger doesn't press Record while the first is on a dial" {
+  set_time_limit(120s)
+  tab = open_touch_screen()
+  tab.finger_down("All bolts", 8.0, 12.0)
+  tap_with_second_finger(tab, "Record")
+  wait(200ms)
+  expect running(tab).is_empty()
+  tab.finger_up()
+  tab.tap("Record")
+  expect running(tab) == ["Recording 0.0 of 60.0 s"]
+}
+
+test "a second finger doesn't press Mute or Send the train while the first pulls" {
+  set_time_limit(120s)
+  tab = open_touch_screen()
+  (x, y) = (number(tab, ring, "cx"), number(tab, ring, "cy"))
+  tab.finger_down(handles, x, y)
+  tab.finger_move(handles, x + 2.0, y)
+  for label in ["Mute", "Send the train"] {
+    tap_with_second_finger(tab, label)
+    wait(200ms)
+    expect tab.is_visible(label) and rope(tab) == ["0.2 kN"]
+  }
+}
+
+test "only Record has a pause, so a replay or a ride can begin again 0.2 s after it was stopped" {
+  set_time_limit(120s)
+  tab = open_with_take()
+  for (start, stop) in [("Replay", "Stop"), ("Send the train", "Pull the brake")] {
+    tab.click(start)
+    wait(1s)
+    tab.click(stop)
+    wait(200ms)
+    expect is_at_rest(tab)
+    tab.click(start)
+    expect tab.is_visible(stop)
+    if start == "Replay" { expect running(tab) == ["Replaying 0.0 of 2.0 s"] }
   }
 }

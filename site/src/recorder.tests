@@ -1,6 +1,7 @@
 import test_tabs { BrowserTab, css, wait }
 import ./helpers {
-  chosen, handles, number, open_park, pull_chosen, ring, rope, running, shove, slip_count, train_x,
+  chosen, handles, number, open_park, open_with_take, pull_chosen, ring, rope, running, shove,
+  slip_count, train_x,
 }
 
 with test_tabs
@@ -135,6 +136,20 @@ test "a replay goes back to its own seed and dials, with its train rolling and i
   expect tally(tab) == at_stop and rope(tab).is_empty() and running(tab).is_empty()
   tab.press_in(ring, "down")
   expect tab.value("This bolt") == "90" and number(tab, ring, "cx") == pulled.round_to(1)
+}
+
+test "a bolt that was turned by itself is lost to a replay, and to a rebuild even after Back" {
+  set_time_limit(120s)
+  tab = open_with_take()
+  tab.type("This bolt", "90")
+  tab.click("Replay")
+  wait(2500ms)
+  expect running(tab).is_empty() and tab.value("This bolt") == "50"
+  tab.type("This bolt", "90")
+  tab.click("Build another")
+  tab.back()
+  expect tab.value("Seed") == "1927" and chosen(tab) == "Joint 9–8"
+  expect tab.value("This bolt") == "50"
 }
 
 // Records Space's slow lean for this long, and begins to replay it.

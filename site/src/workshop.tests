@@ -1,4 +1,4 @@
-import test_tabs { css, wait }
+import test_tabs { BrowserTab, css, wait }
 import ./helpers { figure, open_park, pull_chosen, ring, slip_count }
 
 with test_tabs
@@ -94,4 +94,25 @@ test "a seed that makes no sense builds nothing, whether it's typed or linked to
   tab.press("enter")
   expect tab.is_visible("Use a whole number from 1 to 999999.")
   expect tab.texts(css("#tally")) == ["0 slips at 0 of 150 joints"]
+}
+
+fn settings(tab: BrowserTab) -> List<Text> {
+  dials = ["All bolts", "Soak", "Wind"].map(label => tab.value(label))
+  tab.texts(css("[aria-pressed=true]")) + dials
+}
+
+test "a seed is read without its spaces and zeros, and keeps the settings until a reload" {
+  set_time_limit(120s)
+  tab = open_park()
+  tab.click("Oak")
+  for (label, percent) in [("All bolts", "20"), ("Soak", "40"), ("Wind", "60")] {
+    tab.type(label, percent)
+  }
+
+  tab.type("Seed", " 007 ")
+  tab.press("enter")
+  expect tab.value("Seed") == "7" and tab.address() == "/?seed=7"
+  expect settings(tab) == ["Oak", "20", "40", "60"]
+  tab.reload()
+  expect tab.value("Seed") == "7" and settings(tab) == ["Pine", "50", "0", "0"]
 }
