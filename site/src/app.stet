@@ -2,7 +2,7 @@ import icons { Icon }
 import ./hands
 import ./inspector { Inspector }
 import ./park
-import ./presses { Offer, Switch }
+import ./presses { Switch }
 import ./recorder { Recorder }
 import ./rules/coaster { Coaster }
 import ./rules/deck { Deck }
@@ -83,16 +83,20 @@ view Page() {
   </main>
 }
 
-fn press_ride(offer: Offer) {
-  claim (park.dispatch called) == (offer == :start)
+type RideOffer = send | brake
 
-  if offer == :start { park.dispatch() } else { park.brake() }
+fn press_ride(offer: RideOffer) {
+  claim (park.dispatch called) == (offer == :send)
+
+  if offer == :send { park.dispatch() } else { park.brake() }
 }
 
-fn press_mute(offer: Offer) {
-  claim before speaker.set_muted(is_wanted) { is_wanted == (offer == :start) }
+type MuteOffer = mute | unmute
 
-  speaker.set_muted(offer == :start)
+fn press_mute(offer: MuteOffer) {
+  claim before speaker.set_muted(is_wanted) { is_wanted == (offer == :mute) }
+
+  speaker.set_muted(offer == :mute)
 }
 
 table notice(trouble: speaker.Trouble) -> Str {
@@ -104,13 +108,18 @@ table notice(trouble: speaker.Trouble) -> Str {
 view Platform() {
   <div class="platform">
     <Switch
+      kind={:platform}
       class="primary"
-      offer={if park.is_riding { :stop } else { :start }}
+      offer={if park.is_riding { RideOffer.brake } else { RideOffer.send }}
       on.press={press_ride(value)}
     >
       if park.is_riding { "Pull the brake" } else { "Send the train" }
     </Switch>
-    <Switch offer={if speaker.is_muted { :stop } else { :start }} on.press={press_mute(value)}>
+    <Switch
+      kind={:platform}
+      offer={if speaker.is_muted { MuteOffer.unmute } else { MuteOffer.mute }}
+      on.press={press_mute(value)}
+    >
       <Icon name={if speaker.is_muted { icons.volume_x } else { icons.volume_2 }}/>
       if speaker.is_muted { "Unmute" } else { "Mute" }
     </Switch>

@@ -2,6 +2,7 @@
 import ./hands
 import ./park
 import ./picture/layout
+import ./presses
 import ./rules/track { Track }
 import ./rules/train
 import ./rules/vector { Vector }
@@ -17,7 +18,7 @@ pub view Handles() {
     id="handles"
     viewBox="0 0 {layout.width} {layout.height}"
     on.pointerdown={hands.grab(event)}
-    on.mousedown={hands.keep_focus(event)}
+    on.mousedown={presses.guard_focus(:left_to_pull, event)}
     on.pointermove={hands.drag(event)}
     on.pointerup={hands.let_go(event.id)}
     on.pointercancel={hands.let_go(event.id)}

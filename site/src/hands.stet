@@ -30,6 +30,7 @@ pub var has_leaned = false
 
 // Scrolling would move the picture under this pointer, and so change its pull.
 pub live is_pointer_pulling = @push is some(:pointer(_, _))
+pub live is_space_pulling = @push is some(:space)
 
 pub fn is_holding() -> Bool { @tow is not none or @push is not none }
 
@@ -68,11 +69,6 @@ fn take_frame(pointer: Int, meters: Vector) {
   park.end_replay()
   @push = :pointer(pointer, meters)
   park.choose(park.coaster.joint_at(meters))
-}
-
-// A press would take the focus from the ring, and so end the pull that Space has.
-pub fn keep_focus(event: PointerEvent) {
-  if @push is some(:space) { event.prevent_default() }
 }
 
 fn is_by(pointer: Int, held: Push?) -> Bool { held is some(:pointer(id, _)) and id == pointer }

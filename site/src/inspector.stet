@@ -1,11 +1,10 @@
 // The chosen joint: its load against its grip, its bolt, and the beams that it rings.
-import browser
 import fields
 import icons { Icon }
 import extra/data_table { column }
 import ./dial { Dial }
-import ./hands
 import ./park
+import ./presses { Button }
 import ./rules/timber { Lumber }
 import ./rules/trestle { Trestle }
 
@@ -24,7 +23,9 @@ pub view Inspector() {
     <header>
       <h2 class="chosen">"Joint {@node.bent + 1}–{@node.tier}"</h2>
       <p><strong id="joint-slips">{@joint.slips.with_noun("slip", "slips")}</strong></p>
-      <HearIt/>
+      <Button kind={:hear_it} class="hear" on.press={hear()}>
+        <Icon name={icons.ear}/>"Hear it"
+      </Button>
     </header>
     <div class="gauge">
       <p>"Load " <strong id="load">{kilonewtons(@joint.load())}</strong></p>
@@ -42,34 +43,6 @@ pub view Inspector() {
     <Beams/>
   </section>
 }
-
-// A browser may give no click for a second finger, so that presses it as it lands. Space presses it
-// even during a pull, when the rest of the page would swallow that key.
-view HearIt() {
-  <button
-    class="hear"
-    on.click={hear()}
-    on.mousedown={if is_keyboard_in_use() { event.prevent_default() }}
-    on.keydown={
-      if event.key == "Enter" and event.repeat { event.prevent_default() }
-      if event.key == " " { event.stop_propagation() }
-    }
-    on.touchstart={
-      if not is_second_finger(event) and not hands.is_holding() { return }
-      event.prevent_default()
-      hear()
-    }
-  >
-    <Icon name={icons.ear}/>"Hear it"
-  </button>
-}
-
-fn is_second_finger(event: BasicEvent) -> Bool {
-  browser.event_of(event.handle)?.as<TouchEvent>() is some(touch) and touch.touches.size > 1
-}
-
-// Taking the focus from these could end Space's pull, stop a tow, or build a half-typed seed.
-fn is_keyboard_in_use() -> Bool { document.active_element?.matches(".handle, input") == true }
 
 fn hear() {
   claim park.nudge_chosen.calls.size == 1

@@ -2,10 +2,13 @@
 import icons { Icon }
 import ./hands
 import ./park
-import ./presses { Offer, Switch }
+import ./presses { Button, Kind, Switch }
 import ./rules/deck { Deck }
 import ./rules/takes { Take }
 import ./saver
+
+type RecordOffer = start | stop | nothing
+type ReplayOffer = start | stop
 
 // A press that comes this soon after a recording's end was meant for its Stop.
 const pause_after_recording = 500ms
@@ -13,7 +16,7 @@ const pause_after_recording = 500ms
 // It's too soon from when a recording begins until that pause is over.
 var is_too_soon = false
 
-live record_offer: Offer = if park.is_recording {
+live record_offer: RecordOffer = if park.is_recording {
   :stop
 } else if @is_too_soon {
   :nothing
@@ -32,8 +35,10 @@ pub view Recorder() {
   live is_replaying = park.deck.mode is :replaying(_)
 
   <section class="recorder" aria-label="Recorder">
-    <div class="keys" on.mousedown={hands.keep_focus(event)}>
-      <Key
+    // A press that lands between the buttons leaves the focus alone too.
+    <div class="keys" on.mousedown={presses.guard_focus(Kind.recorder.focus, event)}>
+      <Switch
+        kind={:recorder}
         class="record"
         offer={@record_offer}
         is_disabled={@is_replaying}
@@ -41,16 +46,18 @@ pub view Recorder() {
       >
         <Icon name={if park.is_recording { icons.square } else { icons.circle }}/>
         if park.is_recording { "Stop" } else { "Record" }
-      </Key>
-      <Key
-        offer={if @is_replaying { :stop } else { :start }}
+      </Switch>
+      <Switch
+        kind={:recorder}
+        offer={if @is_replaying { ReplayOffer.stop } else { ReplayOffer.start }}
         is_disabled={not park.deck.is_ready()}
         on.press={press_replay(value)}
       >
         <Icon name={if @is_replaying { icons.square } else { icons.play }}/>
         if @is_replaying { "Stop" } else { "Replay" }
-      </Key>
-      <Key
+      </Switch>
+      <Button
+        kind={:recorder}
         class="save"
         is_disabled={not park.deck.is_ready()}
         aria-busy={saver.save.running}
@@ -58,7 +65,7 @@ pub view Recorder() {
       >
         <Icon name={icons.download}/>
         if saver.save.running { "Saving…" } else { "Save sound" }
-      </Key>
+      </Button>
     </div>
     <div class="readout">
       match park.deck.mode {
@@ -83,7 +90,7 @@ pub view Recorder() {
   </section>
 }
 
-fn press_record(offer: Offer) {
+fn press_record(offer: RecordOffer) {
   claim (Deck.record called) == (offer == :start)
 
   match offer {
@@ -93,7 +100,7 @@ fn press_record(offer: Offer) {
   }
 }
 
-fn press_replay(offer: Offer) {
+fn press_replay(offer: ReplayOffer) {
   claim (Deck.replay called) == (offer == :start)
 
   if offer == :start { replay() } else { park.end_replay() }
@@ -102,24 +109,6 @@ fn press_replay(offer: Offer) {
 fn replay() {
   hands.let_go_of_everything()
   park.replay()
-}
-
-// A browser may give no click for a second finger. So while the coaster is held, a touch presses
-// this button at once, and any click that would follow is prevented.
-view Key(offer: Offer = :start, is_disabled: Bool, on.press: Offer, children: view(), ...button) {
-  <Switch
-    offer={offer}
-    disabled={is_disabled}
-    on.press={on.press(value)}
-    on.touchstart={
-      if not hands.is_holding() { return }
-      event.prevent_default()
-      if not is_disabled { on.press(offer) }
-    }
-    ...
-  >
-    children()
-  </Switch>
 }
 
 view Running(verb: Str, done: Size, whole: Size) {
