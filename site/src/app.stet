@@ -35,9 +35,9 @@ claim before Synth.play(_, played) { speaker.take_unsent returned played }
 
 // Only these choose a joint, change a pull or tow the train, so the claims on holds cover them all.
 claim never uses park.choose except [hands.take_frame, hands.press_arrow]
-claim never uses park.lean except [hands.drag, hands.press_space]
+claim never uses park.pull except [hands.drag, hands.press_space]
 claim never uses park.aim except [hands.press_arrow]
-claim never uses park.stop_leaning except [hands.let_go_of_frame]
+claim never uses park.stop_pulling except [hands.let_go_of_frame]
 claim never uses park.tow except [hands.take_train, hands.drag, hands.press_on_train]
 
 // Only Hear it and Enter on the ring ask for a nudge.

@@ -80,9 +80,9 @@ view JointHandle() {
 }
 
 view Rope() {
-  lean = park.coaster.lean else return
-  from = layout.node(park.coaster, lean.node)
-  to = layout.from_meters(park.coaster.trestle.nodes[lean.node].at + lean.hand())
+  pull = park.coaster.pull else return
+  from = layout.node(park.coaster, pull.node)
+  to = layout.from_meters(park.coaster.trestle.nodes[pull.node].at + pull.hand())
 
   // The rope may end outside the picture, as when it's pointed up from a hilltop.
   (x, y) = (to.x.clamp(40.0, layout.width - 40.0), (to.y - 16.0).clamp(20.0, layout.height - 20.0))
@@ -90,7 +90,7 @@ view Rope() {
   <g class="rope">
     <line x1={from.x} y1={from.y} x2={to.x} y2={to.y}/>
     <circle cx={to.x} cy={to.y} r="4"/>
-    <text x={x} y={y}>"{(lean.force().length() / 1000.0).to_fixed(1)} kN"</text>
+    <text x={x} y={y}>"{(pull.force().length() / 1000.0).to_fixed(1)} kN"</text>
   </g>
 }
 
@@ -98,7 +98,7 @@ view Hints() {
   if not hands.has_towed and park.coaster.train.x == train.left_stop {
     <Hint at={@rails.point(train.left_stop) + Vector { y: 2.2 }} words="Drag the train"/>
   }
-  if not hands.has_leaned and not park.is_riding {
+  if not hands.has_pulled and not park.is_riding {
     <Hint at={@rails.summit() + Vector { y: 0.9 }} words="Pull on any timber"/>
   }
 }

@@ -1,4 +1,4 @@
-// What the pointer and the keys do to the coaster. One finger can tow while another leans.
+// What the pointer and the keys do to the coaster. One finger can tow while another pulls.
 import browser
 import ./park
 import ./picture/layout
@@ -14,25 +14,26 @@ const key_reach = 7.0
 // A pointer has the train, and took it this many meters from its middle.
 data Tow { pointer: Int, offset: F64 }
 
-// What has the chosen joint: a pointer, which was at `start` when it took hold, or Space.
-type Push = pointer(id: Int, start: Vector) | space
+// What holds the frame, and so gives the coaster its Pull: a pointer, which was at `start` when it
+// took hold, or Space.
+type Puller = pointer(id: Int, start: Vector) | space
 
 // Whatever takes hold first keeps its hold, until it lets go.
 var tow: Tow? = none
-var push: Push? = none
+var puller: Puller? = none
 
 // The latest arrow pointed a pull, so its repeats choose no joint, even if Space is let go first.
 var is_aiming = false
 
 // The picture points out each of these until it has been tried.
 pub var has_towed = false
-pub var has_leaned = false
+pub var has_pulled = false
 
 // Scrolling would move the picture under this pointer, and so change its pull.
-pub live is_pointer_pulling = @push is some(:pointer(_, _))
-pub live is_space_pulling = @push is some(:space)
+pub live is_pointer_pulling = @puller is some(:pointer(_, _))
+pub live is_space_pulling = @puller is some(:space)
 
-pub fn is_holding() -> Bool { @tow is not none or @push is not none }
+pub fn is_holding() -> Bool { @tow is not none or @puller is not none }
 
 fn in_picture(event: PointerEvent) -> Vector {
   Vector { x: event.x, y: event.y } * (layout.width / event.width)
@@ -60,53 +61,53 @@ fn take_train(pointer: Int, meters: Vector) {
 }
 
 fn take_frame(pointer: Int, meters: Vector) {
-  claim if old @push is not none { identical(@push, old @push) and park.choose never called }
+  claim if old @puller is not none { identical(@puller, old @puller) and park.choose never called }
 
   // A replay is never the first hold.
-  claim if old @push is none { is_by(pointer, @push) and park.end_replay called }
+  claim if old @puller is none { is_by(pointer, @puller) and park.end_replay called }
 
-  if @push is not none { return }
+  if @puller is not none { return }
   park.end_replay()
-  @push = :pointer(pointer, meters)
+  @puller = :pointer(pointer, meters)
   park.choose(park.coaster.joint_at(meters))
 }
 
-fn is_by(pointer: Int, held: Push?) -> Bool { held is some(:pointer(id, _)) and id == pointer }
+fn is_by(pointer: Int, held: Puller?) -> Bool { held is some(:pointer(id, _)) and id == pointer }
 
 pub fn drag(event: PointerEvent) {
   claim if old @tow?.pointer != event.id { park.tow never called }
-  claim if not is_by(event.id, old @push) { park.lean never called }
+  claim if not is_by(event.id, old @puller) { park.pull never called }
 
   meters = layout.to_meters(in_picture(event))
   if @tow is some(tow) and tow.pointer == event.id { park.tow(meters.x - tow.offset) }
-  if @push is some(:pointer(id, start)) and id == event.id {
-    @has_leaned = true
-    park.lean(meters - start)
+  if @puller is some(:pointer(id, start)) and id == event.id {
+    @has_pulled = true
+    park.pull(meters - start)
   }
 }
 
 // The train is heavy and lags behind the pointer, so it carries on to where it was let go.
 pub fn let_go(pointer: Int) {
-  claim @tow?.pointer != pointer and not is_by(pointer, @push)
+  claim @tow?.pointer != pointer and not is_by(pointer, @puller)
   claim if old @tow?.pointer != pointer { identical(@tow, old @tow) }
-  claim if not is_by(pointer, old @push) { let_go_of_frame never called }
+  claim if not is_by(pointer, old @puller) { let_go_of_frame never called }
 
   if @tow?.pointer == pointer { @tow = none }
-  if is_by(pointer, @push) { let_go_of_frame() }
+  if is_by(pointer, @puller) { let_go_of_frame() }
 }
 
 fn let_go_of_frame() {
-  @push = none
-  park.stop_leaning()
+  @puller = none
+  park.stop_pulling()
 }
 
 // A replay's pull is no hold, and is left alone.
 pub fn let_go_of_everything() {
   claim not is_holding()
-  claim if old @push is none { park.stop_leaning never called }
+  claim if old @puller is none { park.stop_pulling never called }
 
   @tow = none
-  if @push is not none { let_go_of_frame() }
+  if @puller is not none { let_go_of_frame() }
 }
 
 // A button or a key that's let go in another window is never reported.
@@ -144,11 +145,11 @@ table arrow(key: Str) -> Vector? {
 fn is_shortcut(event: KeyEvent) -> Bool { event.alt or event.ctrl or event.meta }
 
 pub fn press_on_train(event: KeyEvent) {
-  claim if old @push is some(:pointer(_, _)) { Window.scroll_into_view never called }
+  claim if old @puller is some(:pointer(_, _)) { Window.scroll_into_view never called }
 
   if is_shortcut(event) { return }
   way = arrow(event.key) else return
-  may_scroll = @push is not some(:pointer(_, _))
+  may_scroll = @puller is not some(:pointer(_, _))
   event.prevent_default()
   @has_towed = true
   park.tow(park.coaster.train.x + (way.x + way.y) * (if event.shift { 4.0 } else { 0.5 }))
@@ -170,29 +171,29 @@ pub fn press_on_joint(event: KeyEvent) {
 }
 
 fn press_space(event: KeyEvent) {
-  claim if event.repeat or old @push is not none {
-    identical(@push, old @push) and park.lean never called
+  claim if event.repeat or old @puller is not none {
+    identical(@puller, old @puller) and park.pull never called
   }
 
-  if event.repeat or @push is not none { return }
-  @push = :space
-  @has_leaned = true
-  park.lean(Vector { x: key_reach }, drawn: if event.shift { drawing_steps } else { 0 })
+  if event.repeat or @puller is not none { return }
+  @puller = :space
+  @has_pulled = true
+  park.pull(Vector { x: key_reach }, drawn: if event.shift { drawing_steps } else { 0 })
 }
 
 fn press_enter(event: KeyEvent) {
   claim park.nudge_chosen.calls.size == (if event.repeat { 0 } else { 1 })
-  claim identical(@push, old @push) and identical(@tow, old @tow)
+  claim identical(@puller, old @puller) and identical(@tow, old @tow)
 
   if not event.repeat { park.nudge_chosen() }
 }
 
 fn press_arrow(event: KeyEvent, way: Vector) {
-  claim if old @push is not none { identical(@push, old @push) and park.choose never called }
-  claim if event.repeat or old @push is not some(:space) { park.aim never called }
-  claim if old @push is not none { Window.scroll_into_view never called }
+  claim if old @puller is not none { identical(@puller, old @puller) and park.choose never called }
+  claim if event.repeat or old @puller is not some(:space) { park.aim never called }
+  claim if old @puller is not none { Window.scroll_into_view never called }
 
-  held = @push
+  held = @puller
   if not event.repeat { @is_aiming = held is some(:space) }
   if held is some(:space) and not event.repeat { park.aim(way * key_reach) }
   if held is none and not @is_aiming {
@@ -203,12 +204,12 @@ fn press_arrow(event: KeyEvent, way: Vector) {
 
 // Away from the ring, Space would scroll the picture out from under a pointer, and change its pull.
 pub fn keep_still(event: KeyEvent) {
-  if event.key == " " and @push is not none and not is_shortcut(event) { event.prevent_default() }
+  if event.key == " " and @puller is not none and not is_shortcut(event) { event.prevent_default() }
 }
 
-// Ends a lean that Space began, and leaves a pointer's alone.
+// Ends a pull that Space began, and leaves a pointer's alone.
 pub fn lift_key() {
-  claim if old @push is some(:pointer(_, _)) { let_go_of_frame never called }
+  claim if old @puller is some(:pointer(_, _)) { let_go_of_frame never called }
 
-  if @push is some(:space) { let_go_of_frame() }
+  if @puller is some(:space) { let_go_of_frame() }
 }

@@ -54,7 +54,7 @@ test "a drag across the sky moves nothing" {
   expect tab.count(css(".rope")) == 0 and tab.is_visible("Pull on any timber")
 }
 
-test "one finger tows while another leans, and an interruption lets go of the frame" {
+test "one finger tows while another pulls, and an interruption lets go of the frame" {
   set_time_limit(120s)
   tab = open_park()
   tab.finger_down(handles, 120.0, 360.0)
@@ -107,7 +107,7 @@ test "a train that was braked is sent on to whichever stop is further away" {
   expect train_x(tab) == stop
 }
 
-test "the arrows choose a joint, and Space leans on it until it's let go or the focus leaves" {
+test "the arrows choose a joint, and Space pulls on it until it's let go or the focus leaves" {
   set_time_limit(120s)
   tab = open_park()
   top = number(tab, ring, "cy")
@@ -409,7 +409,7 @@ fn rope_reach(tab: BrowserTab) -> (F64, F64) {
   (reach.x.round_to(1), reach.y.round_to(1))
 }
 
-test "holding Space leans slowly, and gives only ticks" {
+test "holding Space pulls slowly, and gives only ticks" {
   set_time_limit(5m)
   tab = open_park()
   tab.focus(ring)
@@ -526,7 +526,7 @@ test "Enter on the ring gives one slip however long it's held, and the arrows go
   expect tab.texts(css("#tally")) == ["3 slips at 3 of 150 joints"]
 }
 
-test "Enter leaves Space its pull, and adds just one slip to the lean's 86" {
+test "Enter leaves Space its pull, and adds just one slip to the pull's 86" {
   set_time_limit(5m)
   tab = open_park()
   tab.focus(ring)

@@ -1,6 +1,6 @@
 // The coaster that's on the page, and everything that can be done to it.
 import router
-import ./rules/coaster { Coaster, Drawn, Lean, Move, drawing_steps }
+import ./rules/coaster { Coaster, Drawn, Pull, Move, drawing_steps }
 import ./rules/deck { Deck }
 import ./rules/lamps { Lamps }
 import ./rules/pace { Screen }
@@ -67,12 +67,12 @@ pub fn tow(to: F64) { make(:tow(to)) }
 pub fn choose(joint: Size) { @chosen = joint }
 
 // A footing is fixed in the ground, so a pull on one goes to the top of its post.
-pub fn lean(reach: Vector, drawn: Drawn = drawing_steps) {
-  make(:lean(Lean { node: @coaster.trestle.post_head(@chosen), reach, drawn }))
+pub fn pull(reach: Vector, drawn: Drawn = drawing_steps) {
+  make(:pull(Pull { node: @coaster.trestle.post_head(@chosen), reach, drawn }))
 }
 
 pub fn aim(reach: Vector) { make(:aim(reach)) }
-pub fn stop_leaning() { make(:let_go) }
+pub fn stop_pulling() { make(:let_go) }
 
 // Unlike a pull, this goes to a footing itself.
 pub fn nudge_chosen() {

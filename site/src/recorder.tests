@@ -152,8 +152,8 @@ test "a bolt that was turned by itself is lost to a replay, and to a rebuild eve
   expect tab.value("This bolt") == "50"
 }
 
-// Records Space's slow lean for this long, and begins to replay it.
-fn replay_lean(tab: BrowserTab, time: Duration) {
+// Records Space's slow pull for this long, and begins to replay it.
+fn replay_slow_pull(tab: BrowserTab, time: Duration) {
   tab.click("Record")
   tab.focus(ring)
   tab.key_down("space")
@@ -167,7 +167,7 @@ test "Mute, the arrows and leaving the tab leave a replay running, and a new pul
   set_time_limit(10m)
   tab = open_park()
   tab.set_frame_rate(10)
-  replay_lean(tab, 8s)
+  replay_slow_pull(tab, 8s)
   wait(5s)
   expect rope(tab) == ["7.8 kN"]
   count = slip_count(tab)

@@ -35,7 +35,7 @@ test "turning all the bolts takes in one that was turned by itself" {
   expect tab.value("This bolt") == "80"
 }
 
-test "a push that tight bolts hold makes loose ones slip" {
+test "a pull that tight bolts hold makes loose ones slip" {
   set_time_limit(120s)
   (tightness, holds) = each(("100", true), ("0", false))
   tab = open_park()

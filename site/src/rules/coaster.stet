@@ -18,9 +18,9 @@ const creeping_time = 1.4
 // A post that's tilted pries at its joint, with this many newtons for each meter out of plumb.
 const prying_stiffness = 75_000.0
 
-const hardest_lean = 28_000.0
+const hardest_pull = 28_000.0
 
-// A slow lean takes this many steps to draw away. It grows with each of them, and not with each
+// A slow pull takes this many steps to draw away. It grows with each of them, and not with each
 // frame, so it's as smooth on a slow screen as on a fast one.
 pub const drawing_steps = 10_000
 pub type Drawn = Int where 0 <= it <= drawing_steps
@@ -29,15 +29,15 @@ pub type Drawn = Int where 0 <= it <= drawing_steps
 const nudge_spacing = 50
 
 // Someone has hold of a node, and draws their hand away until it's `reach` meters from it.
-pub data Lean { node: Size, reach: Vector, drawn: Drawn = drawing_steps }
+pub data Pull { node: Size, reach: Vector, drawn: Drawn = drawing_steps }
 
 // How far from the node the hand is now.
-pub fn Lean.hand(self) -> Vector { @reach * (F64(@drawn) / F64(drawing_steps)) }
+pub fn Pull.hand(self) -> Vector { @reach * (F64(@drawn) / F64(drawing_steps)) }
 
 // The force grows with that distance, and levels off at what the frame can take.
-pub fn Lean.force(self) -> Vector {
+pub fn Pull.force(self) -> Vector {
   hand = @hand()
-  hand * (hardest_lean / hand.length().hypot(12.0))
+  hand * (hardest_pull / hand.length().hypot(12.0))
 }
 
 // All that can be done to a coaster.
@@ -45,7 +45,7 @@ pub type Move =
   | dispatch
   | brake
   | tow(to: F64)
-  | lean(Lean)
+  | pull(Pull)
   // Points the pull another way, as far as it has been drawn.
   | aim(reach: Vector)
   | let_go
@@ -59,7 +59,7 @@ pub type Move =
 
 // Whether it works the train or the frame, as against turning a dial, say, or nudging a joint.
 pub fn Move.takes_over(self) -> Bool {
-  self is :dispatch | :brake | :tow(_) | :lean(_) | :aim(_) | :let_go
+  self is :dispatch | :brake | :tow(_) | :pull(_) | :aim(_) | :let_go
 }
 
 pub type Coaster {
@@ -71,7 +71,7 @@ pub type Coaster {
   crept: List<F64>,
   pub train: Train = Train(),
   pub lumber: Lumber = Lumber {},
-  pub lean: Lean? = none,
+  pub pull: Pull? = none,
   pub wind: Percent = 0,
   // How tight the bolts were when they were last all turned together.
   pub readonly tightness: Percent = bolt.usual_tightness,
@@ -145,9 +145,9 @@ pub fn Coaster.make(edit self, move: Move) {
     :dispatch => @train.dispatch()
     :brake => @train.brake()
     :tow(to) => @train.tow(to)
-    :lean(lean) => @lean = lean
-    :aim(reach) => if edit @lean is some(held) { held.reach = reach }
-    :let_go => @lean = none
+    :pull(pull) => @pull = pull
+    :aim(reach) => if edit @pull is some(held) { held.reach = reach }
+    :let_go => @pull = none
     :tighten(node, tightness) => @tighten(node, tightness)
     :tighten_all(tightness) => @tighten_all(tightness)
     :soak(wetness) => @lumber.wetness = wetness
@@ -221,12 +221,12 @@ fn Coaster.step(edit self) -> List<Slip> {
   claim every id, before in old @bolts { @bolts[id].has_bedded_in(before, @lumber.wetness) }
 
   // A hand draws away by one step in each, for 10 s, and then stays where it is.
-  claim if old @lean is some(before) {
-    identical(@lean, some(Lean { ..before, drawn: min(before.drawn + 1, 10_000) }))
+  claim if old @pull is some(before) {
+    identical(@pull, some(Pull { ..before, drawn: min(before.drawn + 1, 10_000) }))
   }
 
   spec joints_before = @joints
-  if edit @lean is some(lean) and lean.drawn < drawing_steps { lean.drawn += 1 }
+  if edit @pull is some(pull) and pull.drawn < drawing_steps { pull.drawn += 1 }
   @train.step(@trestle.track, step_seconds)
   @move_frame()
   var slips = List<Slip>()
@@ -267,15 +267,15 @@ fn Coaster.move_frame(edit self) {
     (left, right) = (@trestle.tops[bent - 1], @trestle.tops[bent])
     (from, to) = (@trestle.nodes[left].at.x, @trestle.nodes[right].at.x)
     half = Vector { y: -@train.weight_a_meter((from + to) / 2.0) * (to - from) / 2.0 }
-    @frame.push(left, half)
-    @frame.push(right, half)
+    @frame.add_force(left, half)
+    @frame.add_force(right, half)
   }
 
   for top in @trestle.tops {
-    @frame.push(top, wind.push(@wind, @trestle.nodes[top].at, @seconds()))
+    @frame.add_force(top, wind.force(@wind, @trestle.nodes[top].at, @seconds()))
   }
 
-  if @lean is some(lean) { @frame.push(lean.node, lean.force()) }
+  if @pull is some(pull) { @frame.add_force(pull.node, pull.force()) }
   @frame.step(step_seconds)
 }
 

@@ -12,7 +12,7 @@ fn tow(edit coaster: Coaster, meters_a_second: Int) -> List<Slip> {
 }
 
 fn shove(edit coaster: Coaster) -> List<Slip> {
-  coaster.lean = Lean { node: summit(coaster), reach: Vector { x: 9.0 } }
+  coaster.pull = Pull { node: summit(coaster), reach: Vector { x: 9.0 } }
   coaster.advance(1500)
 }
 
@@ -39,11 +39,11 @@ fn plain_force(coaster: Coaster, id: Size) -> F64 {
   force
 }
 
-test "once a gentle push has crept in, each joint's load is what its own timbers put on it" {
+test "once a gentle pull has crept in, each joint's load is what its own timbers put on it" {
   var coaster = Coaster(each(1, 1927))
   coaster.tighten_all(100)
   _ = coaster.advance(1000)
-  coaster.lean = Lean { node: summit(coaster), reach: Vector { x: 0.6, y: -0.3 } }
+  coaster.pull = Pull { node: summit(coaster), reach: Vector { x: 0.6, y: -0.3 } }
   expect coaster.advance(10_000).is_empty()
   expect coaster.joints.count(joint => joint.load() > 200.0) > 20
   for id, joint in coaster.joints {
@@ -72,9 +72,9 @@ test "no stretch of the track is silent" {
 test "joints tick on as the load creeps in, and then fall silent" {
   var coaster = Coaster(1927)
 
-  // The push is gradual, since a shove would swing the joints past where creep takes them.
+  // The pull is gradual, since a shove would swing the joints past where creep takes them.
   for tick in 0..=100 {
-    coaster.lean = Lean { node: summit(coaster), reach: Vector { x: 0.09 * F64(tick) } }
+    coaster.pull = Pull { node: summit(coaster), reach: Vector { x: 0.09 * F64(tick) } }
     _ = coaster.advance(20)
   }
 
@@ -102,7 +102,7 @@ test "tight bolts and swollen wood slip less, and loose bolts more" {
 type Gesture =
   | tow(u8)
   | ride
-  | lean(u8, i8, i8)
+  | pull(u8, i8, i8)
   | let_go
   | tighten(Percent)
   | soak(Percent)
@@ -117,11 +117,11 @@ test "whatever is done to it, the frame stands and the counts add up" (
     match gesture {
       :tow(x) => coaster.train.tow(F64(x))
       :ride => coaster.train.dispatch()
-      :lean(node, x, y) => {
+      :pull(node, x, y) => {
         reach = Vector { x: F64(x), y: F64(y) }
-        coaster.lean = Lean { node: Int(node) % coaster.joints.size, reach }
+        coaster.pull = Pull { node: Int(node) % coaster.joints.size, reach }
       }
-      :let_go => coaster.lean = none
+      :let_go => coaster.pull = none
       :tighten(tightness) => coaster.tighten_all(tightness)
       :soak(wetness) => coaster.lumber.wetness = wetness
       :blow(strength) => coaster.wind = strength
@@ -150,7 +150,7 @@ test "a violent shake still groans, and doesn't whistle at the rate of the steps
   var coaster = Coaster(1), slips = List<Slip>()
   for tick in 0..120 {
     reach = Vector { x: 30.0 * (F64(tick) / 10.0).sin() }
-    coaster.lean = Lean { node: summit(coaster), reach }
+    coaster.pull = Pull { node: summit(coaster), reach }
     slips.append(coaster.advance(16))
   }
 
@@ -174,9 +174,9 @@ test "every joint that's counted can be pointed at, and reached by the arrows" (
   }
 }
 
-test "a slow lean slips at the same moments, however its time is cut into frames" {
+test "a slow pull slips at the same moments, however its time is cut into frames" {
   var whole = Coaster(1927)
-  whole.lean = Lean { node: whole.trestle.showpiece(), reach: Vector { x: 7.0 }, drawn: 0 }
+  whole.pull = Pull { node: whole.trestle.showpiece(), reach: Vector { x: 7.0 }, drawn: 0 }
   var cut = copy whole, slips = List<Slip>()
   for _ in 0..120 { slips.append(cut.advance(100)) }
   expect slips == whole.advance(12_000) and slips.size == 86
@@ -202,7 +202,7 @@ test "a nudge in a groan is a whole tick, and changes no other slip, nor the tra
   node = coaster.trestle.showpiece()
   coaster.make(:dispatch)
   coaster.make(:blow(100))
-  coaster.make(:lean(Lean { node, reach: Vector { x: 7.0 } }))
+  coaster.make(:pull(Pull { node, reach: Vector { x: 7.0 } }))
   expect coaster.advance(150).count(slip => slip.joint == node) > 10
   var alone = copy coaster
   coaster.make(:nudge(node))

@@ -66,7 +66,7 @@ pub fn Deck.stop(edit self) {
 
   // A replay lets go of its pull, and otherwise play carries on untouched.
   claim if old @mode is :replaying(_) {
-    @coaster.lean is none and identical(@coaster, made(old @coaster, :let_go))
+    @coaster.pull is none and identical(@coaster, made(old @coaster, :let_go))
   } else {
     identical(@coaster, old @coaster)
   }
@@ -109,7 +109,7 @@ pub fn Deck.make(edit self, move: Move) {
   // Asking to hear a joint never stops the train, or ends a pull, a replay or a recording.
   claim if move is :nudge(_) {
     identical(@coaster.train, old @coaster.train)
-      and identical(@coaster.lean, old @coaster.lean)
+      and identical(@coaster.pull, old @coaster.pull)
       and (@mode is :idle) == (old @mode is :idle)
   }
 
@@ -220,7 +220,7 @@ fn Deck.replay_step(edit self, done: Size) -> List<Slip> {
   claim if @kept is some(kept) and done + 1 < kept.length() {
     @mode == :replaying(done + 1)
   } else {
-    @mode is :idle and @coaster.lean is none
+    @mode is :idle and @coaster.pull is none
   }
 
   claim if (old self).is_faithful(done) and @kept is some(kept) {

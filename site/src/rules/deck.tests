@@ -1,11 +1,11 @@
-import ./coaster { Lean }
+import ./coaster { Pull }
 import ./timber { Percent, Wood }
 import ./vector { Vector }
 
 // A pull on Joint 9–8 of seed 1927, which grows from nothing if it's slow.
 fn pull(deck: Deck, is_slow: Bool = false) -> Move {
   node = deck.coaster.trestle.showpiece()
-  :lean(Lean { node, reach: Vector { x: 7.0 }, drawn: if is_slow { 0 } else { 10_000 } })
+  :pull(Pull { node, reach: Vector { x: 7.0 }, drawn: if is_slow { 0 } else { 10_000 } })
 }
 
 // The seed, the milliseconds and the slips of the take that's kept.
@@ -93,20 +93,20 @@ test "a ride is replayed exactly, in Oak too, and slips far more on loose bolts"
   expect deck.coaster.joints.count(joint => joint.slips > 0) == 48
 }
 
-fn lean_slowly(edit deck: Deck, frame: Size) -> List<Slip> {
+fn pull_slowly(edit deck: Deck, frame: Size) -> List<Slip> {
   deck.make(pull(deck, is_slow: true))
   held = pass(edit deck, 12_000, frame)
   deck.make(:let_go)
   held + pass(edit deck, 6000, frame)
 }
 
-test "a lean that's done again gives fewer slips, and one that's replayed gives the same" {
+test "a pull that's done again gives fewer slips, and one that's replayed gives the same" {
   set_time_limit(5m)
   var deck = Deck(1927)
   deck.record()
-  recorded = lean_slowly(edit deck, 16)
+  recorded = pull_slowly(edit deck, 16)
   deck.stop()
-  expect recorded.size == 352 and lean_slowly(edit deck, 16).size == 296
+  expect recorded.size == 352 and pull_slowly(edit deck, 16).size == 296
   for frame in [16, 100] {
     deck.replay()
     expect pass(edit deck, 18_000, frame) == recorded
@@ -117,7 +117,7 @@ type Gesture =
   | tow(u8)
   | ride
   | brake
-  | lean(u8, i8, is_slow: Bool)
+  | pull(u8, i8, is_slow: Bool)
   | aim(i8)
   | let_go
   | tighten(u8, Percent)
@@ -138,9 +138,9 @@ fn play(edit deck: Deck, gestures: Play) -> List<Slip> {
       :tow(x) => :tow(F64(x))
       :ride => :dispatch
       :brake => :brake
-      :lean(node, x, is_slow) => {
+      :pull(node, x, is_slow) => {
         drawn = if is_slow { 0 } else { 10_000 }
-        :lean(Lean { node: Int(node) % joints, reach: Vector { x: F64(x) }, drawn })
+        :pull(Pull { node: Int(node) % joints, reach: Vector { x: F64(x) }, drawn })
       }
       :aim(y) => :aim(Vector { y: F64(y) })
       :let_go => :let_go
@@ -172,11 +172,11 @@ test "whatever comes before, in and after a take, its replay is exact and then l
   // A shove one way or the other makes sure of a slip.
   deck.make(:tighten_all(0))
   deck.record()
-  opening = play(edit deck, [(:lean(40, 100, false), 100), (:lean(40, -100, false), 100)])
+  opening = play(edit deck, [(:pull(40, 100, false), 100), (:pull(40, -100, false), 100)])
   recorded = opening + play(edit deck, during)
   deck.stop()
   var carrying_on = copy deck.coaster
-  carrying_on.lean = none
+  carrying_on.pull = none
 
   if is_rebuilt { deck.rebuild(7) }
   _ = play(edit deck, after)

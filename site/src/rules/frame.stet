@@ -47,15 +47,15 @@ pub fn Frame.tension(self, beam: Size) -> F64 {
 }
 
 // Adds a force from outside, which lasts for the next step only.
-pub fn Frame.push(edit self, node: Size, force: Vector) { @forces.add(node, force) }
+pub fn Frame.add_force(edit self, node: Size, force: Vector) { @forces.add(node, force) }
 
 pub fn Frame.step(edit self, seconds: F64) {
   @handed_on.clear()
   for spring in @springs {
     stretch = spring.stretch(@offsets) + beam_viscosity * spring.stretch(@velocities)
-    pull = spring.direction * (spring.stiffness * stretch)
-    @forces.add(spring.from, pull)
-    @handed_on.add(spring.to, pull)
+    force = spring.direction * (spring.stiffness * stretch)
+    @forces.add(spring.from, force)
+    @handed_on.add(spring.to, force)
   }
 
   @forces.add_scaled(@handed_on, -1.0)

@@ -1,22 +1,22 @@
 fn hold(edit frame: Frame, node: Size, force: Vector, seconds: Int) {
   for _ in 0..seconds * 1000 {
-    frame.push(node, force)
+    frame.add_force(node, force)
     frame.step(0.001)
   }
 }
 
-test "a push at the summit takes time to reach the ground, and then all of it does" {
+test "a force at the summit takes time to reach the ground, and then all of it does" {
   trestle = Trestle(1927)
   summit = trestle.nearest(trestle.track.summit())
-  push = Vector { x: 3000.0, y: -8000.0 }
+  force = Vector { x: 3000.0, y: -8000.0 }
   var frame = Frame(trestle)
 
-  frame.push(summit, push)
+  frame.add_force(summit, force)
   frame.step(0.001)
   expect on_the_ground(frame) == Vector {}
 
-  hold(edit frame, summit, push, 8)
-  expect (on_the_ground(frame) - push).length() < 10.0
+  hold(edit frame, summit, force, 8)
+  expect (on_the_ground(frame) - force).length() < 10.0
 }
 
 // Every beam that touches a footing begins there.
@@ -29,7 +29,7 @@ fn on_the_ground(frame: Frame) -> Vector {
   total
 }
 
-test "the frame leans with a push, and stands up straight again" {
+test "the frame leans with a force, and stands up straight again" {
   trestle = Trestle(each(1, 2, 1927))
   summit = trestle.nearest(trestle.track.summit())
   var frame = Frame(trestle)

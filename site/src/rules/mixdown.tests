@@ -1,5 +1,5 @@
 import codec
-import ./coaster { Lean, Move }
+import ./coaster { Pull, Move }
 import ./deck { Deck }
 import ./joint { Slip }
 import ./timber { Wood }
@@ -20,8 +20,8 @@ fn samples_of(file: [u8]) -> List<F64> {
 
 fn is_silent(samples: [F64]) -> Bool { samples.all(sample => sample == 0.0) }
 
-fn lean(deck: Deck, x: F64, drawn: Int = 10_000) -> Move {
-  :lean(Lean { node: deck.coaster.trestle.showpiece(), reach: Vector { x }, drawn })
+fn pull(deck: Deck, x: F64, drawn: Int = 10_000) -> Move {
+  :pull(Pull { node: deck.coaster.trestle.showpiece(), reach: Vector { x }, drawn })
 }
 
 test "a ride's file has its name, length and loudness, and begins and ends in silence" {
@@ -56,21 +56,21 @@ fn tick(edit synth: Synth, deck: Deck, slip: Slip) -> List<F32> {
   sound[64 * 50..64 * 70].list()
 }
 
-// Leans slowly, from as far as `drawn`, until a joint ticks.
-fn lean_until_tick(edit deck: Deck, edit drawn: Int) -> Slip {
-  deck.make(lean(deck, 7.0, drawn: drawn))
+// Pulls slowly, from as far as `drawn`, until a joint ticks.
+fn pull_until_tick(edit deck: Deck, edit drawn: Int) -> Slip {
+  deck.make(pull(deck, 7.0, drawn: drawn))
   while drawn < 10_000 {
     drawn += 1
     if deck.advance(1) is [slip] { return slip }
   }
 
-  panic("a slow lean ticks")
+  panic("a slow pull ticks")
 }
 
 test "each tick is heard at its moment, in the voice that it had then, and no other is" {
   set_time_limit(120s)
   var deck = Deck(1927), drawn = 0
-  _ = lean_until_tick(edit deck, edit drawn)
+  _ = pull_until_tick(edit deck, edit drawn)
 
   // That slip is still ringing, and isn't the take's.
   began = deck.coaster.seconds()
@@ -79,9 +79,9 @@ test "each tick is heard at its moment, in the voice that it had then, and no ot
   for wood in [Wood.oak, :spruce, :pine] {
     // The hand eases off for a while, so that each tick is heard alone.
     drawn -= 200
-    deck.make(lean(deck, 7.0 * F64(drawn) / 10_000.0))
+    deck.make(pull(deck, 7.0 * F64(drawn) / 10_000.0))
     expect deck.advance(500).is_empty()
-    slip = lean_until_tick(edit deck, edit drawn)
+    slip = pull_until_tick(edit deck, edit drawn)
     at = ((slip.time - began) * 32_000.0).round().to_int_clamped()
     ticks.push((at, tick(edit synth, deck, slip)))
     deck.make(:use_wood(wood))
@@ -102,7 +102,7 @@ test "a take that stops in mid-groan rings out, with no later slip" {
   var deck = Deck(1927)
   deck.make(:blow(100))
   deck.record()
-  deck.make(lean(deck, 30.0))
+  deck.make(pull(deck, 30.0))
   _ = deck.advance(200)
   samples = samples_of(wav(stop(edit deck)))
   expect not is_silent(samples[64 * 700..]) and is_silent(samples[64 * 1800..])
@@ -114,7 +114,7 @@ test "the roughest shaking comes up to the limiter's ceiling, and no peak is cut
   for move in [Move.use_wood(:spruce), :tighten_all(0), :blow(100)] { deck.make(move) }
   deck.record()
   for frame in 0..120 {
-    deck.make(lean(deck, 19.0 * (F64(frame) / 10.0).sin()))
+    deck.make(pull(deck, 19.0 * (F64(frame) / 10.0).sin()))
     _ = deck.advance(16)
   }
 

@@ -1,4 +1,4 @@
-import ./coaster { Coaster, Lean }
+import ./coaster { Coaster, Pull }
 import ./joint { Joint, Strain }
 import ./timber { Wood }
 import ./vector { Vector }
@@ -100,7 +100,7 @@ test "the hardest shove at the loosest coaster doesn't clip" {
   var synth = Synth(coaster.trestle, Lumber { wood: :spruce })
   coaster.tighten_all(0)
   node = coaster.trestle.nearest(coaster.trestle.track.summit())
-  coaster.lean = Lean { node, reach: Vector { x: 100.0 } }
+  coaster.pull = Pull { node, reach: Vector { x: 100.0 } }
   var peak = 0.0
   for _ in 0..40 {
     synth.play(coaster.advance(16))
