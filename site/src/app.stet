@@ -10,6 +10,7 @@ import ./rules/joint { Joint }
 import ./rules/mixdown
 import ./rules/resonator { Resonator }
 import ./rules/synth { Synth }
+import ./scrolling
 import ./speaker
 import ./stage { Stage }
 import ./tape { Tape }
@@ -62,7 +63,7 @@ view Page() {
     on.pointerup={speaker.wake()}
     on.keydown={
       if not event.repeat { speaker.wake() }
-      hands.keep_still(event)
+      scrolling.swallow_space(event)
     }
   >
     <header class="marquee">

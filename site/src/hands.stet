@@ -4,6 +4,7 @@ import ./park
 import ./picture/layout
 import ./rules/coaster { drawing_steps }
 import ./rules/vector { Vector }
+import ./scrolling
 
 // The train can be picked up within this many units of the middle of a car.
 pub const car_radius = 30.0
@@ -29,7 +30,6 @@ var is_aiming = false
 pub var has_towed = false
 pub var has_pulled = false
 
-// Scrolling would move the picture under this pointer, and so change its pull.
 pub live is_pointer_pulling = @puller is some(:pointer(_, _))
 pub live is_space_pulling = @puller is some(:space)
 
@@ -142,18 +142,20 @@ table arrow(key: Str) -> Vector? {
 }
 
 // These belong to the browser, where Alt+Left goes back to the coaster before.
-fn is_shortcut(event: KeyEvent) -> Bool { event.alt or event.ctrl or event.meta }
+pub fn is_shortcut(event: KeyEvent) -> Bool { event.alt or event.ctrl or event.meta }
 
 pub fn press_on_train(event: KeyEvent) {
   claim if old @puller is some(:pointer(_, _)) { Window.scroll_into_view never called }
 
   if is_shortcut(event) { return }
   way = arrow(event.key) else return
-  may_scroll = @puller is not some(:pointer(_, _))
-  event.prevent_default()
   @has_towed = true
   park.tow(park.coaster.train.x + (way.x + way.y) * (if event.shift { 4.0 } else { 0.5 }))
-  if may_scroll { Window.scroll_into_view("train") }
+  scrolling.follow_key("train")
+
+  // This comes last for the claim's sake. The prover allows that any call to the browser may run a
+  // handler, which could end the pull before `follow_key` had looked at it.
+  event.prevent_default()
 }
 
 pub fn press_on_joint(event: KeyEvent) {
@@ -198,13 +200,8 @@ fn press_arrow(event: KeyEvent, way: Vector) {
   if held is some(:space) and not event.repeat { park.aim(way * key_reach) }
   if held is none and not @is_aiming {
     park.choose(park.coaster.trestle.neighbor(park.chosen, way))
-    Window.scroll_into_view("ring")
+    scrolling.follow_key("ring")
   }
-}
-
-// Away from the ring, Space would scroll the picture out from under a pointer, and change its pull.
-pub fn keep_still(event: KeyEvent) {
-  if event.key == " " and @puller is not none and not is_shortcut(event) { event.prevent_default() }
 }
 
 // Ends a pull that Space began, and leaves a pointer's alone.

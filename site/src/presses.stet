@@ -1,6 +1,7 @@
 // What a press on a button means.
 import browser
 import ./hands
+import ./scrolling
 
 // Send the train and Mute are on the platform. Record, Replay and Save sound are the recorder's.
 // This is all that differs between them. Any other button is the browser's own.
@@ -28,7 +29,7 @@ pub type Focus =
   // tow, or build a half-typed seed.
   | left_to_keyboard
 
-// While the frame is pulled, `hands.keep_still` swallows any Space that reaches it.
+// While the frame is pulled, `scrolling.swallow_space` swallows any Space that reaches it.
 pub type Space = not_during_pull | even_during_pull
 
 // The page takes Enter as the key goes down, or else waits for the browser's click, which may not
@@ -56,7 +57,7 @@ pub view Button(
       if not is_disabled { on.press(:at_once) }
     }
     on.keydown={
-      if event.key == " " and kind.space == :even_during_pull { event.stop_propagation() }
+      if kind.space == :even_during_pull { scrolling.spare_space(event) }
       if event.key == "Enter" and (event.repeat or kind.enter == :by_key) {
         event.prevent_default()
         if not event.repeat { on.press(:at_once) }
