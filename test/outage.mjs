@@ -94,6 +94,21 @@ await withTab(async (tab) => {
   await expectSound("for a press that came during a try");
   expect("it starts muted, as it was left", (await tab.listenFor(1500)).peak === 0);
 
+  // The server stays away, and is slow to say so.
+  const tries = [];
+  await openCutOff((request, response) => {
+    if (request.url.endsWith(".js")) tries.push(response);
+    else response.writeHead(503).end();
+  });
+  await tab.click("Oak");
+  await soon("the sound is asked for", () => tries.length > 0);
+  for (const label of ["Pine", "Spruce", "Oak"]) await tab.click(label);
+  tries[0].writeHead(503).end();
+  await soon("there's a second try", () => tries.length > 1);
+  tries[1].writeHead(503).end();
+  await sleep(1000);
+  expect(`presses during a try share one more: ${tries.length} in all`, tries.length === 2);
+
   // The notice comes and goes in the middle of a press, so it mustn't move a button.
   const place = () => tab.run(() => document.querySelector(".record").getBoundingClientRect().y);
   for (const width of [320, 721, 1101]) {

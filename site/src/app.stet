@@ -1,6 +1,8 @@
 import icons { Icon }
+import ./audio
 import ./hands
 import ./inspector { Inspector }
+import ./mute
 import ./park
 import ./presses { Switch }
 import ./recorder { Recorder }
@@ -53,16 +55,16 @@ claim never uses Deck.replay except [recorder.press_replay]
 claim never uses park.dispatch except [press_ride]
 
 // Only its own button mutes the sound or unmutes it.
-claim never uses speaker.set_muted except [press_mute]
+claim never uses mute.set_muted except [press_mute]
 
 view Page() {
   // A mouse may start the sound as it presses, but a finger only as it lifts.
   <main
     class="dark"
-    on.pointerdown={if not event.touch { speaker.wake() }}
-    on.pointerup={speaker.wake()}
+    on.pointerdown={if not event.touch { audio.wake() }}
+    on.pointerup={audio.wake()}
     on.keydown={
-      if not event.repeat { speaker.wake() }
+      if not event.repeat { audio.wake() }
       scrolling.swallow_space(event)
     }
   >
@@ -95,12 +97,12 @@ fn press_ride(offer: RideOffer) {
 type MuteOffer = mute | unmute
 
 fn press_mute(offer: MuteOffer) {
-  claim before speaker.set_muted(is_wanted) { is_wanted == (offer == :mute) }
+  claim before mute.set_muted(is_wanted) { is_wanted == (offer == :mute) }
 
-  speaker.set_muted(offer == :mute)
+  mute.set_muted(offer == :mute)
 }
 
-table notice(trouble: speaker.Trouble) -> Str {
+table notice(trouble: audio.Trouble) -> Str {
   :wont_play  => "This browser won't play the sound, but the joints still light up."
   :not_loaded => "The sound couldn't be loaded. Another press will try again."
 }
@@ -118,13 +120,13 @@ view Platform() {
     </Switch>
     <Switch
       kind={:platform}
-      offer={if speaker.is_muted { MuteOffer.unmute } else { MuteOffer.mute }}
+      offer={if mute.is_muted { MuteOffer.unmute } else { MuteOffer.mute }}
       on.press={press_mute(value)}
     >
-      <Icon name={if speaker.is_muted { icons.volume_x } else { icons.volume_2 }}/>
-      if speaker.is_muted { "Unmute" } else { "Mute" }
+      <Icon name={if mute.is_muted { icons.volume_x } else { icons.volume_2 }}/>
+      if mute.is_muted { "Unmute" } else { "Mute" }
     </Switch>
-    if speaker.trouble is some(trouble) {
+    if audio.trouble is some(trouble) {
       <span role="alert" class.passing={trouble == :not_loaded}>{notice(trouble)}</span>
     }
     <ul class="legend">
