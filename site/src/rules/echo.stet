@@ -1,8 +1,8 @@
 // The faint echo of an empty fairground, which gives the creaks a size.
 import random
-import ./resonator { sample_rate }
+import ./resonator { sample_rate, samples_a_second }
 
-pub const size = 32_000
+pub const size = samples_a_second
 
 // What one ear hears in the second after a single click.
 pub fn response(ear: Int) -> List<F32> {

@@ -2,14 +2,15 @@
 import ./convolution { convolve }
 import ./echo
 import ./limiter { Limiter }
+import ./resonator { samples_a_second }
 import ./synth { Synth }
 import ./takes { Take }
 
 // The last creak and its echo have this many milliseconds to die away.
 const ring_out = 2000
 
-// Left and right samples take turns, and there are 32 of each in a millisecond.
-const samples_a_millisecond = 64
+// Left and right samples take turns, and this counts both.
+const samples_a_millisecond = 2 * samples_a_second / 1000
 
 pub fn file_name(kept: Take) -> Text { "groaning-coaster-{kept.start.trestle.seed}.wav" }
 
@@ -27,7 +28,8 @@ pub fn wav(kept: Take) -> List<u8> {
 
 // Performs the take on a coaster of its own.
 fn ring_beams(kept: Take) -> List<F32> {
-  claim result.size == 64 * (kept.length() + 2000)
+  // It has a sample for each ear, 32 times in each millisecond and for 2 s more.
+  claim result.size == 2 * 32 * (kept.length() + 2000)
 
   // Each millisecond's slips are played once, and they're the take's own.
   claim Synth.play_on_time.calls.size == kept.length()
@@ -72,13 +74,13 @@ fn encode(sound: [F32]) -> List<u8> {
   bytes.extend("RIFF")
   bytes.put_le32(u32(36 + 2 * sound.size))
   bytes.extend("WAVEfmt ")
-  bytes.put_le32(16)       // The size of the six fields that follow.
-  bytes.put_le16(1)        // Plain samples, with no compression.
-  bytes.put_le16(2)        // Ears.
-  bytes.put_le32(32_000)   // Samples a second, for each ear.
-  bytes.put_le32(128_000)  // Bytes a second.
-  bytes.put_le16(4)        // Bytes for a pair of samples.
-  bytes.put_le16(16)       // Bits for a sample.
+  bytes.put_le32(16)                    // The size of the six fields that follow.
+  bytes.put_le16(1)                     // Plain samples, with no compression.
+  bytes.put_le16(2)                     // Ears.
+  bytes.put_le32(samples_a_second)      // For each ear.
+  bytes.put_le32(4 * samples_a_second)  // Bytes a second.
+  bytes.put_le16(4)                     // Bytes for a pair of samples.
+  bytes.put_le16(16)                    // Bits for a sample.
   bytes.extend("data")
   bytes.put_le32(u32(2 * sound.size))
   for sample in sound { bytes.put_le16(u16.wrap(level(sample))) }

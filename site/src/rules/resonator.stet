@@ -1,7 +1,9 @@
 // The sound of one beam, sample by sample. Times are counted in samples.
 import math { pi, tau }
 
-pub const sample_rate = 32_000.0
+// For each ear.
+pub const samples_a_second = 32_000
+pub const sample_rate = F64(samples_a_second)
 
 // A free bar's overtones aren't harmonics, which is why wood knocks where a string would sing.
 const overtones = [1.0, 2.756, 5.404, 8.933, 13.344, 18.638]

@@ -6,10 +6,15 @@ import ./timber { Lumber }
 import ./track
 import ./trestle { Node, Seed, Trestle }
 
+// A sound that's under way may come to wait this many times its pace's delay, before it's brought
+// back into step. That gives the 80 and 240 ms of `is_in_time`.
+const most_drift = 1.6
+
+// `Synth.compress` keeps the beams' own sound under this.
 const loudest_sample = 0.9
 
-// The share of its peak that the limiter still remembers after one sample.
-const limiter_memory = 0.9999
+// The share of its peak that it still remembers after one sample.
+const peak_memory = 0.9999
 
 pub type Synth {
   trestle: Trestle,
@@ -26,31 +31,6 @@ pub type Synth {
   claim are_tuned(@resonators, @trestle, @lumber)
   // No blow is left behind by the clock, where it would never land.
   claim every beam in @resonators { beam.blows.all(blow => blow.time >= @now) }
-
-// Each resonator has the pitch of its own beam, in this wood.
-spec fn are_tuned(resonators: [Resonator], trestle: Trestle, lumber: Lumber) -> Bool {
-  resonators.size == trestle.beams.size and every id, beam in trestle.beams {
-    identical(resonators[id].hertz, lumber.hertz(beam.role.thickness, beam.length))
-      and identical(resonators[id].resonance, lumber.resonance())
-  }
-}
-
-pub proof fn longer_is_tuned_lower(synth: Synth, short: Size, long: Size) {
-  spec beams = synth.trestle.beams
-
-  require short < beams.size, long < beams.size
-  require beams[short].role.thickness == beams[long].role.thickness
-  require beams[short].length < beams[long].length
-
-  claim synth.resonators[long].hertz < synth.resonators[short].hertz
-
-  timber.longer_rings_lower(
-    synth.lumber,
-    beams[long].role.thickness,
-    beams[short].length,
-    beams[long].length,
-  )
-}
 
 pub fn Synth.new(trestle: Trestle, lumber: Lumber) -> Synth {
   claim result.is_silent() and result.trestle.seed == trestle.seed and result.lumber == lumber
@@ -84,25 +64,19 @@ fn tune(edit resonators: [Resonator], trestle: Trestle, lumber: Lumber) {
 
 // On a slow screen, it needs to know the time that the coaster has `reached`.
 pub fn Synth.play(edit self, slips: [Slip], pace: Pace = :quick, reached: F64 = 0.0) {
-  // A slip gives one blow to each beam that's attached to its joint, and leaves the rest alone.
   claim identical(self, Synth { ..old self, resonators: @resonators, lead: @lead, pace: @pace })
-  claim every id, before in old @resonators {
-    identical(@resonators[id].blows, before.blows + @blows_from(slips, id))
-      and (@blows_from(slips, id).size > 0 or identical(@resonators[id], before))
-  }
+  claim @is_struck_by(slips, old @resonators)
 
-  // However the clocks have drifted, the first of these slips sounds within 80 ms, or within 240 on
-  // a slow screen.
-  spec longest = if pace == :quick { 80 * 32 } else { 240 * 32 }
-  claim if slips.first() is some(first) { 0 <= samples(first.time) + @lead - @now <= longest }
+  // However the clocks have drifted, the first of these slips sounds in time.
+  claim if slips.first() is some(first) { is_in_time(@wait_for(first.time), pace) }
 
   // A creak that breaks a silence waits just the 50 ms that its lamp allows for. On a slow screen
   // that's 150 ms from when it happened, unless it's older than that already.
   claim if (old @is_silent() or old @pace != pace) and slips.first() is some(first) {
     if pace == :quick {
-      samples(first.time) + @lead - @now == 50 * 32
-    } else if 0 <= samples(reached) - samples(first.time) <= 150 * 32 {
-      samples(reached) + @lead - @now == 150 * 32
+      @wait_for(first.time) == ms(50)
+    } else if 0 <= samples(reached) - samples(first.time) <= ms(150) {
+      @wait_for(reached) == ms(150)
     }
   }
 
@@ -110,7 +84,7 @@ pub fn Synth.play(edit self, slips: [Slip], pace: Pace = :quick, reached: F64 = 
   claim if slips.first() is some(first) {
     @pace == pace
       and if not old @is_silent() and old @pace == pace {
-        @lead == old @lead or not (0 <= samples(first.time) + old @lead - @now <= longest)
+        @lead == old @lead or not is_in_time((old self).wait_for(first.time), pace)
       }
   }
 
@@ -121,10 +95,7 @@ pub fn Synth.play(edit self, slips: [Slip], pace: Pace = :quick, reached: F64 = 
 // For a file, which has no clock to keep in step with. Its first sample is the coaster's `start`.
 pub fn Synth.play_on_time(edit self, slips: [Slip], start: F64) {
   claim identical(self, Synth { ..old self, resonators: @resonators, lead: -samples(start) })
-  claim every id, before in old @resonators {
-    identical(@resonators[id].blows, before.blows + @blows_from(slips, id))
-      and (@blows_from(slips, id).size > 0 or identical(@resonators[id], before))
-  }
+  claim @is_struck_by(slips, old @resonators)
 
   @lead = -samples(start)
   @strike_all(slips)
@@ -132,26 +103,14 @@ pub fn Synth.play_on_time(edit self, slips: [Slip], start: F64) {
 
 fn Synth.strike_all(edit self, slips: [Slip]) {
   claim identical(self, Synth { ..old self, resonators: @resonators })
-  claim every id, before in old @resonators {
-    identical(@resonators[id].blows, before.blows + @blows_from(slips, id))
-      and (@blows_from(slips, id).size > 0 or identical(@resonators[id], before))
-  }
+  claim @is_struck_by(slips, old @resonators)
 
   spec at_first = @resonators
   for done, slip in slips {
-    invariant every id, before in at_first {
-      identical(@resonators[id].blows, before.blows + @blows_from(slips[..done], id))
-        and (@blows_from(slips[..done], id).size > 0 or identical(@resonators[id], before))
-    }
+    invariant @is_struck_by(slips[..done], at_first)
 
     @strike(slip)
   }
-}
-
-// The blows that these slips give to one beam.
-spec fn Synth.blows_from(self, slips: [Slip], beam: Size) -> [Blow] {
-  own_slips = slips.filter(slip => @trestle.beams[beam].is_attached_to(slip.joint))
-  own_slips.map(slip => blow_of(slip, @trestle.nodes[slip.joint], @lead, @now))
 }
 
 fn Synth.strike(edit self, slip: Slip) {
@@ -197,16 +156,17 @@ fn blow_of(slip: Slip, node: Node, lead: Int, now: Int) -> Blow {
 // Doing so in the middle of a groan would spoil its spacing, so there it has to be far out first.
 fn Synth.keep_in_step(edit self, time: F64, pace: Pace, reached: F64) {
   claim identical(self, Synth { ..old self, lead: @lead, pace })
-  spec before = samples(time) + old @lead - old @now
-  spec longest = if pace == :quick { 80 * 32 } else { 240 * 32 }
-  claim if not old @is_silent() and old @pace == pace and 0 <= before <= longest {
+  spec before = (old self).wait_for(time)
+  claim if not old @is_silent() and old @pace == pace and is_in_time(before, pace) {
     @lead == old @lead
   } else {
-    samples(time) + @lead - @now == fresh_wait(time, pace, reached)
+    @wait_for(time) == fresh_wait(time, pace, reached)
   }
 
   wait = samples(time) + @lead - @now
-  if @is_silent() or pace != @pace or wait < 0 or wait > samples(1.6 * pace.delay) {
+  longest = samples(most_drift * pace.delay)
+  prove longest == if pace == :quick { ms(80) } else { ms(240) }
+  if @is_silent() or pace != @pace or wait < 0 or wait > longest {
     @lead += fresh_wait(time, pace, reached) - wait
     @pace = pace
   }
@@ -215,12 +175,12 @@ fn Synth.keep_in_step(edit self, time: F64, pace: Pace, reached: F64) {
 // A slip may have spent much of a slow frame waiting already. If that didn't count, separate ticks
 // would fall on the frames' beat.
 fn fresh_wait(time: F64, pace: Pace, reached: F64) -> Int {
-  claim if pace == :quick { result == 50 * 32 } else { 0 <= result <= 150 * 32 }
+  claim if pace == :quick { result == ms(50) } else { 0 <= result <= ms(150) }
   spec age = samples(reached) - samples(time)
-  claim if pace == :slow and 0 <= age <= 150 * 32 { result == 150 * 32 - age }
+  claim if pace == :slow and 0 <= age <= ms(150) { result == ms(150) - age }
 
   whole = samples(pace.delay)
-  prove whole == if pace == :quick { 50 * 32 } else { 150 * 32 }
+  prove whole == if pace == :quick { ms(50) } else { ms(150) }
   if pace == :quick { whole } else { whole - (samples(reached) - samples(time)).clamp(0, whole) }
 }
 
@@ -235,7 +195,7 @@ pub fn Synth.fill(edit self, edit block: [F32]) {
       if not beam.is_silent() { beam.add_to(edit block, @now) }
     }
 
-    @limit(edit block)
+    @compress(edit block)
   }
 
   @now += block.size / 2
@@ -243,9 +203,62 @@ pub fn Synth.fill(edit self, edit block: [F32]) {
 
 // A whole hill that groans is far louder than one tick, so this turns the loud passages down.
 // The echo is added later, so it's limiter.stet that keeps the speaker within full scale.
-fn Synth.limit(edit self, edit block: [F32]) {
+fn Synth.compress(edit self, edit block: [F32]) {
   for edit sample in block {
-    @peak = max(@peak * limiter_memory, F64(sample).abs())
+    @peak = max(@peak * peak_memory, F64(sample).abs())
     sample = F32(F64(sample) * loudest_sample / (1.0 + @peak * @peak).sqrt())
   }
 }
+
+// The rest is for claims. Its numbers are written out, so that a slip in the code's can't move
+// them.
+
+// Each resonator has the pitch of its own beam, in this wood.
+spec fn are_tuned(resonators: [Resonator], trestle: Trestle, lumber: Lumber) -> Bool {
+  resonators.size == trestle.beams.size and every id, beam in trestle.beams {
+    identical(resonators[id].hertz, lumber.hertz(beam.role.thickness, beam.length))
+      and identical(resonators[id].resonance, lumber.resonance())
+  }
+}
+
+pub proof fn longer_is_tuned_lower(synth: Synth, short: Size, long: Size) {
+  spec beams = synth.trestle.beams
+
+  require short < beams.size, long < beams.size
+  require beams[short].role.thickness == beams[long].role.thickness
+  require beams[short].length < beams[long].length
+
+  claim synth.resonators[long].hertz < synth.resonators[short].hertz
+
+  timber.longer_rings_lower(
+    synth.lumber,
+    beams[long].role.thickness,
+    beams[short].length,
+    beams[long].length,
+  )
+}
+
+// Each slip has given one blow to each beam that's attached to its joint, and left the rest alone.
+spec fn Synth.is_struck_by(self, slips: [Slip], before: [Resonator]) -> Bool {
+  every id, beam in before {
+    identical(@resonators[id].blows, beam.blows + @blows_from(slips, id))
+      and (@blows_from(slips, id).size > 0 or identical(@resonators[id], beam))
+  }
+}
+
+// The blows that these slips give to one beam.
+spec fn Synth.blows_from(self, slips: [Slip], beam: Size) -> [Blow] {
+  own_slips = slips.filter(slip => @trestle.beams[beam].is_attached_to(slip.joint))
+  own_slips.map(slip => blow_of(slip, @trestle.nodes[slip.joint], @lead, @now))
+}
+
+// How many samples are still to be made before the coaster's `time` is heard.
+spec fn Synth.wait_for(self, time: F64) -> Int { samples(time) + @lead - @now }
+
+// A slip that's in time sounds within 80 ms, or within 240 on a slow screen.
+spec fn is_in_time(wait: Int, pace: Pace) -> Bool {
+  0 <= wait <= (if pace == :quick { ms(80) } else { ms(240) })
+}
+
+// The samples in this many milliseconds, at 32,000 a second.
+spec fn ms(milliseconds: Int) -> Int { 32 * milliseconds }
