@@ -5,10 +5,9 @@ import { expect, soon, withTab } from "../test/support/chromium.mjs";
 
 // This runs in the page. It holds Space with Shift down, and points the pull to each side in turn.
 async function shake(seconds) {
-  const ring = document.querySelector(".ring");
   for (let turn = 0; turn < 2 * seconds; turn++) {
     for (const key of [" ", turn % 2 ? "ArrowLeft" : "ArrowRight"]) {
-      ring.dispatchEvent(new KeyboardEvent("keydown", { key, shiftKey: true, bubbles: true }));
+      fakeKeyOnRing("keydown", key, true);
     }
     await clocks.pass(500);
   }
@@ -17,10 +16,10 @@ async function shake(seconds) {
 await withTab(async (tab) => {
   await tab.openWithStoppedClocks({ frame: 100, buffer: 100, seconds: 140 });
   await tab.catchDownloads();
-  await tab.click("Spruce");
+  await tab.scriptClick("Spruce");
   await tab.slide("All bolts", 0);
   await tab.slide("Wind", 100);
-  await tab.click("Record");
+  await tab.scriptClick("Record");
   await tab.run(shake, 20);
 
   // A hidden tab loses the focus, and gets no frames.
@@ -36,7 +35,7 @@ await withTab(async (tab) => {
   expect("the hand keeps its hold", await tab.shows("14.1 kN"));
 
   const began = performance.now();
-  await tab.click("Save sound");
+  await tab.scriptClick("Save sound");
   const tally = await tab.text("#tally");
   await tab.run(shake, 1);
   const isPlayed = (await tab.text("#tally")) !== tally;
@@ -51,7 +50,7 @@ await withTab(async (tab) => {
   const isFlat = (it, i) => Math.abs(it) > 28000 && it === samples[i - 2] && it === samples[i - 4];
   expect("no peak is cut flat", !samples.some(isFlat));
 
-  await tab.click("Replay");
+  await tab.scriptClick("Replay");
   await tab.pass(60000);
   const count = await tab.text("#tally strong");
   const isOver = !(await tab.shows("Replaying"));

@@ -4,7 +4,7 @@ import { expect, withTab } from "./support/chromium.mjs";
 
 // These two run in the page.
 function pressOnRing(key) {
-  document.querySelector(".ring").dispatchEvent(new KeyboardEvent("keydown", { key }));
+  fakeKeyOnRing("keydown", key);
   return scheduler.postTask(() => {});
 }
 
@@ -41,15 +41,14 @@ await withTab(async (tab) => {
     expect(`the page finds ${isCoarse ? "a touch screen" : "a mouse"}`, isCoarse === hasTouch);
 
     // The page is at its fullest: muted, in a replay of a ride, and with six digits in Seed.
-    for (const label of ["Mute", "Spruce", "Record", "Send the train"]) await tab.click(label);
+    for (const label of ["Mute", "Spruce", "Record", "Send the train"]) {
+      await tab.scriptClick(label);
+    }
+
     await tab.pass(2000);
-    for (const label of ["Stop", "Replay"]) await tab.click(label);
+    for (const label of ["Stop", "Replay"]) await tab.scriptClick(label);
     await tab.pass(1000);
-    await tab.run(() => {
-      const field = document.querySelector("#seed");
-      field.value = 888888;
-      field.dispatchEvent(new Event("input", { bubbles: true }));
-    });
+    await tab.typeSeed(888888);
 
     // Joint 9–7 has a pitch of over 1,000 Hz, and Joint 9–6 has eight beams, which is the most.
     await tab.run(pressOnRing, "ArrowDown");

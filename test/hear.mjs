@@ -41,23 +41,13 @@ function pitchNear(note, sound, onset) {
 }
 
 await withTab(async (tab) => {
-  async function key(type, key, autoRepeat = false) {
-    const text = key === "Enter" && type === "keyDown" ? "\r" : undefined;
-    await tab.send("Input.dispatchKeyEvent", { type, key, code: key, text, autoRepeat });
-  }
-
   async function goDown(joints) {
-    await tab.run(() => document.querySelector(".ring").focus());
-    for (let i = 0; i < joints; i++) {
-      for (const type of ["keyDown", "keyUp"]) await key(type, "ArrowDown");
-    }
+    await tab.focus(".ring");
+    for (let i = 0; i < joints; i++) await tab.pressKey("ArrowDown");
   }
 
-  async function listen(frame, milliseconds, play, source = "") {
-    await tab.send("Page.enable");
-    const script = await tab.send("Page.addScriptToEvaluateOnNewDocument", { source });
-    await tab.openWithStoppedClocks({ frame, buffer: frame, seconds: 5 });
-    await tab.send("Page.removeScriptToEvaluateOnNewDocument", script);
+  async function listen(frame, milliseconds, play, source) {
+    await tab.openWithStoppedClocks({ frame, buffer: frame, seconds: 5 }, source);
     await play();
     await tab.pass(milliseconds - (await tab.run(() => clocks.read().now)));
     return tab.run(bothEars);
@@ -83,25 +73,26 @@ await withTab(async (tab) => {
     expect("it's silent from 2 s after the last", peakOf(sound.slice(32 * (last + 2000))) === 0);
   }
 
-  await expectTicks("at Joint 9–8", 20, [[0, [140.5, 463.6, 1070.3]]], () => tab.click("Hear it"));
+  const pine = [140.5, 463.6, 1070.3];
+  await expectTicks("at Joint 9–8", 20, [[0, pine]], () => tab.scriptClick("Hear it"));
 
   const voices = [[0, [109.9, 362.8, 837.7]], [1500, [105.4, 347.7, 802.8]]];
   await expectTicks("in Oak and then wet Pine", 50, voices, async () => {
-    await tab.click("Oak");
-    await tab.click("Hear it");
+    await tab.scriptClick("Oak");
+    await tab.scriptClick("Hear it");
     await tab.pass(1500);
-    await tab.click("Pine");
+    await tab.scriptClick("Pine");
     await tab.slide("Soak", 100);
-    await tab.click("Hear it");
+    await tab.scriptClick("Hear it");
   });
 
   await expectTicks("with Enter held", 50, [[0, [93.6, 189.3, 339.1, 1070.3]]], async () => {
     await goDown(1);
     for (let time = 0; time < 2000; time += 100) {
-      await key("keyDown", "Enter", time > 0);
+      await tab.keyDown("Enter", { isRepeat: time > 0 });
       await tab.pass(100);
     }
-    await key("keyUp", "Enter");
+    await tab.keyUp("Enter");
   });
 
   const five = [0, 200, 400, 600, 800].map((time) => [time, [60.1, 90.1, 210.4]]);
@@ -109,7 +100,7 @@ await withTab(async (tab) => {
     await expectTicks(`at a footing, with a frame every ${frame} ms`, frame, five, async () => {
       await goDown(8);
       for (const _ of five) {
-        await tab.click("Hear it");
+        await tab.scriptClick("Hear it");
         await tab.pass(200);
       }
     });

@@ -47,7 +47,7 @@ await withTab(async (tab) => {
   await tab.openLooseSpruce();
   await expectClear("after a hard sway", async () => {
     await tab.slide("Wind", 100);
-    await tab.click("Send the train");
+    await tab.scriptClick("Send the train");
     await tab.sway(380, 8);
   });
 

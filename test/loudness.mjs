@@ -20,16 +20,16 @@ await withTab(async (tab) => {
   // The frames take these milliseconds by turns.
   async function ride(frames) {
     await tab.openWithStoppedClocks({ seconds: 40 });
-    await tab.click("Send the train");
+    await tab.scriptClick("Send the train");
     let turn = 0;
     do {
       const frame = frames[turn++ % frames.length];
-      await tab.run((frame) => clocks.setPace({ frame, buffer: frame }), frame);
+      await tab.setFrame(frame);
       await tab.pass(frame === 16 ? 96 : frame);
     } while (await tab.shows("Pull the brake"));
 
     const { now } = await tab.run(() => clocks.read());
-    const tally = await tab.run(() => document.querySelector("#tally").innerText);
+    const tally = await tab.text("#tally");
     const given = `with frames of ${frames} ms`;
     expect(`${given}, the ride takes ${now} ms`, Math.abs(now - 16000) < 300);
     expect(`it has given ${tally} by then`, tally === "1,716 slips at 48 of 150 joints");

@@ -15,15 +15,15 @@ async function peaks(stretches) {
 
 await withTab(async (tab) => {
   await tab.openWithStoppedClocks({ frame: 20, buffer: 20, seconds: 9 });
-  await tab.click("Spruce");
+  await tab.scriptClick("Spruce");
   await tab.slide("All bolts", 0);
   await tab.slide("Wind", 100);
-  await tab.click("Send the train");
+  await tab.scriptClick("Send the train");
   await tab.pass(5000);
 
   // The second and third presses each come in the middle of a fade.
   for (const label of ["Mute", "Unmute", "Mute"]) {
-    await tab.click(label);
+    await tab.scriptClick(label);
     await tab.pass(20);
   }
 
@@ -32,7 +32,7 @@ await withTab(async (tab) => {
   const after = await tab.run(slipCount);
   expect(`slips are still counted: ${before}, then ${after}`, after > before + 100);
   expect("joints still light up", !(await tab.shows("Silent")));
-  await tab.click("Unmute");
+  await tab.scriptClick("Unmute");
   await tab.pass(1000);
 
   const stretches = [[4500, 5000], [5045, 5055], [5080, 7000], [7000, 8000]];
@@ -43,19 +43,15 @@ await withTab(async (tab) => {
   expect(`it's heard again: ${unmuted}`, unmuted > 0.3);
 
   // Mute is clicked while Space is held on the ring, and Space is let go a second later.
-  const space = (type, autoRepeat) => {
-    return tab.send("Input.dispatchKeyEvent", { type, key: " ", code: "Space", autoRepeat });
-  };
-
   await tab.openWithStoppedClocks({ frame: 50, buffer: 50, seconds: 7 });
   await tab.slide("Wind", 100);
-  await tab.run(() => document.querySelector(".ring").focus());
-  await space("keyDown", false);
+  await tab.focus(".ring");
+  await tab.keyDown(" ");
   await tab.pass(3000);
-  await tab.press("Mute");
+  await tab.mouseClick("Mute");
   await tab.pass(1000);
-  await space("keyDown", true);
-  await space("keyUp", false);
+  await tab.keyDown(" ", { isRepeat: true });
+  await tab.keyUp(" ");
   await tab.pass(2000);
   const [windy, afterward] = await tab.run(peaks, [[0, 3000], [3100, 6000]]);
   expect(`the wind is heard: ${windy}`, windy > 0.1);

@@ -44,52 +44,47 @@ await withTab(async (tab) => {
 
   for (const [what, fault] of Object.entries(faults)) {
     await openCutOff(fault);
-    await tab.press("Send the train");
+    await tab.mouseClick("Send the train");
     await soon("there's a notice", notice);
     await soon("the ride's slips are counted", async () => parseInt(await tab.text("#tally")) > 0);
     expect(`after ${what}, it says: ${await notice()}`, (await notice()) === notLoaded);
-    await tab.press("Record");
+    await tab.mouseClick("Record");
     await sleep(500);
     expect("the notice remains", (await notice()) === notLoaded);
 
     tab.fault = undefined;
-    await tab.press("Stop");
+    await tab.mouseClick("Stop");
     await expectSound(`after ${what}`);
     await soon("the rest of the ride is heard", async () => (await tab.listenFor(500)).peak > 0.05);
   }
 
   const presses = {
-    "a key": async () => {
-      for (const type of ["keyDown", "keyUp"]) {
-        await tab.send("Input.dispatchKeyEvent", { type, key: "a", code: "KeyA" });
-      }
-    },
+    "a key": () => tab.pressKey("a"),
     "a finger": async () => {
-      for (const [type, touchPoints] of [["touchStart", [{ x: 20, y: 20 }]], ["touchEnd", []]]) {
-        await tab.send("Input.dispatchTouchEvent", { type, touchPoints });
-      }
+      await tab.touch("touchStart", [{ x: 20, y: 20 }]);
+      await tab.touch("touchEnd", []);
     },
-    "a screen reader's click": () => tab.click("Oak"),
+    "a screen reader's click": () => tab.scriptClick("Oak"),
   };
 
   for (const [what, press] of Object.entries(presses)) {
     await openCutOff(faults["a 503"]);
-    await tab.press("Hear it");
+    await tab.mouseClick("Hear it");
     await soon("there's a notice and a tick", async () => (await notice()) && tab.shows("1 slip"));
     tab.fault = undefined;
     await press();
     await expectSound(`at ${what}`);
     await sleep(1000);
-    expect("the tick that was missed isn't played late", (await tab.hear()).peak === 0);
+    expect("the tick that was missed isn't played late", (await tab.soundSinceLast()).peak === 0);
   }
 
   // The server is back for a second press, while the first one's try has yet to fail.
   const unanswered = [];
   await openCutOff((_, response) => unanswered.push(response));
-  await tab.press("Mute");
+  await tab.mouseClick("Mute");
   await soon("the sound is asked for", () => unanswered.length > 0);
   tab.fault = undefined;
-  await tab.press("Send the train");
+  await tab.mouseClick("Send the train");
   for (const response of unanswered) response.writeHead(503).end();
   await expectSound("for a press that came during a try");
   expect("it starts muted, as it was left", (await tab.listenFor(1500)).peak === 0);
@@ -100,9 +95,9 @@ await withTab(async (tab) => {
     if (request.url.endsWith(".js")) tries.push(response);
     else response.writeHead(503).end();
   });
-  await tab.click("Oak");
+  await tab.scriptClick("Oak");
   await soon("the sound is asked for", () => tries.length > 0);
-  for (const label of ["Pine", "Spruce", "Oak"]) await tab.click(label);
+  for (const label of ["Pine", "Spruce", "Oak"]) await tab.scriptClick(label);
   tries[0].writeHead(503).end();
   await soon("there's a second try", () => tries.length > 1);
   tries[1].writeHead(503).end();
@@ -115,19 +110,16 @@ await withTab(async (tab) => {
     await openCutOff(faults["a 503"]);
     await tab.resize(width);
     const before = await place();
-    await tab.press("Mute");
+    await tab.mouseClick("Mute");
     await soon("there's a notice", notice);
     expect(`at ${width} pixels, the notice leaves Record where it was`, (await place()) === before);
   }
 
   tab.fault = undefined;
-  await tab.send("Page.enable");
   for (const [what, source] of Object.entries(silentBrowsers)) {
-    const script = await tab.send("Page.addScriptToEvaluateOnNewDocument", { source });
-    await tab.load();
-    await tab.send("Page.removeScriptToEvaluateOnNewDocument", script);
+    await tab.load(source);
     for (const label of ["Send the train", "Record"]) {
-      await tab.press(label);
+      await tab.mouseClick(label);
       await soon("there's a notice", notice);
       await sleep(500);
       expect(`a browser with ${what} is blamed at ${label}`, (await notice()) === wontPlay);

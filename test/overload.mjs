@@ -17,7 +17,7 @@ await withTab(async (tab) => {
   async function sway(what, pixels) {
     await tab.sway(pixels, 8);
     expect(`${what} groans`, await tab.shows("Groaning"));
-    const { peak } = await tab.hear();
+    const { peak } = await tab.soundSinceLast();
     expect(`${what} is loud, and peaks within full scale: ${peak}`, 0.5 < peak && peak <= 1);
   }
 
@@ -29,7 +29,7 @@ await withTab(async (tab) => {
 
   await tab.openLooseSpruce();
   await tab.slide("Wind", 100);
-  await tab.click("Send the train");
+  await tab.scriptClick("Send the train");
   await sway("a hard sway during a ride in a gale", 380);
 
   // No way to the speaker may let too much through, whatever comes along it. A tone that's turned
@@ -38,7 +38,7 @@ await withTab(async (tab) => {
   for (const [hertz, gain] of [[440, 1.1], [30, 1.5], [9000, 3], [100, 20], [2500, 1000]]) {
     await tab.run(blast, hertz, gain);
     await sleep(300);
-    const onset = await tab.hear();
+    const onset = await tab.soundSinceLast();
     const { peak, rms } = await tab.listenFor(700);
     const what = `${hertz} Hz at ${gain} times full scale`;
     expect(`${what} is turned down: ${onset.peak}`, onset.peak <= 1 && 0.5 < peak && peak <= 1);

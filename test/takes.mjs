@@ -2,19 +2,13 @@
 // Records, replays and saves takes in the built page, and listens to its speaker and its files.
 import { expect, soon, withTab } from "./support/chromium.mjs";
 
-// These two run in the page.
+// This runs in the page.
 async function heardPowers() {
   const [left, right] = await clocks.finish();
   return Array.from({ length: Math.floor(left.length / 3200) }, (_, i) => {
     const samples = [left, right].flatMap((ear) => [...ear.subarray(3200 * i, 3200 * (i + 1))]);
     return samples.reduce((sum, sample) => sum + sample * sample, 0) / samples.length;
   });
-}
-
-function build(seed) {
-  const field = document.querySelector("#seed");
-  field.value = seed;
-  for (const kind of ["input", "change"]) field.dispatchEvent(new Event(kind, { bubbles: true }));
 }
 
 const rmsOf = (powers) => Math.sqrt(powers.reduce((sum, it) => sum + it) / powers.length);
@@ -26,15 +20,13 @@ function expectAsLoudAsARide(what, powers) {
 }
 
 await withTab(async (tab) => {
-  const pace = (frame) => tab.run((frame) => clocks.setPace({ frame, buffer: frame }), frame);
-
   async function open(seconds) {
     await tab.openWithStoppedClocks({ frame: 100, buffer: 100, seconds });
     await tab.catchDownloads();
   }
 
   async function save(meanwhile = () => {}) {
-    await tab.click("Save sound");
+    await tab.scriptClick("Save sound");
     expect("the page shows that it's busy", await tab.shows("Saving…"));
     await meanwhile();
     await soon("the file is made", () => tab.shows("Save sound"), 300);
@@ -43,12 +35,12 @@ await withTab(async (tab) => {
 
   // A ride is recorded while muted, on a slow screen.
   await open(70);
-  await tab.click("Mute");
-  await tab.click("Record");
-  await tab.click("Send the train");
+  await tab.scriptClick("Mute");
+  await tab.scriptClick("Record");
+  await tab.scriptClick("Send the train");
   await tab.pass(25000);
-  await tab.click("Stop");
-  await tab.click("Unmute");
+  await tab.scriptClick("Stop");
+  await tab.scriptClick("Unmute");
   const ride = await save(() => tab.pass(1000));
   expect(`it's named ${ride.name}`, ride.name === "groaning-coaster-1927.wav");
   expect(`it has ${ride.samples.length / 2} samples in each ear`, ride.samples.length === 1728000);
@@ -56,15 +48,15 @@ await withTab(async (tab) => {
   expectAsLoudAsARide("the saved ride", powers);
 
   // The same take is saved during another ride, and then replayed.
-  await tab.run(build, 7);
-  await tab.click("Oak");
-  await tab.click("Mute");
-  await tab.click("Send the train");
+  await tab.build(7);
+  await tab.scriptClick("Oak");
+  await tab.scriptClick("Mute");
+  await tab.scriptClick("Send the train");
   const again = await save(() => tab.pass(2000));
   expect("it saves the same again", again.name === ride.name && again.bytes.equals(ride.bytes));
   expect("the other ride goes on", await tab.shows("Pull the brake"));
-  await tab.click("Replay");
-  await tab.click("Unmute");
+  await tab.scriptClick("Replay");
+  await tab.scriptClick("Unmute");
   await tab.pass(16200);
 
   const heard = await tab.run(heardPowers);
@@ -81,15 +73,15 @@ await withTab(async (tab) => {
 
   // A quick screen that stalls records the same ride.
   await open(30);
-  await tab.click("Record");
-  await tab.click("Send the train");
-  await pace(40);
+  await tab.scriptClick("Record");
+  await tab.scriptClick("Send the train");
+  await tab.setFrame(40);
   await tab.pass(5000);
   await tab.run(() => clocks.stallScreen(1000));
   await tab.pass(40);
-  await pace(50);
+  await tab.setFrame(50);
   await tab.pass(1950);
-  await tab.click("Stop");
+  await tab.scriptClick("Stop");
   const short = (await save()).samples;
   const isSame = ride.samples.slice(0, 64 * 6990).every((it, i) => Math.abs(it - short[i]) <= 1);
   expect("Mute, a slow screen and a stall make no difference to the file", isSame);
@@ -97,13 +89,13 @@ await withTab(async (tab) => {
   // The worker can't be loaded, and then the download can't begin.
   for (const name of ["Worker", "URL.createObjectURL"]) {
     await open(2);
-    await tab.click("Record");
-    await tab.click("Send the train");
+    await tab.scriptClick("Record");
+    await tab.scriptClick("Send the train");
     await tab.pass(1500);
-    await tab.click("Stop");
+    await tab.scriptClick("Stop");
     const kept = await tab.text("#take");
     await tab.run(`() => { window.real = ${name}; ${name} = function () { throw Error("No.") } }`);
-    await tab.click("Save sound");
+    await tab.scriptClick("Save sound");
     await soon(`it says that saving failed, without ${name}`, () => tab.shows("couldn't be saved"));
     expect("the take is kept", (await tab.text("#take")) === kept);
     await tab.run(`() => { ${name} = real }`);

@@ -17,8 +17,7 @@ const devices = [
 // milliseconds of the first frame with the joint lit, and of the first sample at the speaker.
 async function tapAndWatch(stalls) {
   const [ring, canvas] = [document.querySelector(".ring"), document.querySelector("#coaster")];
-  const key = { key: " ", shiftKey: true, bubbles: true };
-  const space = (kind) => ring.dispatchEvent(new KeyboardEvent(kind, key));
+  const space = (type) => fakeKeyOnRing(type, " ", true);
   function isLit() {
     const [x, y] = [ring.cx, ring.cy].map((it) => (it.baseVal.value * canvas.width) / 1400);
     const [red, , blue] = canvas.getContext("2d").getImageData(x, y, 1, 1).data;

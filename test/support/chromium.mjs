@@ -83,6 +83,13 @@ function addEar() {
   };
 }
 
+// This is given to each page whose clocks are stopped, for code that runs there. Unlike
+// `tab.keyDown`, it goes straight to the ring's handlers, wherever the focus is.
+function fakeKeyOnRing(type, key, shiftKey = false) {
+  const event = new KeyboardEvent(type, { key, shiftKey, bubbles: true });
+  document.querySelector(".ring").dispatchEvent(event);
+}
+
 class Tab {
   // While this is set, it's given the server's requests and responses, in place of the site.
   fault;
@@ -103,10 +110,14 @@ class Tab {
     return result.value;
   }
 
-  async load() {
+  // Opens a fresh page, in which `source` runs before the page's own script.
+  async load(source = "") {
     await this.resize(1400);
+    await this.send("Page.enable");
+    const script = await this.send("Page.addScriptToEvaluateOnNewDocument", { source });
     await this.send("Page.navigate", { url: `${this.address}/?seed=1927` });
     await soon("the page loads", () => this.shows("Send the train"));
+    await this.send("Page.removeScriptToEvaluateOnNewDocument", script);
   }
 
   // Opens a fresh page that can be heard, and presses nothing.
@@ -123,21 +134,18 @@ class Tab {
   // Opens a fresh page, and starts its sound.
   async open() {
     await this.openUntouched();
-    await this.click("Mute");
-    await this.click("Unmute");
+    await this.scriptClick("Mute");
+    await this.scriptClick("Unmute");
     await soon("the sound starts", () => this.hasSound());
   }
 
   // Opens a fresh page whose time passes only when it's told to, as clocks.js describes.
-  async openWithStoppedClocks(options) {
+  async openWithStoppedClocks(options, source = "") {
     const clocks = readFileSync(join(import.meta.dirname, "clocks.js"));
-    const source = `${clocks} stopClocks(${JSON.stringify(options)});`;
-    await this.send("Page.enable");
-    const script = await this.send("Page.addScriptToEvaluateOnNewDocument", { source });
-    await this.load();
-    await this.send("Page.removeScriptToEvaluateOnNewDocument", script);
-    await this.click("Mute");
-    await this.click("Unmute");
+    const stop = `stopClocks(${JSON.stringify(options)})`;
+    await this.load([clocks, fakeKeyOnRing, stop, source].join(";\n"));
+    await this.scriptClick("Mute");
+    await this.scriptClick("Unmute");
     await soon("the sound starts", () => this.run(() => clocks.start()));
   }
 
@@ -145,10 +153,15 @@ class Tab {
     return this.run((milliseconds) => clocks.pass(milliseconds), milliseconds);
   }
 
+  // From now on, the stopped screen shows a frame this often, and the audio thread keeps up.
+  setFrame(milliseconds) {
+    return this.run((frame) => clocks.setPace({ frame, buffer: frame }), milliseconds);
+  }
+
   // Opens a fresh page with the timber and the bolts that make the most noise.
   async openLooseSpruce() {
     await this.open();
-    await this.click("Spruce");
+    await this.scriptClick("Spruce");
     await this.slide("All bolts", 0);
   }
 
@@ -166,24 +179,74 @@ class Tab {
     return this.run((selector) => document.querySelector(selector).innerText, selector);
   }
 
-  click(label) {
+  middleOf(selector) {
+    return this.run((selector) => {
+      const box = document.querySelector(selector).getBoundingClientRect();
+      return { x: box.x + box.width / 2, y: box.y + box.height / 2 };
+    }, selector);
+  }
+
+  focus(selector) {
+    return this.run((selector) => document.querySelector(selector).focus(), selector);
+  }
+
+  // These go through the browser's own mouse, touch screen and keyboard.
+  mouse(type, { x, y }, button = "left") {
+    return this.send("Input.dispatchMouseEvent", { type, x, y, button, clickCount: 1 });
+  }
+
+  touch(type, touchPoints) {
+    return this.send("Input.dispatchTouchEvent", { type, touchPoints });
+  }
+
+  keyDown(key, { isRepeat = false } = {}) {
+    const text = key === "Enter" ? "\r" : undefined; // Without this, Enter would click no button.
+    const event = { type: "keyDown", key, text, autoRepeat: isRepeat };
+    return this.send("Input.dispatchKeyEvent", event);
+  }
+
+  keyUp(key) {
+    return this.send("Input.dispatchKeyEvent", { type: "keyUp", key });
+  }
+
+  async pressKey(key) {
+    await this.keyDown(key);
+    await this.keyUp(key);
+  }
+
+  // Presses a button with the mouse, which gives all of a pointer's events and may move the focus.
+  async mouseClick(label) {
+    const place = await this.run((label) => {
+      const buttons = [...document.querySelectorAll("button")];
+      const box = buttons.find((it) => it.textContent.trim() === label).getBoundingClientRect();
+      return { x: box.x + box.width / 2, y: box.y + box.height / 2 };
+    }, label);
+    await this.mouse("mousePressed", place);
+    await this.mouse("mouseReleased", place);
+  }
+
+  // Gives a button just its click event, as a screen reader may, even if it's out of sight.
+  scriptClick(label) {
     return this.run((label) => {
       const buttons = [...document.querySelectorAll("button")];
       buttons.find((it) => it.textContent.trim() === label).click();
     }, label);
   }
 
-  // Unlike `click`, this goes through the browser's own mouse, which stays down for `meanwhile`.
-  async press(label, meanwhile = () => {}) {
-    const [x, y] = await this.run((label) => {
-      const buttons = [...document.querySelectorAll("button")];
-      const box = buttons.find((it) => it.textContent.trim() === label).getBoundingClientRect();
-      return [box.x + box.width / 2, box.y + box.height / 2];
-    }, label);
-    const place = { x, y, button: "left", clickCount: 1 };
-    await this.send("Input.dispatchMouseEvent", { type: "mousePressed", ...place });
-    await meanwhile();
-    await this.send("Input.dispatchMouseEvent", { type: "mouseReleased", ...place });
+  // Puts a seed in its field, and doesn't build it.
+  typeSeed(seed) {
+    return this.run((seed) => {
+      const field = document.querySelector("#seed");
+      field.value = seed;
+      field.dispatchEvent(new Event("input", { bubbles: true }));
+    }, seed);
+  }
+
+  async build(seed) {
+    await this.typeSeed(seed);
+    await this.run(() => {
+      document.querySelector("#seed").dispatchEvent(new Event("change", { bubbles: true }));
+    });
   }
 
   slide(label, value) {
@@ -196,13 +259,8 @@ class Tab {
 
   // Holds the ringed joint with the mouse, and swings it this far to each side, once a second.
   async sway(pixels, seconds) {
-    const [x, y] = await this.run(() => {
-      const box = document.querySelector(".ring").getBoundingClientRect();
-      return [box.x + box.width / 2, box.y + box.height / 2];
-    });
-    const button = { button: "left", clickCount: 1 };
-    const mouse = (type, reach) =>
-      this.send("Input.dispatchMouseEvent", { type, x: x + reach, y, ...button });
+    const { x, y } = await this.middleOf(".ring");
+    const mouse = (type, reach) => this.mouse(type, { x: x + reach, y });
 
     await mouse("mousePressed", 0);
     const start = performance.now();
@@ -213,7 +271,7 @@ class Tab {
   }
 
   // The `peak`, the `rms` and the `seconds` of sound that have reached the speaker since last time.
-  async hear() {
+  async soundSinceLast() {
     // The numbers travel as text, since JSON would turn a NaN into null.
     const [peak, rms, seconds] = await this.run(() => new Promise((resolve) => {
       ear.port.onmessage = ({ data }) => resolve(data.map(String));
@@ -247,9 +305,9 @@ class Tab {
   }
 
   async listenFor(milliseconds) {
-    await this.hear();
+    await this.soundSinceLast();
     await sleep(milliseconds);
-    return this.hear();
+    return this.soundSinceLast();
   }
 }
 

@@ -4,13 +4,7 @@
 import { readFileSync } from "node:fs";
 import { withTab } from "./chromium.mjs";
 
-// These two run in the page.
-function build(seed) {
-  const field = document.querySelector("#seed");
-  field.value = seed;
-  for (const kind of ["input", "change"]) field.dispatchEvent(new Event(kind, { bubbles: true }));
-}
-
+// This runs in the page.
 async function samples() {
   const [left, right] = await clocks.finish();
   return Array.from(left, (sample, i) => `${sample}\n${right[i]}`).join("\n");
@@ -18,11 +12,16 @@ async function samples() {
 
 await withTab(async (tab) => {
   await tab.openWithStoppedClocks({ frame: 4, buffer: 16, seconds: 10 });
+  const steps = {
+    click: (label) => tab.scriptClick(label),
+    slide: (label, value) => tab.slide(label, value),
+    build: (seed) => tab.build(seed),
+    pass: (milliseconds) => tab.pass(Number(milliseconds)),
+  };
+
   for (const line of readFileSync(0, "utf8").split("\n")) {
     const [step, ...values] = line.split(":");
-    if (step === "build") await tab.run(build, ...values);
-    else if (step === "pass") await tab.pass(Number(values[0]));
-    else await tab[step](...values);
+    await steps[step](...values);
   }
 
   console.log(await tab.run(samples));
