@@ -2,6 +2,7 @@
 // Records the longest and roughest take in the built page, saves it and replays it. That takes
 // minutes, so the gate leaves it out. After `stet build`, run it with SITE=site/tmp/site.
 import { expect, soon, withTab } from "../test/support/chromium.mjs";
+import { peakOf } from "../test/support/sound.mjs";
 
 // This runs in the page. It holds Space with Shift down, and points the pull to each side in turn.
 async function shake(seconds) {
@@ -45,7 +46,7 @@ await withTab(async (tab) => {
 
   const { samples } = await tab.lastDownload();
   expect(`it has ${samples.length / 2} samples in each ear`, samples.length === 2 * 1984000);
-  const peak = samples.reduce((most, sample) => Math.max(most, Math.abs(sample)), 0) / 32767;
+  const peak = peakOf(samples) / 32767;
   expect(`it peaks at ${peak}`, 0.89 < peak && peak < 0.9001);
   const isFlat = (it, i) => Math.abs(it) > 28000 && it === samples[i - 2] && it === samples[i - 4];
   expect("no peak is cut flat", !samples.some(isFlat));

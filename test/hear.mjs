@@ -1,23 +1,16 @@
 #!/usr/bin/env node
 // Presses Hear it in the built page, and finds each tick and its notes in what reaches the speaker.
 import { expect, withTab } from "./support/chromium.mjs";
-
-// This runs in the page.
-async function bothEars() {
-  const [left, right] = await clocks.finish();
-  return Array.from(left, (sample, i) => sample + right[i]);
-}
+import { between, peakOf } from "./support/sound.mjs";
 
 const unplugEcho = "ConvolverNode.prototype.connect = () => {}";
-
-const peakOf = (sound) => sound.reduce((most, sample) => Math.max(most, Math.abs(sample)), 0);
 
 // The milliseconds at which the sound leaps to twice anything in the 50 ms before.
 function onsets(sound) {
   const found = [];
   for (let time = 0; time < sound.length / 32; time++) {
-    const before = peakOf(sound.slice(32 * Math.max(time - 50, 0), 32 * time));
-    if (peakOf(sound.slice(32 * time, 32 * (time + 1))) <= 2 * before + 1e-4) continue;
+    const before = peakOf(between(sound, Math.max(time - 50, 0), time));
+    if (peakOf(between(sound, time, time + 1)) <= 2 * before + 1e-4) continue;
     found.push(time);
     time += 20;
   }
@@ -27,7 +20,7 @@ function onsets(sound) {
 // The strongest pitch within 3% of a note, in the 190 ms after an onset. Further off, there may be
 // another beam's overtone.
 function pitchNear(note, sound, onset) {
-  const tick = sound.slice(32 * onset, 32 * (onset + 190));
+  const tick = between(sound, onset, onset + 190);
   let best = { strength: 0 };
   for (let hertz = 0.97 * note; hertz < 1.03 * note; hertz += 0.001 * note) {
     const part = (wave) => tick.reduce((sum, sample, i) => {
@@ -50,7 +43,8 @@ await withTab(async (tab) => {
     await tab.openWithStoppedClocks({ frame, buffer: frame, seconds: 5 }, source);
     await play();
     await tab.pass(milliseconds - (await tab.run(() => clocks.read().now)));
-    return tab.run(bothEars);
+    const [left, right] = await tab.finishSound();
+    return Array.from(left, (sample, i) => sample + right[i]);
   }
 
   // Each press is its millisecond, and the notes that it should give.
@@ -63,14 +57,14 @@ await withTab(async (tab) => {
     const ticks = onsets(sound);
     expect(`${what}, ticks begin at ${ticks} ms`, ticks.length === presses.length);
     for (const [i, [time, notes]] of presses.entries()) {
-      const [wait, peak] = [ticks[i] - time, peakOf(sound.slice(32 * time, 32 * (time + 300)))];
+      const [wait, peak] = [ticks[i] - time, peakOf(between(sound, time, time + 300))];
       expect(`one comes in ${wait} ms, and peaks at ${peak}`, 0 < wait && wait < 300 && peak > 0.1);
       const heard = notes.map((note) => pitchNear(note, dry, ticks[i]));
       const isInTune = notes.every((note, n) => Math.abs(heard[n] / note - 1) < 0.005);
       expect(`its notes ${notes} are heard at ${heard.map((it) => it.toFixed(1))} Hz`, isInTune);
     }
 
-    expect("it's silent from 2 s after the last", peakOf(sound.slice(32 * (last + 2000))) === 0);
+    expect("it's silent from 2 s after the last", peakOf(between(sound, last + 2000)) === 0);
   }
 
   const pine = [140.5, 463.6, 1070.3];

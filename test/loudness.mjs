@@ -2,22 +2,10 @@
 // Records a whole ride at the built page's speaker, on a fast screen and on slow ones. The clocks
 // are stopped between frames, so what's heard doesn't depend on the machine's speed.
 import { expect, withTab } from "./support/chromium.mjs";
-
-const usualRms = 0.0745;
-
-// This runs in the page. It gives the mean square of each 20 ms of sound.
-async function measure() {
-  const [left, right] = await clocks.finish();
-  return Array.from({ length: Math.floor(left.length / 640) }, (_, i) => {
-    const samples = [left, right].flatMap((ear) => [...ear.subarray(640 * i, 640 * (i + 1))]);
-    return samples.reduce((sum, sample) => sum + sample * sample, 0) / samples.length;
-  });
-}
-
-const rmsOf = (powers) => Math.sqrt(powers.reduce((sum, it) => sum + it) / powers.length);
+import { expectAsLoud, powersOf, rideRms, rmsOf } from "./support/sound.mjs";
 
 await withTab(async (tab) => {
-  // The frames take these milliseconds by turns.
+  // The frames take these milliseconds by turns. It gives the power of each 20 ms.
   async function ride(frames) {
     await tab.openWithStoppedClocks({ seconds: 40 });
     await tab.scriptClick("Send the train");
@@ -33,21 +21,15 @@ await withTab(async (tab) => {
     const given = `with frames of ${frames} ms`;
     expect(`${given}, the ride takes ${now} ms`, Math.abs(now - 16000) < 300);
     expect(`it has given ${tally} by then`, tally === "1,716 slips at 48 of 150 joints");
-    return tab.run(measure);
-  }
-
-  function expectAsLoud(powers, rms) {
-    const decibels = 20 * Math.log10(rmsOf(powers) / rms);
-    const what = `its RMS, ${rmsOf(powers).toFixed(5)}, is within 0.5 dB of ${rms.toFixed(5)}`;
-    expect(what, Math.abs(decibels) <= 0.5);
+    return powersOf(await tab.finishSound(), 20);
   }
 
   const fast = await ride([16]);
-  expectAsLoud(fast, usualRms);
+  expectAsLoud("the ride", fast, rideRms);
 
   for (const frames of [[100], [116, 32, 84, 100, 48, 68]]) {
     const slow = await ride(frames);
-    expectAsLoud(slow, rmsOf(fast));
+    expectAsLoud("the slow ride", slow, rmsOf(fast));
 
     // It's heard 80 to 100 ms later. A gap is 3 dB or more quieter than the fast screen is then.
     const least = (i) => Math.min(...fast.slice(i - 6, i - 3));

@@ -1,19 +1,18 @@
 #!/usr/bin/env node
 // Mutes the built page in a loud passage, and checks each sample that reaches its speaker.
 import { expect, withTab } from "./support/chromium.mjs";
+import { between, peakOf } from "./support/sound.mjs";
 
-// These two run in the page.
+// This runs in the page.
 const slipCount = () => parseInt(document.querySelector("#tally").innerText.replace(",", ""));
 
-async function peaks(stretches) {
-  const ears = await clocks.finish();
-  const peak = (samples) => samples.reduce((most, sample) => Math.max(most, Math.abs(sample)), 0);
-  return stretches.map(([from, to]) => {
-    return Math.max(...ears.map((ear) => peak(ear.subarray(32 * from, 32 * to))));
-  });
-}
-
 await withTab(async (tab) => {
+  // The louder ear's peak in each stretch, which is from one millisecond to another.
+  async function peaks(stretches) {
+    const ears = await tab.finishSound();
+    return stretches.map(([from, to]) => peakOf(ears.map((ear) => peakOf(between(ear, from, to)))));
+  }
+
   await tab.openWithStoppedClocks({ frame: 20, buffer: 20, seconds: 9 });
   await tab.scriptClick("Spruce");
   await tab.slide("All bolts", 0);
@@ -36,7 +35,7 @@ await withTab(async (tab) => {
   await tab.pass(1000);
 
   const stretches = [[4500, 5000], [5045, 5055], [5080, 7000], [7000, 8000]];
-  const [loud, fading, muted, unmuted] = await tab.run(peaks, stretches);
+  const [loud, fading, muted, unmuted] = await peaks(stretches);
   expect(`the passage is loud: ${loud}`, loud > 0.3);
   expect(`it fades, and isn't cut: ${fading}`, fading > 0.01);
   expect(`from 40 ms after Mute until Unmute, every sample is 0: ${muted}`, muted === 0);
@@ -53,7 +52,7 @@ await withTab(async (tab) => {
   await tab.keyDown(" ", { isRepeat: true });
   await tab.keyUp(" ");
   await tab.pass(2000);
-  const [windy, afterward] = await tab.run(peaks, [[0, 3000], [3100, 6000]]);
+  const [windy, afterward] = await peaks([[0, 3000], [3100, 6000]]);
   expect(`the wind is heard: ${windy}`, windy > 0.1);
   expect(`it stays muted as Space is let go: ${afterward}`, afterward === 0);
 });

@@ -1,23 +1,7 @@
 #!/usr/bin/env node
 // Records, replays and saves takes in the built page, and listens to its speaker and its files.
 import { expect, soon, withTab } from "./support/chromium.mjs";
-
-// This runs in the page.
-async function heardPowers() {
-  const [left, right] = await clocks.finish();
-  return Array.from({ length: Math.floor(left.length / 3200) }, (_, i) => {
-    const samples = [left, right].flatMap((ear) => [...ear.subarray(3200 * i, 3200 * (i + 1))]);
-    return samples.reduce((sum, sample) => sum + sample * sample, 0) / samples.length;
-  });
-}
-
-const rmsOf = (powers) => Math.sqrt(powers.reduce((sum, it) => sum + it) / powers.length);
-
-function expectAsLoudAsARide(what, powers) {
-  const rms = rmsOf(powers);
-  const decibels = 20 * Math.log10(rms / 0.0745);
-  expect(`${what} has an RMS of ${rms.toFixed(5)}`, Math.abs(decibels) <= 0.5);
-}
+import { expectAsLoud, powersOf, rideRms, rmsOf } from "./support/sound.mjs";
 
 await withTab(async (tab) => {
   async function open(seconds) {
@@ -45,7 +29,7 @@ await withTab(async (tab) => {
   expect(`it's named ${ride.name}`, ride.name === "groaning-coaster-1927.wav");
   expect(`it has ${ride.samples.length / 2} samples in each ear`, ride.samples.length === 1728000);
   const powers = ride.samples.slice(0, 64 * 16000).map((sample) => (sample / 32767) ** 2);
-  expectAsLoudAsARide("the saved ride", powers);
+  expectAsLoud("the saved ride", powers, rideRms);
 
   // The same take is saved during another ride, and then replayed.
   await tab.build(7);
@@ -59,9 +43,9 @@ await withTab(async (tab) => {
   await tab.scriptClick("Unmute");
   await tab.pass(16200);
 
-  const heard = await tab.run(heardPowers);
+  const heard = powersOf(await tab.finishSound(), 100);
   expect("saving made no sound", heard.slice(0, 280).every((power) => power === 0));
-  expectAsLoudAsARide("the replay", heard.slice(281));
+  expectAsLoud("the replay", heard.slice(281), rideRms);
 
   // The speaker is 150 ms behind the file.
   const tenths = heard.slice(282, 440).map((power, i) => {

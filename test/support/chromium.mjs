@@ -37,7 +37,8 @@ export async function withTab(steps) {
   const replies = [];
   let unread = "";
   browser.stdio[4].setEncoding("utf8").on("data", (text) => {
-    const messages = (unread + text).split("\0");
+    const messages = text.split("\0");
+    messages[0] = unread + messages[0];
     unread = messages.pop();
     for (const message of messages.map((it) => JSON.parse(it))) replies[message.id - 1]?.(message);
   });
@@ -83,6 +84,15 @@ function addEar() {
   };
 }
 
+// This runs in the page.
+function dataUrlOf(blob) {
+  return new Promise((resolve) => {
+    const reader = new FileReader();
+    reader.onload = () => resolve(reader.result);
+    reader.readAsDataURL(blob);
+  });
+}
+
 // This is given to each page whose clocks are stopped, for code that runs there. Unlike
 // `tab.keyDown`, it goes straight to the ring's handlers, wherever the focus is.
 function fakeKeyOnRing(type, key, shiftKey = false) {
@@ -108,6 +118,12 @@ class Tab {
     });
     if (exceptionDetails) throw new Error(exceptionDetails.exception.description);
     return result.value;
+  }
+
+  // Runs a function in the page that gives a Blob, and gives that Blob's bytes.
+  async bytesOf(code) {
+    const url = await this.run(`async () => (${dataUrlOf})(await (${code})())`);
+    return Buffer.from(url.split(",")[1], "base64");
   }
 
   // Opens a fresh page, in which `source` runs before the page's own script.
@@ -156,6 +172,13 @@ class Tab {
   // From now on, the stopped screen shows a frame this often, and the audio thread keeps up.
   setFrame(milliseconds) {
     return this.run((frame) => clocks.setPace({ frame, buffer: frame }), milliseconds);
+  }
+
+  // Ends the stopped clocks' sound, and gives all the left ear's samples and all the right's.
+  async finishSound() {
+    const bytes = await this.bytesOf(async () => new Blob(await clocks.finish()));
+    const samples = new Float32Array(new Uint8Array(bytes).buffer);
+    return [samples.subarray(0, samples.length / 2), samples.subarray(samples.length / 2)];
   }
 
   // Opens a fresh page with the timber and the bolts that make the most noise.
@@ -293,12 +316,8 @@ class Tab {
 
   // A WAV file's `name`, its `bytes`, and its left and right `samples`.
   async lastDownload() {
-    const [name, url] = await this.run(() => new Promise((resolve) => {
-      const reader = new FileReader();
-      reader.onload = () => resolve([offered.name, reader.result]);
-      reader.readAsDataURL(offered.blob);
-    }));
-    const bytes = Buffer.from(url.split(",")[1], "base64");
+    const name = await this.run(() => offered.name);
+    const bytes = await this.bytesOf(() => offered.blob);
     const length = (bytes.length - 44) / 2;
     const samples = Array.from({ length }, (_, i) => bytes.readInt16LE(44 + 2 * i));
     return { name, bytes, samples };

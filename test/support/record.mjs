@@ -4,12 +4,6 @@
 import { readFileSync } from "node:fs";
 import { withTab } from "./chromium.mjs";
 
-// This runs in the page.
-async function samples() {
-  const [left, right] = await clocks.finish();
-  return Array.from(left, (sample, i) => `${sample}\n${right[i]}`).join("\n");
-}
-
 await withTab(async (tab) => {
   await tab.openWithStoppedClocks({ frame: 4, buffer: 16, seconds: 10 });
   const steps = {
@@ -24,5 +18,6 @@ await withTab(async (tab) => {
     await steps[step](...values);
   }
 
-  console.log(await tab.run(samples));
+  const [left, right] = await tab.finishSound();
+  console.log(Array.from(left, (sample, i) => `${sample}\n${right[i]}`).join("\n"));
 });
