@@ -1,5 +1,5 @@
 import test_tabs { BoundingBox, BrowserTab, becomes_true, css, open_blank_tab, wait }
-import ./helpers { open_park, slip_count, train_x }
+import ./helpers { open_park, slip_count, train_handle, train_x }
 
 with test_tabs
 
@@ -30,12 +30,12 @@ test "on a phone the page fits, the sky scrolls the picture, and a ride stays in
   tab.finger_down(css("#coaster"), 330.0, 30.0)
   tab.finger_move(css("#coaster"), 30.0, 30.0)
   tab.finger_up()
-  expect tab.bounding_box(css("[aria-label=Train]")).x < 0.0
+  expect tab.bounding_box(train_handle).x < 0.0
 
   tab.click("Send the train")
   for _ in 0..5 {
     wait(2s)
-    expect 0.0 < tab.bounding_box(css("[aria-label=Train]")).x < 250.0
+    expect 0.0 < tab.bounding_box(train_handle).x < 250.0
   }
 }
 

@@ -1,7 +1,8 @@
 import test_tabs { BrowserTab, becomes_true, css, wait }
 import ./helpers {
-  chosen, figure, ground, handles, number, open_park, pull_chosen, ring, rope, shove, slip_count,
-  train_x,
+  Spot, chosen, figure, finger_down_at, finger_to, ground, handles, high_timber, low_timber,
+  middle_car, mouse_down_at, mouse_to, number, open_park, other_timber, pull_chosen, ring,
+  ring_spot, rope, shove, slip_count, tally, train_handle, train_x,
 }
 import ./rules/trestle { Trestle }
 
@@ -24,8 +25,7 @@ test "catching the train ends its ride" {
   set_time_limit(120s)
   tab = open_park()
   tab.click("Send the train")
-  tab.point_at(handles, 130.0, 360.0)
-  tab.pointer_down()
+  mouse_down_at(tab, middle_car.right(10.0))
   wait(1s)
   expect train_x(tab) < 4.5 and tab.is_visible("Send the train")
 }
@@ -38,11 +38,11 @@ test "the frame leans while it's pulled, and swings back when it's let go" {
   wait(2s)
 
   // A reach of 9 m gives 28 kN × 9 / √(9² + 12²).
-  expect tab.texts(css(".rope")) == ["16.8 kN"]
+  expect rope(tab) == ["16.8 kN"]
   expect number(tab, ring, "cx") > upright + 7.0
   tab.pointer_up()
   wait(3s)
-  expect tab.count(css(".rope")) == 0 and number(tab, ring, "cx").is_near(upright, 0.5)
+  expect rope(tab).is_empty() and number(tab, ring, "cx").is_near(upright, 0.5)
 }
 
 test "a drag across the sky moves nothing" {
@@ -51,27 +51,27 @@ test "a drag across the sky moves nothing" {
   tab.point_at(css("#coaster"), 560.0, 180.0)
   tab.pointer_down()
   tab.point_at(handles, 400.0, 300.0)
-  expect tab.count(css(".rope")) == 0 and tab.is_visible("Pull on any timber")
+  expect rope(tab).is_empty() and tab.is_visible("Pull on any timber")
 }
 
 test "one finger tows while another pulls, and an interruption lets go of the frame" {
   set_time_limit(120s)
   tab = open_park()
-  tab.finger_down(handles, 120.0, 360.0)
-  tab.finger_down(handles, 780.0, 300.0, finger: 2)
-  tab.finger_move(handles, 160.0, 360.0)
-  tab.finger_move(handles, 680.0, 300.0, finger: 2)
+  finger_down_at(tab, middle_car)
+  finger_down_at(tab, high_timber, finger: 2)
+  finger_to(tab, middle_car.right(40.0))
+  finger_to(tab, high_timber.left(100.0), finger: 2)
   tab.finger_up()
   wait(2s)
-  expect train_x(tab) == 6.0 and tab.texts(css(".rope")) == ["10.8 kN"]
+  expect train_x(tab) == 6.0 and rope(tab) == ["10.8 kN"]
   tab.cancel_touch()
-  expect tab.count(css(".rope")) == 0
+  expect rope(tab).is_empty()
 }
 
 test "the arrow keys inch the train along, and Shift hurries it" {
   set_time_limit(120s)
   tab = open_park()
-  tab.press_in(css("[aria-label=Train]"), "shift+right")
+  tab.press_in(train_handle, "shift+right")
   wait(3s)
   expect train_x(tab) == 8.0
   tab.press("left")
@@ -82,12 +82,11 @@ test "the arrow keys inch the train along, and Shift hurries it" {
 test "the train's keys tow it while the mouse holds it, until the mouse moves again" {
   set_time_limit(120s)
   tab = open_park()
-  tab.point_at(handles, 120.0, 360.0)
-  tab.pointer_down()
-  tab.press_in(css("#train"), "shift+right")
+  mouse_down_at(tab, middle_car)
+  tab.press_in(train_handle, "shift+right")
   wait(4s)
   expect train_x(tab) == 8.0
-  tab.point_at(handles, 160.0, 360.0)
+  mouse_to(tab, middle_car.right(40.0))
   wait(4s)
   expect train_x(tab) == 6.0
 }
@@ -114,19 +113,19 @@ test "the arrows choose a joint, and Space pulls on it until it's let go or the 
   tab.press_in(ring, "down")
   expect number(tab, ring, "cy") > top + 15.0
   tab.key_down("space")
-  expect tab.count(css(".rope")) == 1
+  expect rope(tab).size == 1
   each(tab.key_up("space"), tab.focus("Send the train"))
-  expect tab.count(css(".rope")) == 0
+  expect rope(tab).is_empty()
 }
 
 test "leaving for another tab in the middle of a pull lets go of the frame" {
   tab = open_park()
   pull_chosen(tab, 100.0)
-  expect tab.count(css(".rope")) == 1
+  expect rope(tab).size == 1
   tab.hide()
   tab.show()
   tab.point_at(handles, 600.0, 400.0)
-  expect tab.count(css(".rope")) == 0
+  expect rope(tab).is_empty()
 }
 
 test "Down reaches a footing and stops there, Right goes to the next, and Up leaves it" {
@@ -153,11 +152,11 @@ test "a pull on a footing, by pointer or Space, pulls the top of its post and le
   x = number(tab, ring, "cx")
   if each(true, false) {
     tab.point_at(handles, x + 180.0, ground)
-    expect tab.texts(css(".rope")) == ["16.8 kN"]
+    expect rope(tab) == ["16.8 kN"]
   } else {
     tab.pointer_up()
     shove(tab)
-    expect tab.texts(css(".rope")) == ["14.1 kN"]
+    expect rope(tab) == ["14.1 kN"]
   }
 
   wait(2s)
@@ -210,29 +209,24 @@ test "a pull that ends the typing of a seed doesn't pull on some other joint of 
   tab.pointer_down()
   wait(100ms)
   tab.point_at(handles, 1150.0, 400.0)
-  expect tab.address() == "/?seed=42" and tab.count(css(".rope")) == 0
+  expect tab.address() == "/?seed=42" and rope(tab).is_empty()
 }
 
 test "whatever held the old coaster has no hold on a new one, until it takes hold again" {
   set_time_limit(120s)
   tab = open_park()
   tab.click("Build another")
-  (x, y) = each((120.0, 360.0), (1100.0, 420.0))
+  spot = each(middle_car, low_timber)
   is_finger = each(false, true)
-  if is_finger {
-    tab.finger_down(handles, x, y)
-  } else {
-    tab.point_at(handles, x, y)
-    tab.pointer_down()
-  }
-
+  if is_finger { finger_down_at(tab, spot) } else { mouse_down_at(tab, spot) }
   tab.back()
-  if is_finger { tab.finger_move(handles, 700.0, y) } else { tab.point_at(handles, 700.0, y) }
+  midway = Spot { ..spot, x: 700.0 }
+  if is_finger { finger_to(tab, midway) } else { mouse_to(tab, midway) }
   wait(500ms)
-  expect slip_count(tab) == 0.0 and train_x(tab) == 4.0 and tab.count(css(".rope")) == 0
+  expect slip_count(tab) == 0.0 and train_x(tab) == 4.0 and rope(tab).is_empty()
   if is_finger { tab.finger_up() } else { tab.pointer_up() }
   pull_chosen(tab, 180.0)
-  expect tab.texts(css(".rope")) == ["16.8 kN"]
+  expect rope(tab) == ["16.8 kN"]
 }
 
 test "a press on a joint that has swayed far from its place still chooses that joint" {
@@ -243,8 +237,7 @@ test "a press on a joint that has swayed far from its place still chooses that j
   pull_chosen(tab, 900.0)
   wait(2s)
   tab.pointer_up()
-  tab.point_at(handles, number(tab, ring, "cx") + 4.0, number(tab, ring, "cy"))
-  tab.pointer_down()
+  mouse_down_at(tab, ring_spot(tab).right(4.0))
   expect chosen(tab) == "Joint 9–7"
 }
 
@@ -266,7 +259,7 @@ test "whatever the keys move stays in sight, to the far end and back, however na
   set_time_limit(5m)
   tab = open_park()
   width = each(320, 640)
-  (target, presses, pause) = each((css("[aria-label=Train]"), 20, 700ms), (ring, 30, 0ms))
+  (target, presses, pause) = each((train_handle, 20, 700ms), (ring, 30, 0ms))
   tab.resize(width, 800)
   tab.focus(target)
   for key in ["shift+right", "shift+left"] {
@@ -290,13 +283,13 @@ test "a key that's pressed with Alt, Ctrl or Meta is left to the browser" {
 
   // These keys don't let a browser start its sound, and the test would wait for that.
   tab.click("Mute")
-  tab.focus(each(css("[aria-label=Train]"), ring))
+  tab.focus(each(train_handle, ring))
   for modifier in ["alt", "ctrl", "meta"] {
     tab.key_down(modifier)
     for key in ["left", "right", "up", "down", "space", "enter"] {
       tab.key_down(key)
       wait(200ms)
-      expect chosen(tab) == "Joint 9–8" and train_x(tab) == 4.0 and tab.count(css(".rope")) == 0
+      expect chosen(tab) == "Joint 9–8" and train_x(tab) == 4.0 and rope(tab).is_empty()
       tab.key_up(key)
     }
 
@@ -308,9 +301,9 @@ test "a key that's pressed with Alt, Ctrl or Meta is left to the browser" {
 
 // A reach of 7.5 m gives 28 kN × 7.5 / √(7.5² + 12²), which is 14.8 kN.
 fn pull_by_finger(tab: BrowserTab) {
-  (x, y) = (number(tab, ring, "cx"), number(tab, ring, "cy"))
-  tab.finger_down(handles, x, y)
-  tab.finger_move(handles, x + 150.0, y)
+  spot = ring_spot(tab)
+  finger_down_at(tab, spot)
+  finger_to(tab, spot.right(150.0))
 }
 
 test "the first finger keeps the frame, whatever another finger or the keys do" {
@@ -321,8 +314,8 @@ test "the first finger keeps the frame, whatever another finger or the keys do" 
   pull_by_finger(tab)
   for step in 0..6 {
     match step {
-      0 => tab.finger_down(handles, 1100.0, 420.0, finger: 2)
-      1 => tab.finger_move(handles, 1000.0, 380.0, finger: 2)
+      0 => finger_down_at(tab, low_timber, finger: 2)
+      1 => finger_to(tab, other_timber, finger: 2)
       2 => tab.finger_up(finger: 2)
       3 => tab.key_down("space")
       4 => tab.key_up("space")
@@ -336,8 +329,8 @@ test "the first finger keeps the frame, whatever another finger or the keys do" 
   tab.finger_up()
   wait(3s)
   expect rope(tab).is_empty() and number(tab, ring, "cx").is_near(upright, 0.5)
-  tab.finger_down(handles, 1100.0, 420.0)
-  tab.finger_move(handles, 920.0, 420.0)
+  finger_down_at(tab, low_timber)
+  finger_to(tab, low_timber.left(180.0))
   expect rope(tab) == ["16.8 kN"] and chosen(tab) != "Joint 9–8"
 }
 
@@ -346,10 +339,10 @@ test "a finger or a Space that came second doesn't take over when the first lets
   tab = open_park()
   tab.focus(ring)
   pull_by_finger(tab)
-  tab.finger_down(handles, 1100.0, 420.0, finger: 2)
+  finger_down_at(tab, low_timber, finger: 2)
   tab.key_down("space")
   tab.finger_up()
-  tab.finger_move(handles, 1000.0, 380.0, finger: 2)
+  finger_to(tab, other_timber, finger: 2)
   tab.key_repeat("space")
   expect rope(tab).is_empty() and chosen(tab) == "Joint 9–8"
 }
@@ -358,10 +351,9 @@ test "Space doesn't scroll the picture out from under a pull, though the ring la
   set_time_limit(120s)
   tab = open_park()
   tab.resize(1400, 500)
-  tab.point_at(handles, 1100.0, 420.0)
-  tab.pointer_down()
-  tab.point_at(handles, 1250.0, 420.0)
-  if each(false, true) { tab.focus(css("#train")) }
+  mouse_down_at(tab, low_timber)
+  mouse_to(tab, low_timber.right(150.0))
+  if each(false, true) { tab.focus(train_handle) }
   tab.press("space")
   wait(1s)
   expect rope(tab) == ["14.8 kN"] and tab.bounding_box(handles).y == 0.0
@@ -371,12 +363,11 @@ test "Space keeps the frame through a click, a tap or a drag, and the train can 
   set_time_limit(120s)
   tab = open_park()
   shove(tab)
-  (x, y, towed_to) = each((1100.0, 420.0, 4.0), (120.0, 360.0, 6.0))
-  tab.finger_down(handles, x, y)
+  (spot, towed_to) = each((low_timber, 4.0), (middle_car, 6.0))
+  finger_down_at(tab, spot)
   tab.finger_up()
-  tab.point_at(handles, x, y)
-  tab.pointer_down()
-  tab.point_at(handles, x + 40.0, y)
+  mouse_down_at(tab, spot)
+  mouse_to(tab, spot.right(40.0))
   tab.pointer_up()
   wait(2s)
   expect rope(tab) == ["14.1 kN"] and chosen(tab) == "Joint 9–8" and train_x(tab) == towed_to
@@ -387,16 +378,16 @@ test "Space keeps the frame through a click, a tap or a drag, and the train can 
 test "the first finger keeps the train, and a third can pull the frame" {
   set_time_limit(120s)
   tab = open_park()
-  tab.finger_down(handles, 120.0, 360.0)
-  tab.finger_move(handles, 140.0, 360.0)
+  finger_down_at(tab, middle_car)
+  finger_to(tab, middle_car.right(20.0))
   tab.finger_down(handles, 165.0, 355.0, finger: 2)
   tab.finger_move(handles, 65.0, 355.0, finger: 2)
   wait(2s)
   expect train_x(tab) == 5.0 and rope(tab).is_empty() and chosen(tab) == "Joint 9–8"
-  tab.finger_down(handles, 780.0, 300.0, finger: 3)
-  tab.finger_move(handles, 680.0, 300.0, finger: 3)
+  finger_down_at(tab, high_timber, finger: 3)
+  finger_to(tab, high_timber.left(100.0), finger: 3)
   tab.finger_up(finger: 2)
-  tab.finger_move(handles, 160.0, 360.0)
+  finger_to(tab, middle_car.right(40.0))
   wait(2s)
   expect train_x(tab) == 6.0 and rope(tab) == ["10.8 kN"]
 }
@@ -440,7 +431,7 @@ test "Space with Shift down is a shove, which groans" {
   wait(10s)
 
   // This is what Space gave when it was always a shove.
-  expect rope(tab) == ["14.1 kN"] and tab.texts(css("#tally")) == ["425 slips at 29 of 150 joints"]
+  expect rope(tab) == ["14.1 kN"] and tally(tab) == "425 slips at 29 of 150 joints"
 }
 
 test "an arrow points Space's pull as it grows, and the next pull begins afresh" {
@@ -492,7 +483,7 @@ test "after losing the focus or rebuilding, Space has to be pressed afresh" {
   tab.key_down("space")
   wait(500ms)
   match each("focus", "tab", "rebuild") {
-    "focus" => tab.focus(css("#train"))
+    "focus" => tab.focus(train_handle)
     "tab" => {
       tab.hide()
       tab.show()
@@ -523,7 +514,7 @@ test "Enter on the ring gives one slip however long it's held, and the arrows go
   tab.key_up("enter")
   for key in ["down", "enter", "down", "enter"] { tab.press(key) }
   wait(200ms)
-  expect tab.texts(css("#tally")) == ["3 slips at 3 of 150 joints"]
+  expect tally(tab) == "3 slips at 3 of 150 joints"
 }
 
 test "Enter leaves Space its pull, and adds just one slip to the pull's 86" {
@@ -581,10 +572,10 @@ test "on a phone, a light pull stays light through a ride, and then the picture 
   }
 
   expect chosen(tab) == "Joint 9–8" and tab.is_visible("Pull the brake")
-  expect not is_in_sight(tab, css("#train"), 390)
+  expect not is_in_sight(tab, train_handle, 390)
   tab.finger_up()
   wait(200ms)
-  expect is_in_sight(tab, css("#train"), 390)
+  expect is_in_sight(tab, train_handle, 390)
 }
 
 test "while a pointer holds the frame, the picture and the pull stay put, whatever else is done" {
@@ -615,7 +606,7 @@ test "while a pointer holds the frame, the picture and the pull stay put, whatev
       for key in ["7", "backspace"] { tab.press_in("Seed", key) }
       wait(8s)
       for _ in 0..3 {
-        tab.press_in(css("#train"), "shift+right")
+        tab.press_in(train_handle, "shift+right")
         wait(500ms)
       }
 
@@ -647,5 +638,5 @@ test "Space's pull doesn't keep the picture from following a ride" {
   tab.click("Send the train")
   shove(tab)
   wait(11s)
-  expect rope(tab) == ["14.1 kN"] and is_in_sight(tab, css("#train"), 390)
+  expect rope(tab) == ["14.1 kN"] and is_in_sight(tab, train_handle, 390)
 }

@@ -1,6 +1,7 @@
 import test_tabs { BrowserTab, becomes_true, css, wait }
 import ./helpers {
-  chosen, figure, ground, handles, number, open_park, ring, rope, slip_count, train_x,
+  chosen, figure, finger_down_at, finger_to, ground, handles, high_timber, number, open_park,
+  rest_finger_on_dial, ring, rope, slip_count, tally, tap_with_second_finger, train_handle, train_x,
 }
 
 with test_tabs
@@ -83,8 +84,6 @@ test "a click chooses a footing, which has its own beams and bolt" {
   expect chosen(tab) == "Joint 9–1" and tab.value("This bolt") == "50"
 }
 
-fn tally(tab: BrowserTab) -> Text { tab.texts(css("#tally"))[0] }
-
 test "Hear it gives one counted slip, which lights its joint, and moves and turns nothing" {
   set_time_limit(120s)
   tab = open_park()
@@ -157,7 +156,7 @@ test "the train rides on through Hear it, and the ride has just one more slip" {
 test "a click or a tap on Hear it leaves the focus on the ring, the train or a half-typed seed" {
   set_time_limit(120s)
   tab = open_park()
-  for target in [ring, css("#train"), css("#seed")] {
+  for target in [ring, train_handle, css("#seed")] {
     if target == css("#seed") { tab.type(target, "19") } else { tab.focus(target) }
     tab.click("Hear it")
     tab.tap("Hear it")
@@ -184,10 +183,9 @@ test "a click or a tap on Hear it leaves Space its pull" {
 test "while a finger pulls, a second finger or a key presses Hear it once" {
   set_time_limit(120s)
   tab = open_park()
-  tab.finger_down(handles, 780.0, 300.0)
-  tab.finger_move(handles, 778.0, 300.0)
-  tab.finger_down("Hear it", 20.0, 10.0, finger: 2)
-  tab.finger_up(finger: 2)
+  finger_down_at(tab, high_timber)
+  finger_to(tab, high_timber.left(2.0))
+  tap_with_second_finger(tab, "Hear it")
   for key in ["enter", "space"] { tab.press_in("Hear it", key) }
   wait(500ms)
   expect rope(tab) == ["0.2 kN"] and tab.texts(css("#joint-slips")) == ["3 slips"]
@@ -196,9 +194,8 @@ test "while a finger pulls, a second finger or a key presses Hear it once" {
 test "a second finger presses Hear it while the first is on a dial" {
   set_time_limit(120s)
   tab = open_park()
-  tab.finger_down("Soak", 8.0, 12.0)
-  tab.finger_down("Hear it", 20.0, 10.0, finger: 2)
-  tab.finger_up(finger: 2)
+  rest_finger_on_dial(tab, "Soak")
+  tap_with_second_finger(tab, "Hear it")
   wait(200ms)
   expect slip_count(tab) == 1.0
 }

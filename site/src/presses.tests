@@ -1,7 +1,8 @@
 // A press takes time. These tests change the page between its beginning and its end.
 import test_tabs { BrowserTab, css, open_blank_tab, wait }
 import ./helpers {
-  handles, number, open_park, open_with_take, pull_chosen, ring, rope, running, slip_count,
+  finger_down_at, finger_to, open_park, open_with_take, pull_chosen, rest_finger_on_dial, ring,
+  ring_spot, rope, running, slip_count, tap_with_second_finger,
 }
 
 with test_tabs
@@ -201,15 +202,10 @@ fn open_touch_screen() -> BrowserTab {
   tab
 }
 
-fn tap_with_second_finger(tab: BrowserTab, label: Str) {
-  tab.finger_down(label, 20.0, 10.0, finger: 2)
-  tab.finger_up(finger: 2)
-}
-
 test "a second finger doesn't press Record while the first is on a dial" {
   set_time_limit(120s)
   tab = open_touch_screen()
-  tab.finger_down("All bolts", 8.0, 12.0)
+  rest_finger_on_dial(tab, "All bolts")
   tap_with_second_finger(tab, "Record")
   wait(200ms)
   expect running(tab).is_empty()
@@ -221,9 +217,9 @@ test "a second finger doesn't press Record while the first is on a dial" {
 test "a second finger doesn't press Mute or Send the train while the first pulls" {
   set_time_limit(120s)
   tab = open_touch_screen()
-  (x, y) = (number(tab, ring, "cx"), number(tab, ring, "cy"))
-  tab.finger_down(handles, x, y)
-  tab.finger_move(handles, x + 2.0, y)
+  spot = ring_spot(tab)
+  finger_down_at(tab, spot)
+  finger_to(tab, spot.right(2.0))
   for label in ["Mute", "Send the train"] {
     tap_with_second_finger(tab, label)
     wait(200ms)

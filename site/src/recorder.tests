@@ -1,7 +1,8 @@
 import test_tabs { BrowserTab, css, wait }
 import ./helpers {
-  chosen, handles, number, open_park, open_with_take, pull_chosen, ring, rope, running, shove,
-  slip_count, train_x,
+  chosen, finger_down_at, finger_to, high_timber, low_timber, middle_car, mouse_down_at, mouse_to,
+  number, open_park, open_with_take, pull_chosen, ring, rope, running, shove, slip_count, tally,
+  tap_with_second_finger, train_handle, train_x,
 }
 
 with test_tabs
@@ -67,7 +68,6 @@ test "a hidden tab adds no more than a frame to a take" {
   expect running(tab) == ["Recording 2.0 of 60.0 s"]
 }
 
-fn tally(tab: BrowserTab) -> Text { tab.texts(css("#tally"))[0] }
 fn timber(tab: BrowserTab) -> Text { tab.texts(css("[aria-pressed=true]"))[0] }
 
 fn dials(tab: BrowserTab) -> List<Text> {
@@ -179,10 +179,9 @@ test "Mute, the arrows and leaving the tab leave a replay running, and a new pul
   expect chosen(tab) == "Joint 9–7" and rope(tab) == ["10.6 kN"] and slip_count(tab) > count
   expect number(tab, css(".rope line"), "y1") < number(tab, ring, "cy") - 15.0
 
-  tab.point_at(handles, 1100.0, 420.0)
-  tab.pointer_down()
+  mouse_down_at(tab, low_timber)
   expect rope(tab).is_empty() and running(tab).is_empty()
-  tab.point_at(handles, 1250.0, 420.0)
+  mouse_to(tab, low_timber.right(150.0))
   expect rope(tab) == ["14.8 kN"]
 }
 
@@ -225,17 +224,14 @@ test "each of these ends a replay, lets go of its pull, and then acts as usual" 
   tab.key_up("space")
   how = each("Stop", "Send the train", "Build another", "train", "arrow", "Space")
   match how {
-    "train" => {
-      tab.point_at(handles, 120.0, 360.0)
-      tab.pointer_down()
-    }
-    "arrow" => tab.press_in(css("#train"), "right")
+    "train" => { mouse_down_at(tab, middle_car) }
+    "arrow" => tab.press_in(train_handle, "right")
     "Space" => tab.key_down("space")
     else => tab.click(how)
   }
 
   expect running(tab).is_empty() and rope(tab).size == (if how == "Space" { 1 } else { 0 })
-  if how == "train" { tab.point_at(handles, 200.0, 360.0) }
+  if how == "train" { mouse_to(tab, middle_car.right(80.0)) }
   wait(1s)
   expect (train_x(tab) > 4.0) == (how is "Send the train" | "train" | "arrow")
   expect (slip_count(tab) == 0.0) == (how == "Build another")
@@ -250,12 +246,12 @@ test "a replay lets go of every hold, and what had one can't disturb it" {
   tab.key_up("space")
   expect rope(tab) == ["14.1 kN"] and not running(tab).is_empty()
 
-  tab.finger_down(handles, 120.0, 360.0)
-  tab.finger_down(handles, 780.0, 300.0, finger: 2)
+  finger_down_at(tab, middle_car)
+  finger_down_at(tab, high_timber, finger: 2)
   joint = chosen(tab)
   tab.press_in("Replay", "enter")
-  tab.finger_move(handles, 200.0, 360.0)
-  tab.finger_move(handles, 680.0, 300.0, finger: 2)
+  finger_to(tab, middle_car.right(80.0))
+  finger_to(tab, high_timber.left(100.0), finger: 2)
   tab.finger_up(finger: 2)
   wait(500ms)
   expect rope(tab) == ["14.1 kN"] and train_x(tab) == 4.0 and chosen(tab) == joint
@@ -309,11 +305,10 @@ test "at 320 pixels, all of it can be read and pressed without scrolling sideway
 test "a second finger presses each button once, while the first keeps its pull" {
   set_time_limit(5m)
   tab = open_park()
-  tab.finger_down(handles, 780.0, 300.0)
-  tab.finger_move(handles, 680.0, 300.0)
+  finger_down_at(tab, high_timber)
+  finger_to(tab, high_timber.left(100.0))
   for label in ["Record", "Stop", "Save sound", "Replay"] {
-    tab.finger_down(label, 20.0, 10.0, finger: 2)
-    tab.finger_up(finger: 2)
+    tap_with_second_finger(tab, label)
     wait(500ms)
     expect rope(tab) == (if label == "Replay" { [] } else { ["10.8 kN"] })
   }

@@ -1,5 +1,5 @@
 import test_tabs { BrowserTab, becomes_true, css, wait }
-import ./helpers { open_park, pull_chosen, slip_count }
+import ./helpers { open_park, pull_chosen, slip_count, tally }
 
 // Whether a groan's dot lies on this line down the tape, above or below the groans' edge.
 fn has_groan(tab: BrowserTab, seconds_ago: F64, is_above: Bool) -> Bool {
@@ -20,7 +20,7 @@ test "a shove groans, is counted and taped, and ends in silence" with test_tabs 
   tab = open_park()
   wait(1s)
   expect tab.texts(css(".voice")) == ["Silent"]
-  expect tab.texts(css("#tally")) == ["0 slips at 0 of 150 joints"]
+  expect tally(tab) == "0 slips at 0 of 150 joints"
 
   pull_chosen(tab, 200.0)
 
@@ -30,7 +30,7 @@ test "a shove groans, is counted and taped, and ends in silence" with test_tabs 
   expect tab.texts(css(".voice")) == ["Groaning"] and slip_count(tab) > 50.0
 
   // Only some of the joints have slipped, and most of those many times.
-  joints = tab.texts(css("#tally"))[0].words().list()[3].to_int() else panic("it's a count")
+  joints = tally(tab).words().list()[3].to_int() else panic("it's a count")
   expect 5 < joints < 75 and F64(joints) < slip_count(tab) / 2.0
   wait(1s)
   expect has_groan(tab, 1.1, true) and not has_groan(tab, 1.1, false)

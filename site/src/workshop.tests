@@ -1,5 +1,5 @@
 import test_tabs { BrowserTab, css, wait }
-import ./helpers { figure, open_park, pull_chosen, ring, slip_count }
+import ./helpers { figure, open_park, pull_chosen, ring, slip_count, tally }
 
 with test_tabs
 
@@ -93,7 +93,7 @@ test "a seed that makes no sense builds nothing, whether it's typed or linked to
   tab.type("Seed", nonsense)
   tab.press("enter")
   expect tab.is_visible("Use a whole number from 1 to 999999.")
-  expect tab.texts(css("#tally")) == ["0 slips at 0 of 150 joints"]
+  expect tally(tab) == "0 slips at 0 of 150 joints"
 }
 
 fn settings(tab: BrowserTab) -> List<Text> {
