@@ -47,6 +47,11 @@ pub fn chosen(tab: BrowserTab) -> Text { tab.texts(css(".chosen"))[0] }
 
 pub fn train_x(tab: BrowserTab) -> F64 { number(tab, train_handle, "aria-valuenow") }
 
+pub fn is_in_sight(tab: BrowserTab, target: Str, width: Int) -> Bool {
+  box = tab.bounding_box(target)
+  0.0 <= box.x and box.x + box.width <= F64(width)
+}
+
 pub fn ring_spot(tab: BrowserTab) -> Spot {
   Spot { x: number(tab, ring, "cx"), y: number(tab, ring, "cy") }
 }
