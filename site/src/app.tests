@@ -8,6 +8,10 @@ fn is_train_at(tab: BrowserTab, x: F64) -> Bool {
   (color.r, color.g, color.b) == (0xd2, 0x38, 0x2f)
 }
 
+fn is_inside(part: BoundingBox, whole: BoundingBox) -> Bool {
+  whole.x <= part.x and part.x + part.width <= whole.x + whole.width
+}
+
 test "the train rides from one station to the other" {
   set_time_limit(120s)
   tab = open_park()
@@ -78,10 +82,6 @@ test "a slow screen keeps time, and a hidden tab comes back with no backlog" {
   tab.show()
   wait(100ms)
   expect 0.0 < train_x(tab) - x < 0.55
-}
-
-fn is_inside(part: BoundingBox, whole: BoundingBox) -> Bool {
-  whole.x <= part.x and part.x + part.width <= whole.x + whole.width
 }
 
 test "a six-digit seed, the workshop's buttons and the pitches fit their panels" {

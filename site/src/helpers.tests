@@ -95,6 +95,7 @@ pub fn shove(tab: BrowserTab) {
 
 pub fn rope(tab: BrowserTab) -> List<Text> { tab.texts(css(".rope")) }
 pub fn tally(tab: BrowserTab) -> Text { tab.texts(css("#tally"))[0] }
+pub fn kept(tab: BrowserTab) -> Text { tab.texts(css("#take"))[0] }
 pub fn running(tab: BrowserTab) -> List<Text> { tab.texts(css("[role=timer]")) }
 
 // The number that an element's text begins with.

@@ -1,7 +1,6 @@
 import test_tabs { BrowserTab, becomes_true, css, wait }
 import ./helpers {
-  chosen, figure, finger_down_at, finger_to, ground, handles, high_timber, number, open_park,
-  rest_finger_on_dial, ring, rope, slip_count, tally, tap_with_second_finger, train_handle, train_x,
+  chosen, figure, ground, handles, number, open_park, ring, rope, slip_count, tally, train_x,
 }
 
 with test_tabs
@@ -117,23 +116,6 @@ test "five presses give a footing five slips, and the top of its post none" {
   expect tally(tab) == "5 slips at 1 of 150 joints"
 }
 
-test "a key that's held down presses Hear it once, with Shift or without" {
-  set_time_limit(120s)
-  (key, has_shift) = each(("enter", false), ("enter", true), ("space", false))
-  tab = open_park()
-  tab.focus("Hear it")
-  if has_shift { tab.key_down("shift") }
-  tab.key_down(key)
-  for _ in 0..5 {
-    wait(100ms)
-    tab.key_repeat(key)
-  }
-
-  tab.key_up(key)
-  wait(200ms)
-  expect slip_count(tab) == 1.0 and tab.is_focused("Hear it")
-}
-
 test "the train rides on through Hear it, and the ride has just one more slip" {
   set_time_limit(10m)
   tab = open_park()
@@ -151,53 +133,6 @@ test "the train rides on through Hear it, and the ride has just one more slip" {
   expect tab.is_visible("Send the train") and train_x(tab) > 61.0
   wait(8s)
   expect tally(tab) == "1,723 slips at 48 of 150 joints"
-}
-
-test "a click or a tap on Hear it leaves the focus on the ring, the train or a half-typed seed" {
-  set_time_limit(120s)
-  tab = open_park()
-  for target in [ring, train_handle, css("#seed")] {
-    if target == css("#seed") { tab.type(target, "19") } else { tab.focus(target) }
-    tab.click("Hear it")
-    tab.tap("Hear it")
-    wait(200ms)
-    expect tab.is_focused(target)
-  }
-
-  expect tally(tab) == "6 slips at 1 of 150 joints" and tab.address() == "/"
-}
-
-test "a click or a tap on Hear it leaves Space its pull" {
-  set_time_limit(120s)
-  tab = open_park()
-  tab.focus(ring)
-  tab.key_down("space")
-  tab.click("Hear it")
-  tab.tap("Hear it")
-  wait(200ms)
-  expect slip_count(tab) == 2.0
-  wait(4800ms)
-  expect rope(tab) == ["7.8 kN"]
-}
-
-test "while a finger pulls, a second finger or a key presses Hear it once" {
-  set_time_limit(120s)
-  tab = open_park()
-  finger_down_at(tab, high_timber)
-  finger_to(tab, high_timber.left(2.0))
-  tap_with_second_finger(tab, "Hear it")
-  for key in ["enter", "space"] { tab.press_in("Hear it", key) }
-  wait(500ms)
-  expect rope(tab) == ["0.2 kN"] and tab.texts(css("#joint-slips")) == ["3 slips"]
-}
-
-test "a second finger presses Hear it while the first is on a dial" {
-  set_time_limit(120s)
-  tab = open_park()
-  rest_finger_on_dial(tab, "Soak")
-  tap_with_second_finger(tab, "Hear it")
-  wait(200ms)
-  expect slip_count(tab) == 1.0
 }
 
 test "at 320 pixels, Hear it is large enough to tap, and stays put beside a longer name and count" {

@@ -1,92 +1,66 @@
-// A press takes time. These tests change the page between its beginning and its end.
+// How each kind of button takes keys, the focus and a second finger. Stop is in switches.tests.
 import test_tabs { BrowserTab, css, open_blank_tab, wait }
 import ./helpers {
-  finger_down_at, finger_to, open_park, open_with_take, pull_chosen, rest_finger_on_dial, ring,
-  ring_spot, rope, running, slip_count, tap_with_second_finger,
+  finger_down_at, finger_to, high_timber, kept, open_park, open_with_take, pull_chosen,
+  rest_finger_on_dial, ring, ring_spot, rope, running, shove, slip_count, tally,
+  tap_with_second_finger, train_handle,
 }
 
 with test_tabs
 
-type Way = mouse | finger | space | enter | shift_enter
-
-fn Way.key(self) -> Str? {
-  match self {
-    :mouse | :finger => none
-    :space => "space"
-    :enter | :shift_enter => "enter"
-  }
+fn open_touch_screen() -> BrowserTab {
+  tab = open_blank_tab()
+  tab.add_touch_screen()
+  tab.resize(1400, 1100)
+  tab.visit("/")
+  tab.set_frame_rate(20)
+  wait(100ms)
+  tab
 }
 
-fn begin_press(tab: BrowserTab, way: Way, label: Str) {
-  if way.key() is some(key) {
-    tab.focus(label)
-    if way == :shift_enter { tab.key_down("shift") }
+test "a key that's held down presses Hear it once, with Shift or without" {
+  set_time_limit(120s)
+  (key, has_shift) = each(("enter", false), ("enter", true), ("space", false))
+  tab = open_park()
+  tab.focus("Hear it")
+  if has_shift { tab.key_down("shift") }
+  tab.key_down(key)
+  for _ in 0..5 {
+    wait(100ms)
+    tab.key_repeat(key)
+  }
+
+  tab.key_up(key)
+  wait(200ms)
+  expect slip_count(tab) == 1.0 and tab.is_focused("Hear it")
+}
+
+test "Enter that's held down presses Record once" {
+  set_time_limit(120s)
+  tab = open_park()
+  tab.focus("Record")
+  tab.key_down("enter")
+  wait(500ms)
+  tab.key_repeat("enter")
+  expect running(tab) == ["Recording 0.5 of 60.0 s"] and tab.is_focused("Stop")
+}
+
+test "a key that went down elsewhere presses no button, by its repeats or its release" {
+  set_time_limit(15m)
+  key = each("space", "enter")
+  tab = open_with_take()
+
+  // The joint's load has to settle, so that only a press can change what's shown.
+  wait(10s)
+  for label in tab.texts(css("button")) {
+    tab.focus("Soak")
     tab.key_down(key)
-  } else if way == :finger {
-    tab.finger_down(label, 20.0, 10.0)
-  } else {
-    tab.hover(label)
-    tab.pointer_down()
-  }
-}
-
-// A key has been held for long enough to repeat.
-fn end_press(tab: BrowserTab, way: Way) {
-  if way.key() is some(key) {
+    tab.focus(css("button", text: label))
+    before = tab.screen()
     tab.key_repeat(key)
     tab.key_up(key)
-    if way == :shift_enter { tab.key_up("shift") }
-  } else if way == :finger {
-    tab.finger_up()
-  } else {
-    tab.pointer_up()
-  }
-}
-
-fn is_at_rest(tab: BrowserTab) -> Bool {
-  running(tab).is_empty() and tab.is_visible("Send the train")
-}
-
-test "a press that begins on Stop or Pull the brake starts nothing, whatever happens meanwhile" {
-  set_time_limit(15m)
-  (start, stop) = each(("Record", "Stop"), ("Replay", "Stop"), ("Send the train", "Pull the brake"))
-  way = each(Way.all)
-  tab = open_with_take()
-  for meanwhile in ["nothing", "a typed seed", "Back", "another press"] {
-    if meanwhile == "Back" { tab.click("Build another") }
-    tab.click(start)
-
-    // A key can't reach the button until the field has been left, and its seed built.
-    if meanwhile == "a typed seed" and way.key() is none { tab.type("Seed", "7") }
-    begin_press(tab, way, stop)
-    if meanwhile == "Back" { tab.back() }
-    if meanwhile == "another press" and not is_at_rest(tab) {
-      if way.key() is none { tab.press_in(stop, "enter") } else { tab.click(stop) }
-    }
-
-    wait(600ms)
-    end_press(tab, way)
-    expect is_at_rest(tab)
-    wait(600ms)
-  }
-}
-
-test "Record ignores just the presses that begin within 0.5 s of a recording's end" {
-  set_time_limit(15m)
-  way = each(Way.all)
-  tab = open_park()
-  tab.set_frame_rate(10)
-  tab.click("Record")
-  for ending in ["Stop", "Build another", "Back"] {
-    for (pause, is_ignored) in [(0ms, true), (490ms, true), (510ms, false)] {
-      if ending == "Back" { tab.back() } else { tab.click(ending) }
-      wait(pause)
-      begin_press(tab, way, "Record")
-      wait(600ms)
-      end_press(tab, way)
-      expect running(tab).is_empty() == is_ignored
-      if is_ignored { tab.click("Record") }
-    }
+    wait(200ms)
+    expect tab.screen() == before and tab.downloads().is_empty()
   }
 }
 
@@ -120,56 +94,19 @@ test "a button that's clicked during Space's pull isn't pressed again as Space i
   }
 }
 
-test "a key that went down elsewhere presses no button, by its repeats or its release" {
-  set_time_limit(15m)
-  key = each("space", "enter")
-  tab = open_with_take()
-
-  // The joint's load has to settle, so that only a press can change what's shown.
-  wait(10s)
-  for label in tab.texts(css("button")) {
-    tab.focus("Soak")
-    tab.key_down(key)
-    tab.focus(css("button", text: label))
-    before = tab.screen()
-    tab.key_repeat(key)
-    tab.key_up(key)
-    wait(200ms)
-    expect tab.screen() == before and tab.downloads().is_empty()
-  }
-}
-
 test "a key that went down on the ring leaves a click whole, though it's let go halfway through" {
   set_time_limit(120s)
   key = each("space", "enter")
   tab = open_park()
   tab.focus(ring)
   tab.key_down(key)
-  begin_press(tab, :mouse, "Mute")
+  tab.hover("Mute")
+  tab.pointer_down()
   tab.key_repeat(key)
   tab.key_up(key)
   expect tab.is_visible("Mute")
-  end_press(tab, :mouse)
+  tab.pointer_up()
   expect tab.is_visible("Unmute")
-}
-
-test "a press that begins on Mute never unmutes, and a new one does" {
-  set_time_limit(5m)
-  way = each(Way.all)
-  tab = open_park()
-  for meanwhile in ["nothing", "Enter", "a click"] {
-    begin_press(tab, way, "Mute")
-    if tab.is_visible("Mute") {
-      if meanwhile == "Enter" { tab.press_in("Mute", "enter") }
-      if meanwhile == "a click" and way == :space { tab.click("Mute") }
-    }
-
-    end_press(tab, way)
-    expect tab.is_visible("Unmute")
-    begin_press(tab, way, "Unmute")
-    end_press(tab, way)
-    expect tab.is_visible("Mute")
-  }
 }
 
 test "while the mouse pulls, Space presses Hear it but not Record, and Enter presses Record" {
@@ -192,14 +129,88 @@ test "while the mouse pulls, Space presses Hear it but not Record, and Enter pre
   )
 }
 
-fn open_touch_screen() -> BrowserTab {
-  tab = open_blank_tab()
-  tab.add_touch_screen()
-  tab.resize(1400, 1100)
-  tab.visit("/")
-  tab.set_frame_rate(20)
-  wait(100ms)
-  tab
+test "a click on Record or Stop leaves Space its pull" {
+  set_time_limit(120s)
+  tab = open_park()
+  shove(tab)
+  for label in ["Record", "Stop"] {
+    tab.click(label)
+    wait(200ms)
+    expect rope(tab) == ["14.1 kN"] and tab.is_focused(ring)
+  }
+}
+
+test "a click or a tap on Hear it leaves Space its pull" {
+  set_time_limit(120s)
+  tab = open_park()
+  tab.focus(ring)
+  tab.key_down("space")
+  tab.click("Hear it")
+  tab.tap("Hear it")
+  wait(200ms)
+  expect slip_count(tab) == 2.0
+  wait(4800ms)
+  expect rope(tab) == ["7.8 kN"]
+}
+
+test "a click or a tap on Hear it leaves the focus on the ring, the train or a half-typed seed" {
+  set_time_limit(120s)
+  tab = open_park()
+  for target in [ring, train_handle, css("#seed")] {
+    if target == css("#seed") { tab.type(target, "19") } else { tab.focus(target) }
+    tab.click("Hear it")
+    tab.tap("Hear it")
+    wait(200ms)
+    expect tab.is_focused(target)
+  }
+
+  expect tally(tab) == "6 slips at 1 of 150 joints" and tab.address() == "/"
+}
+
+test "a second finger presses each button once, while the first keeps its pull" {
+  set_time_limit(5m)
+  tab = open_park()
+  finger_down_at(tab, high_timber)
+  finger_to(tab, high_timber.left(100.0))
+  for label in ["Record", "Stop", "Save sound", "Replay"] {
+    tap_with_second_finger(tab, label)
+    wait(500ms)
+    expect rope(tab) == (if label == "Replay" { [] } else { ["10.8 kN"] })
+  }
+
+  expect kept(tab).starts_with("Take: seed 1927, 0.5 s") and tab.downloads().size == 1
+}
+
+test "while Space holds, a tap presses a button once, and a disabled one not at all" {
+  set_time_limit(120s)
+  tab = open_park()
+  shove(tab)
+  x = tab.bounding_box("Replay").x - tab.bounding_box(css(".keys")).x + 20.0
+  tab.finger_down(css(".keys"), x, 10.0)
+  tab.finger_up()
+  tab.tap("Record")
+  wait(500ms)
+  expect running(tab) == ["Recording 0.5 of 60.0 s"] and rope(tab) == ["14.1 kN"]
+}
+
+test "while a finger pulls, a second finger or a key presses Hear it once" {
+  set_time_limit(120s)
+  tab = open_park()
+  finger_down_at(tab, high_timber)
+  finger_to(tab, high_timber.left(2.0))
+  tap_with_second_finger(tab, "Hear it")
+  for key in ["enter", "space"] { tab.press_in("Hear it", key) }
+  wait(500ms)
+  expect rope(tab) == ["0.2 kN"] and tab.texts(css("#joint-slips")) == ["3 slips"]
+}
+
+test "a second finger presses Hear it while the first is on a dial" {
+  set_time_limit(120s)
+  tab = open_park()
+  rest_finger_on_dial(tab, "Soak")
+  tap_with_second_finger(tab, "Hear it")
+  wait(200ms)
+  expect slip_count(tab) == 1.0
 }
 
 test "a second finger doesn't press Record while the first is on a dial" {
@@ -224,20 +235,5 @@ test "a second finger doesn't press Mute or Send the train while the first pulls
     tap_with_second_finger(tab, label)
     wait(200ms)
     expect tab.is_visible(label) and rope(tab) == ["0.2 kN"]
-  }
-}
-
-test "only Record has a pause, so a replay or a ride can begin again 0.2 s after it was stopped" {
-  set_time_limit(120s)
-  tab = open_with_take()
-  for (start, stop) in [("Replay", "Stop"), ("Send the train", "Pull the brake")] {
-    tab.click(start)
-    wait(1s)
-    tab.click(stop)
-    wait(200ms)
-    expect is_at_rest(tab)
-    tab.click(start)
-    expect tab.is_visible(stop)
-    if start == "Replay" { expect running(tab) == ["Replaying 0.0 of 2.0 s"] }
   }
 }

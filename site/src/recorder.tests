@@ -1,18 +1,22 @@
 import test_tabs { BrowserTab, css, wait }
 import ./helpers {
-  chosen, finger_down_at, finger_to, high_timber, low_timber, middle_car, mouse_down_at, mouse_to,
-  number, open_park, open_with_take, pull_chosen, ring, rope, running, shove, slip_count, tally,
-  tap_with_second_finger, train_handle, train_x,
+  chosen, finger_down_at, finger_to, high_timber, kept, low_timber, middle_car, mouse_down_at,
+  mouse_to, number, open_park, open_with_take, pull_chosen, ring, rope, running, shove, slip_count,
+  tally, train_handle, train_x,
 }
 
 with test_tabs
 
 const nothing_slipped = "Nothing slipped, so that wasn't kept."
 
-fn kept(tab: BrowserTab) -> Text { tab.texts(css("#take"))[0] }
-
 fn has_no_playback(tab: BrowserTab) -> Bool {
   tab.is_disabled("Replay") and tab.is_disabled("Save sound")
+}
+
+fn timber(tab: BrowserTab) -> Text { tab.texts(css("[aria-pressed=true]"))[0] }
+
+fn dials(tab: BrowserTab) -> List<Text> {
+  ["All bolts", "Soak", "Wind", "This bolt"].map(label => tab.value(label))
 }
 
 fn record_silence(tab: BrowserTab) {
@@ -23,6 +27,33 @@ fn record_silence(tab: BrowserTab) {
   tab.click("Stop")
   expect tab.is_visible(nothing_slipped) and running(tab).is_empty()
   wait(500ms)
+}
+
+// Records Space's slow pull for this long, and begins to replay it.
+fn replay_slow_pull(tab: BrowserTab, time: Duration) {
+  tab.click("Record")
+  tab.focus(ring)
+  tab.key_down("space")
+  wait(time)
+  tab.key_up("space")
+  tab.click("Stop")
+  tab.click("Replay")
+}
+
+fn replay_shove(tab: BrowserTab) {
+  shove(tab)
+  tab.click("Record")
+  wait(1s)
+  tab.click("Stop")
+  tab.click("Replay")
+  wait(200ms)
+  expect rope(tab) == ["14.1 kN"] and running(tab) == ["Replaying 0.2 of 1.0 s"]
+}
+
+fn expect_to_fit(tab: BrowserTab) {
+  expect not tab.overflows_horizontally(css("html"))
+  expect not tab.overflows_horizontally(css(".recorder"))
+  expect not tab.overflows_horizontally(css(".recorder button"))
 }
 
 test "a silent take is never kept, and another outlasts a rebuild but not a reload" {
@@ -45,17 +76,6 @@ test "a silent take is never kept, and another outlasts a rebuild but not a relo
   expect kept(tab) == "No take yet."
 }
 
-test "a click on Record or Stop leaves Space its pull" {
-  set_time_limit(120s)
-  tab = open_park()
-  shove(tab)
-  for label in ["Record", "Stop"] {
-    tab.click(label)
-    wait(200ms)
-    expect rope(tab) == ["14.1 kN"] and tab.is_focused(ring)
-  }
-}
-
 test "a hidden tab adds no more than a frame to a take" {
   set_time_limit(120s)
   tab = open_park()
@@ -68,10 +88,26 @@ test "a hidden tab adds no more than a frame to a take" {
   expect running(tab) == ["Recording 2.0 of 60.0 s"]
 }
 
-fn timber(tab: BrowserTab) -> Text { tab.texts(css("[aria-pressed=true]"))[0] }
+test "a take has the ticks of Hear it and Enter, and neither ends its recording or its replay" {
+  set_time_limit(120s)
+  tab = open_park()
+  tab.click("Record")
+  for key in ["down", "up"] {
+    tab.press_in(ring, key)
+    if key == "down" { tab.click("Hear it") } else { tab.press("enter") }
+    wait(500ms)
+  }
 
-fn dials(tab: BrowserTab) -> List<Text> {
-  ["All bolts", "Soak", "Wind", "This bolt"].map(label => tab.value(label))
+  tab.click("Stop")
+  tab.click("Replay")
+  tab.press_in(ring, "right")
+  tab.press("enter")
+  wait(200ms)
+  tab.click("Hear it")
+  wait(600ms)
+  expect running(tab) == ["Replaying 0.8 of 1.0 s"] and tally(tab) == "4 slips at 3 of 150 joints"
+  wait(1s)
+  expect kept(tab) == "Take: seed 1927, 1.0 s, 2 slips" and slip_count(tab) == 4.0
 }
 
 test "a ride is replayed from the left stop, and plays on in Oak with the same slips" {
@@ -152,17 +188,6 @@ test "a bolt that was turned by itself is lost to a replay, and to a rebuild eve
   expect tab.value("This bolt") == "50"
 }
 
-// Records Space's slow pull for this long, and begins to replay it.
-fn replay_slow_pull(tab: BrowserTab, time: Duration) {
-  tab.click("Record")
-  tab.focus(ring)
-  tab.key_down("space")
-  wait(time)
-  tab.key_up("space")
-  tab.click("Stop")
-  tab.click("Replay")
-}
-
 test "Mute, the arrows and leaving the tab leave a replay running, and a new pull ends it" {
   set_time_limit(10m)
   tab = open_park()
@@ -185,38 +210,6 @@ test "Mute, the arrows and leaving the tab leave a replay running, and a new pul
   expect rope(tab) == ["14.8 kN"]
 }
 
-test "a take has the ticks of Hear it and Enter, and neither ends its recording or its replay" {
-  set_time_limit(120s)
-  tab = open_park()
-  tab.click("Record")
-  for key in ["down", "up"] {
-    tab.press_in(ring, key)
-    if key == "down" { tab.click("Hear it") } else { tab.press("enter") }
-    wait(500ms)
-  }
-
-  tab.click("Stop")
-  tab.click("Replay")
-  tab.press_in(ring, "right")
-  tab.press("enter")
-  wait(200ms)
-  tab.click("Hear it")
-  wait(600ms)
-  expect running(tab) == ["Replaying 0.8 of 1.0 s"] and tally(tab) == "4 slips at 3 of 150 joints"
-  wait(1s)
-  expect kept(tab) == "Take: seed 1927, 1.0 s, 2 slips" and slip_count(tab) == 4.0
-}
-
-fn replay_shove(tab: BrowserTab) {
-  shove(tab)
-  tab.click("Record")
-  wait(1s)
-  tab.click("Stop")
-  tab.click("Replay")
-  wait(200ms)
-  expect rope(tab) == ["14.1 kN"] and running(tab) == ["Replaying 0.2 of 1.0 s"]
-}
-
 test "each of these ends a replay, lets go of its pull, and then acts as usual" {
   set_time_limit(10m)
   tab = open_park()
@@ -236,6 +229,22 @@ test "each of these ends a replay, lets go of its pull, and then acts as usual" 
   expect (train_x(tab) > 4.0) == (how is "Send the train" | "train" | "arrow")
   expect (slip_count(tab) == 0.0) == (how == "Build another")
   if how == "Space" { expect rope(tab) == ["1.6 kN"] }
+}
+
+test "Back returns to the seed that a replay left, and ends the replay" {
+  set_time_limit(5m)
+  tab = open_park()
+  replay_shove(tab)
+  tab.key_up("space")
+  for seed in ["7", "8"] {
+    tab.type("Seed", seed)
+    tab.press("enter")
+    tab.press_in("Replay", "enter")
+    expect tab.address() == "/?seed=1927" and tab.is_focused("Stop")
+  }
+
+  tab.back()
+  expect tab.value("Seed") == "8" and running(tab).is_empty() and rope(tab).is_empty()
 }
 
 test "a replay lets go of every hold, and what had one can't disturb it" {
@@ -273,12 +282,6 @@ test "saving keeps the focus and the replay, and makes one file of the take as i
   expect has_no_playback(tab)
 }
 
-fn expect_to_fit(tab: BrowserTab) {
-  expect not tab.overflows_horizontally(css("html"))
-  expect not tab.overflows_horizontally(css(".recorder"))
-  expect not tab.overflows_horizontally(css(".recorder button"))
-}
-
 test "at 320 pixels, all of it can be read and pressed without scrolling sideways" {
   set_time_limit(5m)
   tab = open_park("/?seed=999999")
@@ -300,116 +303,4 @@ test "at 320 pixels, all of it can be read and pressed without scrolling sideway
   }
 
   expect tab.address() == "/?seed=999999"
-}
-
-test "a second finger presses each button once, while the first keeps its pull" {
-  set_time_limit(5m)
-  tab = open_park()
-  finger_down_at(tab, high_timber)
-  finger_to(tab, high_timber.left(100.0))
-  for label in ["Record", "Stop", "Save sound", "Replay"] {
-    tap_with_second_finger(tab, label)
-    wait(500ms)
-    expect rope(tab) == (if label == "Replay" { [] } else { ["10.8 kN"] })
-  }
-
-  expect kept(tab).starts_with("Take: seed 1927, 0.5 s") and tab.downloads().size == 1
-}
-
-test "while Space holds, a tap presses a button once, and a disabled one not at all" {
-  set_time_limit(120s)
-  tab = open_park()
-  shove(tab)
-  x = tab.bounding_box("Replay").x - tab.bounding_box(css(".keys")).x + 20.0
-  tab.finger_down(css(".keys"), x, 10.0)
-  tab.finger_up()
-  tab.tap("Record")
-  wait(500ms)
-  expect running(tab) == ["Recording 0.5 of 60.0 s"] and rope(tab) == ["14.1 kN"]
-}
-
-test "Enter that's held down presses Record once" {
-  set_time_limit(120s)
-  tab = open_park()
-  tab.focus("Record")
-  tab.key_down("enter")
-  wait(500ms)
-  tab.key_repeat("enter")
-  expect running(tab) == ["Recording 0.5 of 60.0 s"] and tab.is_focused("Stop")
-}
-
-test "Back returns to the seed that a replay left, and ends the replay" {
-  set_time_limit(5m)
-  tab = open_park()
-  replay_shove(tab)
-  tab.key_up("space")
-  for seed in ["7", "8"] {
-    tab.type("Seed", seed)
-    tab.press("enter")
-    tab.press_in("Replay", "enter")
-    expect tab.address() == "/?seed=1927" and tab.is_focused("Stop")
-  }
-
-  tab.back()
-  expect tab.value("Seed") == "8" and running(tab).is_empty() and rope(tab).is_empty()
-}
-
-fn record_gale(tab: BrowserTab, time: Duration) {
-  tab.set_frame_rate(10)
-  tab.type("Wind", "100")
-  tab.click("Record")
-  wait(time)
-}
-
-test "Stop and Pull the brake build a seed that was being typed, and start nothing" {
-  set_time_limit(5m)
-  tab = open_park()
-  record_gale(tab, 5s)
-  tab.type("Seed", "7")
-  tab.click("Stop")
-  expect tab.address() == "/?seed=7" and running(tab).is_empty()
-  expect kept(tab).starts_with("Take: seed 1927, 5.0 s")
-
-  tab.click("Replay")
-  wait(1s)
-  tab.type("Seed", "7")
-  tab.click("Stop")
-  expect tab.address() == "/?seed=7" and running(tab).is_empty()
-
-  tab.click("Send the train")
-  tab.type("Seed", "8")
-  tab.click("Pull the brake")
-  wait(1s)
-  expect tab.address() == "/?seed=8" and train_x(tab) == 4.0
-}
-
-test "a double click on Stop keeps the take, and Record works a second later" {
-  set_time_limit(5m)
-  tab = open_park()
-  record_gale(tab, 5s)
-  tab.click("Stop")
-  wait(200ms)
-  tab.click("Record")
-  expect running(tab).is_empty() and kept(tab).starts_with("Take: seed 1927, 5.0 s")
-  wait(1s)
-  tab.click("Record")
-  expect running(tab) == ["Recording 0.0 of 60.0 s"]
-}
-
-test "a press that's meant for Stop as the 60 s run out keeps the take" {
-  set_time_limit(10m)
-  tab = open_park()
-  record_gale(tab, 59_300ms)
-  tab.hover("Stop")
-  if each(true, false) {
-    tab.pointer_down()
-    wait(1500ms)
-  } else {
-    wait(950ms)
-    expect running(tab).is_empty()
-    tab.pointer_down()
-  }
-
-  tab.pointer_up()
-  expect running(tab).is_empty() and kept(tab).starts_with("Take: seed 1927, 60.0 s")
 }

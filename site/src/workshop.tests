@@ -5,6 +5,11 @@ with test_tabs
 
 const highest_pitch = ".beams tbody tr:last-child > :last-child"
 
+fn settings(tab: BrowserTab) -> List<Text> {
+  dials = ["All bolts", "Soak", "Wind"].map(label => tab.value(label))
+  tab.texts(css("[aria-pressed=true]")) + dials
+}
+
 test "soaking lowers the pitch by a quarter and swells the joints, without a sound" {
   set_time_limit(120s)
   tab = open_park()
@@ -94,11 +99,6 @@ test "a seed that makes no sense builds nothing, whether it's typed or linked to
   tab.press("enter")
   expect tab.is_visible("Use a whole number from 1 to 999999.")
   expect tally(tab) == "0 slips at 0 of 150 joints"
-}
-
-fn settings(tab: BrowserTab) -> List<Text> {
-  dials = ["All bolts", "Soak", "Wind"].map(label => tab.value(label))
-  tab.texts(css("[aria-pressed=true]")) + dials
 }
 
 test "a seed is read without its spaces and zeros, and keeps the settings until a reload" {
