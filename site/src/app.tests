@@ -1,5 +1,5 @@
 import test_tabs { BoundingBox, BrowserTab, becomes_true, css, open_blank_tab, wait }
-import ./helpers { open_park, slip_count, train_handle, train_x }
+import ./helpers { open_park, pull_chosen, slip_count, tally, train_handle, train_x }
 
 with test_tabs
 
@@ -10,6 +10,19 @@ fn is_train_at(tab: BrowserTab, x: F64) -> Bool {
 
 fn is_inside(part: BoundingBox, whole: BoundingBox) -> Bool {
   whole.x <= part.x and part.x + part.width <= whole.x + whole.width
+}
+
+test "README.md's steps give a first tick and a first groan" {
+  set_time_limit(120s)
+  tab = open_park("/?seed=1927")
+  expect tab.is_visible("Silent")
+  tab.click("Hear it")
+  expect becomes_true(1s, () => tab.is_visible("Ticking"))
+  expect tally(tab) == "1 slip at 1 of 150 joints"
+
+  // The next valley is this many pixels from the ring.
+  pull_chosen(tab, 215.0)
+  expect becomes_true(1s, () => tab.is_visible("Groaning"))
 }
 
 test "the train rides from one station to the other" {
